@@ -102,5 +102,5 @@ fn Beam.cut(self, normal: Triple) -> Beam? {
     }
   }
 
-  Beam { edges, cells: @cells }
+  Beam { edges, cells: copy @cells }
 }

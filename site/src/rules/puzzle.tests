@@ -1,0 +1,81 @@
+import ./beams { shadow_of_cube }
+import ./plane { Point }
+import ./shadows { lit_cells }
+import ./shape { all_cells }
+
+// What's left of the block once these hooks have carved all that they can.
+fn carved_by(puzzle: Puzzle, hooks: [Hook]) -> Shape {
+  lit = hooks.map(hook => lit_cells(puzzle.patches(hook), puzzle.secret.shape))
+  Shape.of(all_cells(puzzle.level.side).filter(cell => not lit.any(cells => cells.has(cell))))
+}
+
+fn choices_of(count: Int, hooks: [Hook]) -> List<List<Hook>> {
+  if count == 0 { return [[]] }
+  first = hooks.first() else return []
+  choices_of(count - 1, hooks[1..]).map(rest => rest + [first]) + choices_of(count, hooks[1..])
+}
+
+test "par shadows can carve all there is to carve, and fewer can't" {
+  set_time_limit(120s)
+  level = Level.all[each(0..3)]
+  puzzle = Puzzle(level, each(1, 2))
+  best = carved_by(puzzle, Hook.all)
+  expect 0 <= best.count() - level.cube_count <= level.doubts
+  expect choices_of(level.par, Hook.all).any(hooks => carved_by(puzzle, hooks) == best)
+  expect choices_of(level.par - 1, Hook.all).all(hooks => carved_by(puzzle, hooks) != best)
+}
+
+test "a different stack with the same count and shadows is accepted" {
+  set_time_limit(120s)
+  puzzle = Puzzle(:ranger, 1)
+  var twins = 0
+  for added in carved_by(puzzle, Hook.all).cubes().filter(c => not puzzle.secret.shape.has(c)) {
+    var model = copy puzzle.secret.shape
+    model.set(added, true)
+
+    // It has the right shadows, but one cube too many.
+    expect puzzle.hint(model) is none and not puzzle.accepts(model)
+    for removed in puzzle.secret.shape.cubes() {
+      model.set(removed, false)
+      if puzzle.accepts(model) { twins += 1 }
+      model.set(removed, true)
+    }
+  }
+
+  expect twins > 0
+}
+
+test "the right count with a cube out of place is refused" {
+  puzzle = Puzzle(:cub, 1)
+  var model = copy puzzle.secret.shape
+  expect puzzle.accepts(model)
+  model.set(all_cells(3).filter(cell => not model.has(cell))[0], true)
+  model.set(puzzle.secret.shape.cubes()[0], false)
+  expect model.count() == 12 and not puzzle.accepts(model)
+}
+
+// Measures a difference by counting points on a grid, with no patches.
+fn sampled_difference(a: Shape, b: Shape, hook: Hook) -> F64 {
+  of_a = a.cubes().map(cell => shadow_of_cube(cell, 3, hook))
+  of_b = b.cubes().map(cell => shadow_of_cube(cell, 3, hook))
+  var area = 0.0
+  for x in -240..240 by 3 {
+    for y in -240..240 by 3 {
+      point = Point { x: F64(x) + 0.37, y: F64(y) + 0.61 }
+      if of_a.any(it => it.contains(point)) != of_b.any(it => it.contains(point)) { area += 9.0 }
+    }
+  }
+
+  area
+}
+
+test "the difference is the area where just one of the two shadows falls" {
+  set_time_limit(120s)
+  puzzle = Puzzle(:cub, 2)
+  hook = Hook.all[each(0..8)]
+
+  // The top layer alone both spills over the secret's shadow and leaves some of it uncovered.
+  model = Shape.of(all_cells(3).filter(cell => cell.y == 2))
+  exact = F64(puzzle.difference(model, hook)) / 1000.0
+  expect exact.is_near(sampled_difference(model, puzzle.secret.shape, hook), exact * 0.02)
+}
