@@ -1,0 +1,117 @@
+// One attempt at a puzzle: the model so far, the shadows that have been seen, and how it ended.
+import ./hooks { Hook }
+import ./puzzle { Puzzle }
+import ./shape { Cell, Shape, all_cells }
+
+pub type Phase = playing | solved | given_up
+
+pub type Verdict = accepted | wrong_count | wrong_at_seen_hook(Hook) | wrong_at_new_hook(Hook)
+
+pub type Game {
+  pub readonly puzzle: Puzzle,
+  pub readonly model: Shape,
+  pub readonly seen: List<Hook> = [],
+  pub readonly lantern: Hook? = none,
+  pub readonly has_had_hint: Bool = false,
+  pub readonly phase: Phase = :playing,
+}
+  claim if @phase == :solved { @puzzle.accepts(@model) }
+  claim every cell: Cell {
+    if @model.has(cell) { cell.is_inside(@puzzle.level.side) }
+  }
+  // No shadow is free while the game is on, and none is counted twice.
+  claim if @phase == :playing and @lantern is some(hook) { @seen.has(hook) }
+  claim every later in 0..@seen.size {
+    every earlier in 0..later { @seen[earlier] != @seen[later] }
+  }
+
+pub fn Game.new(take puzzle: Puzzle) -> Game {
+  Game { model: Shape.solid(puzzle.level.side), puzzle }
+}
+
+pub fn Game.is_over(self) -> Bool { @phase != :playing }
+
+// Once the game is over, the lantern can go anywhere without changing the score.
+pub fn Game.hang_lantern(edit self, hook: Hook) {
+  spec is_charged = not old @is_over() and not (old @seen).has(hook)
+  claim @lantern == hook
+  claim @seen == if is_charged { old @seen + [hook] } else { old @seen }
+
+  if not @is_over() and not @seen.has(hook) { @seen.push(hook) }
+  @lantern = hook
+}
+
+// Replaces the model with as much of this one as lies in the block.
+pub fn Game.rework(edit self, model: Shape) {
+  claim if old @is_over() { identical(self, old self) }
+
+  if @is_over() { return }
+  @model = Shape.of(all_cells(@puzzle.level.side).filter(cell => model.has(cell)))
+}
+
+// Carves away every cube on the way to one of the wall's patches, if the lantern's light gets
+// there.
+pub fn Game.carve_along_beam(edit self, patch_index: Int) {
+  // Whatever the light takes, it never takes a cube that belongs, and it never adds one.
+  claim every cell: Cell {
+    @model.has(cell) == (old @model).has(cell)
+      or not (@model.has(cell) or @puzzle.secret.shape.has(cell))
+  }
+
+  hook = @lantern else return
+  patch = @puzzle.patches(hook)[patch_index]
+  if @is_over() or patch.is_shaded_by(@puzzle.secret.shape) { return }
+  for cell in patch.cells { @model.set(cell, false) }
+}
+
+// Moves the lantern to where the model is most wrong. Returns none if all its shadows are right.
+pub fn Game.take_hint(edit self) -> Hook? {
+  claim if not old @is_over() { result == @puzzle.hint(@model) and @has_had_hint }
+  claim if result is some(hook) { @lantern == hook }
+
+  if @is_over() { return none }
+  @has_had_hint = true
+  hook = try @puzzle.hint(@model)
+  @hang_lantern(hook)
+  hook
+}
+
+// A mistake that the player could have seen costs nothing. Any other costs the shadow that shows
+// it.
+pub fn Game.check(edit self) -> Verdict {
+  require not @is_over()
+  claim (result == :accepted) == @puzzle.accepts(@model)
+  claim (result == :accepted) == (@phase == :solved)
+  claim @model == old @model
+  claim if result is :wrong_at_seen_hook(hook) | :wrong_at_new_hook(hook) {
+    @lantern == hook and not @puzzle.is_matched(@model, hook)
+  }
+
+  claim @seen == if result is :wrong_at_new_hook(hook) { old @seen + [hook] } else { old @seen }
+
+  if @model.count() != @puzzle.level.cube_count { return :wrong_count }
+  if @seen.first_where(hook => @puzzle.difference(@model, hook) > 0) is some(hook) {
+    @lantern = hook
+    return :wrong_at_seen_hook(hook)
+  }
+
+  if @puzzle.hint(@model) is some(hook) {
+    @hang_lantern(hook)
+    return :wrong_at_new_hook(hook)
+  }
+
+  @phase = :solved
+  :accepted
+}
+
+pub fn Game.give_up(edit self) {
+  if not @is_over() { @phase = :given_up }
+}
+
+pub fn Game.stars(self) -> Int {
+  claim 0 <= result <= 3 and (result > 0) == (@phase == :solved)
+
+  if @phase != :solved { return 0 }
+  over_par = @seen.size - @puzzle.level.par
+  if over_par <= 0 and not @has_had_hint { 3 } else if over_par <= 2 { 2 } else { 1 }
+}
