@@ -1,0 +1,27 @@
+import math { tau }
+
+const middle = Point { x: width / 2.0, y: height / 2.0 }
+
+test "the pointer finds the nearest cube, from any side" {
+  (yaw, pitch, nearest) = each(
+    (0.0, 0.0, Cell { x: 1, y: 1, z: 2 }),
+    (tau / 4.0, 0.0, Cell { x: 2, y: 1, z: 1 }),
+    (tau / 2.0, 0.0, Cell { x: 1, y: 1, z: 0 }),
+    (0.0, 1.45, Cell { x: 1, y: 2, z: 1 }),
+  )
+  target = target_at(middle, Shape.solid(3), 3, Orbit { yaw, pitch })
+  expect target == Target { cube: nearest, space: none }
+}
+
+test "east is to the right and up is up" {
+  target = target_at(middle + Point { x: 70.0, y: -70.0 }, Shape.solid(3), 3, Orbit { pitch: 0.0 })
+  expect target.cube == Cell { x: 2, y: 2, z: 2 }
+}
+
+test "a new cube sticks to the face that's pointed at, or to the board" {
+  lone = Shape.of([Cell { x: 1, y: 1, z: 1 }])
+  expect target_at(middle, lone, 3, Orbit { pitch: 0.0 }).space == Cell { x: 1, y: 1, z: 2 }
+  from_above = Orbit { pitch: 1.45 }
+  expect target_at(middle, Shape.empty(), 3, from_above).space == Cell { x: 1, y: 0, z: 1 }
+  expect target_at(Point {}, lone, 3, from_above) == Target { cube: none, space: none }
+}

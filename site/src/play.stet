@@ -1,0 +1,36 @@
+// The game in progress, and the moves that the player can make in it.
+import extra/undo
+import ./rules/game { Game }
+import ./rules/puzzle { Puzzle }
+import ./rules/shape { Cell, Shape }
+
+pub var game = Game(Puzzle(:cub, 1))
+var history = undo.History<Shape>.new()
+
+pub live level = @game.puzzle.level
+pub live can_undo = @history.can_undo() and not @game.is_over()
+pub live can_redo = @history.can_redo() and not @game.is_over()
+
+pub fn set_cube(cell: Cell, is_filled: Bool) {
+  var model = copy @game.model
+  model.set(cell, is_filled)
+  change_model(model)
+}
+
+pub fn refill() { change_model(Shape.solid(@level.side)) }
+
+fn change_model(model: Shape) {
+  if model == @game.model { return }
+  @history.record(@game.model)
+  @game.rework(model)
+}
+
+pub fn undo() {
+  var model = copy @game.model
+  if @history.undo(edit model) { @game.rework(model) }
+}
+
+pub fn redo() {
+  var model = copy @game.model
+  if @history.redo(edit model) { @game.rework(model) }
+}
