@@ -58,6 +58,54 @@ main {
   gap: 32px;
 }
 
+/* The tent */
+
+.tent { display: grid; gap: 10px }
+
+.stage {
+  position: relative;
+  container-type: inline-size;
+}
+
+#tent { cursor: crosshair; touch-action: pan-y }
+
+.invitation {
+  position: absolute;
+  inset: 29% 19% auto;
+  color: #fff4dc;
+  font-size: max(3cqw, 0.85rem);
+  text-align: center;
+  text-wrap: balance;
+}
+
+.invitation .large {
+  margin-bottom: 0.6em;
+  font: 600 5.6cqw/1.15 var(--font-heading);
+}
+
+.hook {
+  position: absolute;
+  display: grid;
+  place-items: center;
+  width: max(5.2cqw, 26px);
+  min-height: 0;
+  aspect-ratio: 1;
+  padding: 0;
+  border: 2px solid #d9a566;
+  border-radius: 50%;
+  background: #2a1a24;
+  color: var(--lamplight);
+  font-size: max(2.4cqw, 0.8rem);
+  font-weight: 700;
+  line-height: 1;
+  translate: -50% -35%;
+  transition: scale 120ms;
+}
+
+.hook:hover { scale: 1.15 }
+.hook.seen { background: #d9a566; color: #2a1a24 }
+.hook[aria-pressed="true"] { border-color: #fff; background: #fff0c8 }
+
 /* The workbench */
 
 .bench {
@@ -80,6 +128,7 @@ main {
 .tally div + div { border-inline-start: 1px solid var(--panel-edge) }
 .tally dt { color: var(--muted-foreground); font-size: 0.8rem }
 .tally dd { margin: 0; font: 600 1.35rem var(--font-heading) }
+.tally small { color: var(--muted-foreground); font: 0.85rem var(--font-sans) }
 .tally .even dd { color: var(--match) }
 
 #model {

@@ -1,6 +1,7 @@
 // Shadows on the Tent: rebuild a hidden stack of cubes from the shadows that it throws.
 import widgets/tooltips
 import ./play
+import ./stage
 import ./workbench
 
 view Page() {
@@ -9,6 +10,9 @@ view Page() {
       <h1>"Shadows on the Tent"</h1>
     </header>
     <main>
+      <section class="tent" aria-label="Tent">
+        <stage.Stage/>
+      </section>
       <section class="bench" aria-label="Workbench">
         <Tally/>
         <workbench.Model/>
@@ -25,6 +29,10 @@ view Tally() {
     <div class.even={play.game.model.count() == play.level.cube_count}>
       <dt>"Your model"</dt>
       <dd id="cubes">{play.game.model.count().with_noun("cube", "cubes")}</dd>
+    </div>
+    <div>
+      <dt>"Shadows"</dt>
+      <dd id="shadows">"{play.game.seen.size} " <small>"par {play.level.par}"</small></dd>
     </div>
   </dl>
 }

@@ -1,5 +1,13 @@
 // Steps and questions that the page tests share.
-import test_tabs { BrowserTab, css }
+import test_tabs { BrowserTab, TestColor, css, open_blank_tab }
+
+// Opens the page without its animations, which are slow to run in a test.
+pub fn open_game() -> BrowserTab {
+  tab = open_blank_tab()
+  tab.set_reduced_motion(true)
+  tab.visit("/")
+  tab
+}
 
 pub fn text_of(tab: BrowserTab, selector: Str) -> Text { tab.texts(css(selector)).join("|") }
 
@@ -13,3 +21,15 @@ pub fn press_and_release(tab: BrowserTab) {
   tab.pointer_down()
   tab.pointer_up()
 }
+
+// The color at a place in the tent's picture.
+pub fn tent_color(tab: BrowserTab, x: F64, y: F64) -> TestColor {
+  scale = tab.bounding_box(css("#tent")).width / 640.0
+  tab.color_at(css("#tent"), x * scale, y * scale)
+}
+
+pub fn hang(tab: BrowserTab, number: Int) { tab.click(css(".hook", text: "{number}")) }
+
+// The stack in the first Cub tent, as x, y and z.
+pub const first_stack: List<Text> =
+  "000 001 101 201 002 202 111 112 220 121 221 122".words().list().map(word => Text(word))

@@ -1,6 +1,7 @@
 // The game in progress, and the moves that the player can make in it.
 import extra/undo
 import ./rules/game { Game }
+import ./rules/hooks { Hook }
 import ./rules/puzzle { Puzzle }
 import ./rules/shape { Cell, Shape }
 
@@ -10,6 +11,8 @@ var history = undo.History<Shape>.new()
 pub live level = @game.puzzle.level
 pub live can_undo = @history.can_undo() and not @game.is_over()
 pub live can_redo = @history.can_redo() and not @game.is_over()
+
+pub fn hang_lantern(hook: Hook) { @game.hang_lantern(hook) }
 
 pub fn set_cube(cell: Cell, is_filled: Bool) {
   var model = copy @game.model
@@ -23,6 +26,16 @@ fn change_model(model: Shape) {
   if model == @game.model { return }
   @history.record(@game.model)
   @game.rework(model)
+}
+
+// One rub is one step to undo, so `is_new_step` is false once it has carved something. Returns
+// whether this part of it did.
+pub fn carve_along_beams(patch_indexes: [Int], is_new_step: Bool) -> Bool {
+  before = copy @game.model
+  for index in patch_indexes { @game.carve_along_beam(index) }
+  if @game.model == before { return false }
+  if is_new_step { @history.record(before) }
+  true
 }
 
 pub fn undo() {

@@ -4,8 +4,9 @@ import icons { Icon }
 import extra/gestures
 import ./pictures/bench { Bench }
 import ./pictures/camera { Cube, Orbit }
-import ./pictures/pen { Pen, density }
+import ./pictures/drawing { Pen, density }
 import ./play
+import ./pointing
 import ./rules/plane { Point }
 import ./rules/shape { Cell }
 
@@ -18,6 +19,7 @@ live picture = Bench {
   side: play.level.side,
   orbit: @orbit,
   cubes: play.game.model.cubes().map(cell => Cube { cell }),
+  marked: pointing.cells,
 }
 
 // Shift and the right button swap the tools, to save a trip to the toolbar.
@@ -34,6 +36,7 @@ fn cell_under(event: PointerEvent) -> Cell? {
 fn tap(event: PointerEvent) {
   cell = cell_under(event) else return
   play.set_cube(cell, not is_carving(event))
+  pointing.at_cube(if event.touch { none } else { cell_under(event) })
 }
 
 pub view Model() {
@@ -55,8 +58,14 @@ pub view Model() {
     on.mount={@pen = element.get_context("2d")}
     on.pointerdown={@pointers.press(event)}
     on.pointermove={
-      if @pointers.move(event) is some(drag) { @orbit = @orbit.dragged(drag.dx, drag.dy) }
+      if @pointers.move(event) is some(drag) {
+        @orbit = @orbit.dragged(drag.dx, drag.dy)
+        pointing.stop()
+      } else if not event.touch {
+        pointing.at_cube(cell_under(event))
+      }
     }
+    on.pointerleave={pointing.stop()}
     on.pointerup={if @pointers.lift(event) { tap(event) }}
     on.pointercancel={@pointers.cancel(event)}
     on.contextmenu.prevent={}

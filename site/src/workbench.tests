@@ -1,12 +1,12 @@
-import test_tabs { BrowserTab, css, open_tab }
-import ./helpers { point_in, press_and_release, text_of }
+import test_tabs { BrowserTab, css }
+import ./helpers { open_game, point_in, press_and_release, text_of }
 
 with test_tabs
 
 fn point_at_model(tab: BrowserTab, x: F64 = 260.0) { point_in(tab, "#model", 520.0, x, 170.0) }
 
 test "a tap carves a cube, and the other tool puts one back" {
-  tab = open_tab("/")
+  tab = open_game()
   expect text_of(tab, "#cubes") == "27 cubes"
   point_at_model(tab)
   press_and_release(tab)
@@ -18,7 +18,7 @@ test "a tap carves a cube, and the other tool puts one back" {
 }
 
 test "a right click uses the other tool" {
-  tab = open_tab("/")
+  tab = open_game()
   tab.click(css("#model"))
   expect text_of(tab, "#cubes") == "26 cubes"
   tab.right_click(css("#model"))
@@ -26,7 +26,7 @@ test "a right click uses the other tool" {
 }
 
 test "a drag, a tap beside the model and a canceled touch carve nothing" {
-  tab = open_tab("/")
+  tab = open_game()
   point_at_model(tab)
   tab.pointer_down()
   point_at_model(tab, x: 300.0)
@@ -39,7 +39,7 @@ test "a drag, a tap beside the model and a canceled touch carve nothing" {
 }
 
 test "carving and refilling can be undone and redone" {
-  tab = open_tab("/")
+  tab = open_game()
   tab.click(css("#model"))
   tab.click(css("#model"))
   tab.click("Refill the block")

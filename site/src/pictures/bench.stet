@@ -3,13 +3,13 @@ import browser
 import ../rules/plane { Point }
 import ../rules/shape { Cell, Shape, Side }
 import ./camera { Camera, Cube, Orbit, beside }
-import ./cubes { draw_board, draw_cubes }
-import ./pen { Pen, wipe }
+import ./cubes { draw_board, draw_cubes, mark_cells }
+import ./drawing { Pen, wipe }
 
 pub const width = 520.0
 pub const height = 340.0
 
-pub data Bench { side: Side, orbit: Orbit, cubes: List<Cube> }
+pub data Bench { side: Side, orbit: Orbit, cubes: List<Cube>, marked: List<Cell> }
 
 fn camera_for(orbit: Orbit) -> Camera {
   Camera { orbit, center: Point { x: width / 2.0, y: height / 2.0 }, radius: 166.0 }
@@ -20,6 +20,7 @@ pub fn Bench.draw(self, pen: Pen) {
   camera = camera_for(@orbit)
   draw_board(pen, camera, @side)
   draw_cubes(pen, camera, @cubes, @side)
+  mark_cells(pen, camera, @marked, @side)
 }
 
 // The cube that shows at a point, and the empty cell in which a new cube would stick to it.

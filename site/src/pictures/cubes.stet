@@ -1,9 +1,9 @@
 // Paints cubes as toy blocks, with a color for each layer.
 import browser
 import ../rules/plane { Outline }
-import ../rules/shape { Coordinate, Side }
+import ../rules/shape { Cell, Coordinate, Side }
 import ./camera { Camera, Cube, Face }
-import ./pen { Pen, fill, stroke, trace }
+import ./drawing { Pen, fill, stroke, trace }
 
 const layer_hues = [168, 205, 258, 335, 38]
 
@@ -31,4 +31,13 @@ pub fn draw_board(pen: Pen, camera: Camera, side: Side) {
   trace(pen, camera.board(side).map(square => square.outline))
   fill(pen, "rgb(255 214 150 / 0.1)")
   stroke(pen, "rgb(255 214 150 / 0.35)", 1.0)
+}
+
+// The marks show through whatever is in front of them.
+pub fn mark_cells(pen: Pen, camera: Camera, cells: [Cell], side: Side) {
+  for face in camera.faces(cells.map(cell => Cube { cell }), side) {
+    trace(pen, [face.outline])
+    fill(pen, "rgb(255 244 214 / 0.3)")
+    stroke(pen, "#fff", 1.8)
+  }
 }

@@ -1,6 +1,7 @@
 // One attempt at a puzzle: the model so far, the shadows that have been seen, and how it ended.
 import ./hooks { Hook }
 import ./puzzle { Puzzle }
+import ./shadows { Patch, Shade, shade }
 import ./shape { Cell, Shape, all_cells }
 
 pub type Phase = playing | solved | given_up
@@ -30,6 +31,14 @@ pub fn Game.new(take puzzle: Puzzle) -> Game {
 }
 
 pub fn Game.is_over(self) -> Bool { @phase != :playing }
+
+pub fn Game.shade_of(self, patch: Patch) -> Shade {
+  shade(patch.is_shaded_by(@model), patch.is_shaded_by(@puzzle.secret.shape))
+}
+
+pub fn Game.shows(self, wanted: Shade, hook: Hook) -> Bool {
+  @puzzle.patches(hook).any(patch => @shade_of(patch) == wanted)
+}
 
 // Once the game is over, the lantern can go anywhere without changing the score.
 pub fn Game.hang_lantern(edit self, hook: Hook) {

@@ -27,3 +27,13 @@ pub fn Outline.contains(self, point: Point) -> Bool {
   turns = @edges().map(((from, to)) => cross(to - from, point - from))
   turns.all(turn => turn >= 0.0) or turns.all(turn => turn <= 0.0)
 }
+
+pub fn Outline.is_near(self, point: Point, reach: F64) -> Bool {
+  @contains(point) or @edges().any(((from, to)) => distance_to_edge(point, from, to) <= reach)
+}
+
+fn distance_to_edge(point: Point, from: Point, to: Point) -> F64 {
+  (edge, offset) = (to - from, point - from)
+  share = (offset.x * edge.x + offset.y * edge.y) / (edge.x * edge.x + edge.y * edge.y)
+  (offset - edge * share.clamp(0.0, 1.0)).length()
+}

@@ -2,6 +2,7 @@
 import random
 import ./hooks { Hook }
 import ./levels { Level }
+import ./plane { Point }
 import ./secret { Secret }
 import ./shadows { Patch, is_same_shadow, patches_from }
 import ./shape { Cell, Shape }
@@ -29,6 +30,16 @@ pub fn Puzzle.new(level: Level, number: Int) -> Puzzle {
 }
 
 pub fn Puzzle.patches(self, hook: Hook) -> [Patch] { @walls[Int(hook)] }
+
+// The positions in `patches(hook)` of those within `reach` of a point on the wall.
+pub fn Puzzle.patches_near(self, point: Point, reach: F64, hook: Hook) -> List<Int> {
+  var found = List<Int>()
+  for index, patch in @patches(hook) {
+    if patch.outline.is_near(point, reach) { found.push(index) }
+  }
+
+  found
+}
 
 // The area of wall on which the model's shadow and the secret's disagree.
 pub fn Puzzle.difference(self, model: Shape, hook: Hook) -> Int {

@@ -16,6 +16,17 @@ pub fn Patch.is_shaded_by(self, shape: Shape) -> Bool {
   @cells.any(cell => shape.has(cell))
 }
 
+// How a model's shadow compares with the secret's on one patch. A spill is the model's shadow
+// where the wall should be lit, and a gap is the secret's shadow where the model has none.
+pub type Shade = lit | matched | spill | gap
+
+pub table shade(by_model: Bool, by_secret: Bool) -> Shade {
+  false | false => :lit
+  true  | true  => :matched
+  true  | false => :spill
+  false | true  => :gap
+}
+
 // All of the wall that the block could shade from this hook.
 pub fn patches_from(hook: Hook, side: Side) -> List<Patch> {
   beams_from(hook, side).map(beam => {

@@ -1,0 +1,126 @@
+// The inside of the tent, where the player moves the lantern and studies the wall.
+import browser
+import extra/gestures
+import ./motion { glide }
+import ./pictures/cloth
+import ./pictures/drawing { Pen, density }
+import ./pictures/ring { Pose }
+import ./pictures/tent { Tent }
+import ./pictures/wall
+import ./play
+import ./pointing
+import ./rules/hooks { Hook }
+import ./rules/plane { Point }
+
+var pose = Pose {}
+var glow = 0.0
+
+live shadow =
+  play.game.lantern.map(hook => { wall.shadow_from(hook, play.game, tent.frame_of(hook)) })
+
+live picture = Tent {
+  side: play.level.side,
+  pose: @pose,
+  hook: play.game.lantern,
+  glow: @glow,
+  unveiled: if play.game.is_over() { play.game.puzzle.secret.shape } else { none },
+  pointed: pointing.cube,
+}
+
+task carry_lantern {
+  restart on play.game.lantern
+
+  pointing.stop()
+  @glow = 0.0
+  start = @pose
+  step = start.step_to(play.game.lantern.map(ring.pose_at) else Pose {})
+  await glide(650ms, share => @pose = start + step * share)
+  if play.game.lantern is not none { await glide(250ms, share => @glow = share) }
+}
+
+// The patches of wall within `reach` of the pointer. There are none until the shadow shows.
+fn patches_under(event: PointerEvent, reach: F64) -> List<Int> {
+  hook = play.game.lantern else return []
+  if @glow == 0.0 { return [] }
+  in_picture = Point { x: event.x, y: event.y } * (cloth.width / event.width)
+  play.game.puzzle.patches_near(tent.frame_of(hook).point_on_wall(in_picture), reach, hook)
+}
+
+fn point_along_beam(event: PointerEvent) {
+  hook = play.game.lantern else return
+  index = patches_under(event, 0.0).first() else return pointing.stop()
+  patch = play.game.puzzle.patches(hook)[index]
+
+  // In a gap, it's the empty cells that matter, since one of them needs a cube.
+  is_gap = play.game.shade_of(patch) == :gap
+  pointing.along_beam(patch.cells.filter(cell => is_gap or play.game.model.has(cell)))
+}
+
+pub view Stage() {
+  var pen: Pen? = none
+  var pointers = gestures.Pointers.new()
+  var has_rub_carved = false
+
+  fn rub(event: PointerEvent) {
+    patches = patches_under(event, if event.touch { 10.0 } else { 5.0 })
+    if play.carve_along_beams(patches, not @has_rub_carved) { @has_rub_carved = true }
+    point_along_beam(event)
+  }
+
+  task paint {
+    restart on @pen is none, @picture, @shadow
+
+    if @pen is some(pen) { @picture.draw(pen, @shadow) }
+  }
+
+  <div class="stage">
+    <canvas
+      id="tent"
+      width={cloth.width * density}
+      height={cloth.height * density}
+      role="img"
+      aria-label="The inside of the tent"
+      on.mount={@pen = element.get_context("2d")}
+      on.pointerdown={
+        if event.button == 0 { @pointers.press(event) }
+        @has_rub_carved = false
+      }
+      on.pointermove={
+        if @pointers.move(event) is none { point_along_beam(event) } else { rub(event) }
+      }
+      on.pointerup={if @pointers.lift(event) { rub(event) }}
+      on.pointercancel={@pointers.cancel(event)}
+      on.pointerleave={if not event.touch { pointing.stop() }}
+    ></canvas>
+    if play.game.lantern is none { <Invitation/> }
+    for hook in Hook.all { <HookButton hook={hook}/> }
+  </div>
+}
+
+view Invitation() {
+  <div class="invitation">
+    <p class="large">"Someone has hidden a stack of {play.level.cube_count} cubes in here."</p>
+    <p>"Hang the lantern on a numbered hook to see its shadow."</p>
+  </div>
+}
+
+fn describe(hook: Hook) -> Str {
+  if hook.up > 0 { "high" } else if hook.up < 0 { "low" } else { "level" }
+}
+
+view HookButton(hook: Hook) {
+  live place = ring.footing_of(hook, @pose.yaw).at
+
+  // The ring turns after a click, so the second half of a double click could land on another hook.
+  <button
+    class="hook plain"
+    class.seen={play.game.seen.has(hook)}
+    style.left="{@place.x / cloth.width * 100.0}%"
+    style.top="{@place.y / cloth.height * 100.0}%"
+    aria-label="Hook {hook.number()}, {describe(hook)}"
+    aria-pressed={play.game.lantern == hook}
+    on.click={if event.click_count < 2 { play.hang_lantern(hook) }}
+  >
+    "{hook.number()}"
+  </button>
+}

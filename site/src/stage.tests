@@ -1,0 +1,115 @@
+import test_tabs { BrowserTab, TestColor, css, open_tab, wait }
+import ./helpers { first_stack, hang, open_game, point_in, press_and_release, tent_color, text_of }
+import ./rules/plane { Point }
+
+with test_tabs
+
+fn is_dark(color: TestColor) -> Bool { color.r < 60 and color.g < 40 and color.b < 70 }
+fn is_red(color: TestColor) -> Bool { color.r > 220 and color.g < 160 }
+fn is_blue(color: TestColor) -> Bool { color.r < 70 and color.b > 210 }
+fn is_lit(color: TestColor) -> Bool { color.r > 220 and color.g > 180 }
+
+// Where hook 2 throws a point of the tent, worked out by similar triangles. The lantern is at
+// (40, 0, 96), the wall is 240 from it, and the block's shadow is centered on x = -96.8.
+fn thrown_by_hook_two(x: F64, y: F64, z: F64) -> Point {
+  enlargement = 240.0 / (96.0 - z)
+  Point {
+    x: 320.0 + 1.5 * (40.0 + (x - 40.0) * enlargement + 96.8),
+    y: 276.0 - 1.5 * y * enlargement,
+  }
+}
+
+fn behind(cube: Str) -> Point {
+  [x, y, z] = cube.bytes.map(digit => F64(Int(digit) - Int('1')) * 20.0) else panic("not a cell")
+  thrown_by_hook_two(x, y, z)
+}
+
+fn color_behind(tab: BrowserTab, cube: Str) -> TestColor {
+  tent_color(tab, behind(cube).x, behind(cube).y)
+}
+
+fn point_behind(tab: BrowserTab, cube: Str) {
+  point_in(tab, "#tent", 640.0, behind(cube).x, behind(cube).y)
+}
+
+test "each hook counts as one shadow, however often it's used" {
+  tab = open_game()
+  expect text_of(tab, "#shadows") == "0 par 2" and tab.is_visible(css(".invitation"))
+  for number in [3, 8, 3] { hang(tab, number) }
+  expect text_of(tab, "#shadows") == "2 par 2" and not tab.is_visible(css(".invitation"))
+  expect text_of(tab, ".hook.seen") == "3|8" and text_of(tab, ".hook[aria-pressed=true]") == "3"
+}
+
+test "the wall is dark behind every hidden cube, and not behind the gaps" {
+  tab = open_game()
+  hang(tab, 2)
+  for cube in first_stack { expect is_dark(color_behind(tab, cube)) }
+  expect not is_dark(color_behind(tab, "022")) and not is_dark(color_behind(tab, "012"))
+}
+
+test "no shadow shows while the lantern is on its way" {
+  tab = open_tab("/")
+  tab.set_frame_rate(10)
+  hang(tab, 1)
+  wait(1500ms)
+  expect is_dark(tent_color(tab, 320.0, 276.0))
+  tab.click("Hook 2, level")
+  wait(300ms)
+  expect tent_color(tab, 320.0, 276.0).r > 90
+}
+
+test "a lantern that changes its mind on the way ends up at the last hook" {
+  tab = open_tab("/")
+  tab.set_frame_rate(10)
+  tab.click("Hook 6, high")
+  wait(200ms)
+  tab.press_in("Hook 2, level", "enter")
+  wait(1500ms)
+  expect is_dark(color_behind(tab, "002")) and not is_dark(color_behind(tab, "022"))
+}
+
+test "a tap on the red carves the cubes that throw it, and the wall there lights up" {
+  tab = open_game()
+  hang(tab, 2)
+  expect is_red(color_behind(tab, "022"))
+  point_behind(tab, "022")
+  press_and_release(tab)
+
+  // That ray passes through the top left cube at the front, and the one behind it.
+  expect text_of(tab, "#cubes") == "25 cubes" and is_lit(color_behind(tab, "022"))
+}
+
+test "a tap carves nothing in the dark, or before the lantern is hung" {
+  tab = open_game()
+  point_behind(tab, "022")
+  press_and_release(tab)
+  hang(tab, 2)
+  point_behind(tab, "111")
+  press_and_release(tab)
+  expect text_of(tab, "#cubes") == "27 cubes" and tab.is_disabled("Undo")
+}
+
+test "one rub is one step to undo" {
+  tab = open_game()
+  hang(tab, 2)
+  point_behind(tab, "002")
+  tab.pointer_down()
+  for cube in ["012", "022"] { point_behind(tab, cube) }
+  tab.pointer_up()
+  expect not is_red(color_behind(tab, "012")) and not is_red(color_behind(tab, "022"))
+  tab.click("Undo")
+  expect text_of(tab, "#cubes") == "27 cubes" and tab.is_disabled("Undo")
+}
+
+test "carving a cube that belongs leaves a blue gap" {
+  tab = open_game()
+  hang(tab, 2)
+
+  // Only the bottom left cube at the front shades this spot.
+  spot = thrown_by_hook_two(-27.0, -27.0, 27.0)
+  expect is_dark(tent_color(tab, spot.x, spot.y))
+  point_in(tab, "#model", 520.0, 235.0, 270.0)
+  press_and_release(tab)
+  tab.hover(css("h1"))
+  expect is_blue(tent_color(tab, spot.x, spot.y))
+}
