@@ -137,5 +137,44 @@ main {
   touch-action: none;
 }
 
-.tools { display: flex; align-items: center; gap: 2px }
-.tools .end { margin-inline-start: auto }
+.tools, .actions { display: flex; align-items: center; gap: 2px }
+.actions { gap: 8px }
+.end { margin-inline-start: auto }
+
+.advice {
+  display: grid;
+  align-items: center;
+  min-height: calc(2lh + 20px);
+  padding: 10px 14px;
+  border-radius: var(--radius);
+  background: rgb(170 185 255 / 0.09);
+}
+
+.advice.news { background: rgb(255 184 77 / 0.18); color: #ffe9c4 }
+
+/* The ending */
+
+.ending {
+  display: grid;
+  justify-items: center;
+  gap: 8px;
+  text-align: center;
+  text-wrap: balance;
+}
+
+.ending h2 { color: var(--lamplight); font-size: 1.8rem }
+
+.stars { display: flex; gap: 8px; color: #4a5185 }
+.stars svg { width: 44px; height: 44px; fill: currentColor }
+.stars .won { color: #ffc94d; animation: pop 450ms backwards }
+.stars .won:nth-child(2) { animation-delay: 200ms }
+.stars .won:nth-child(3) { animation-delay: 400ms }
+
+@keyframes pop {
+  from { scale: 0; rotate: -90deg }
+  70% { scale: 1.3 }
+}
+
+@media (prefers-reduced-motion: reduce) {
+  * { animation: none !important; transition: none !important }
+}

@@ -1,5 +1,8 @@
 // Shadows on the Tent: rebuild a hidden stack of cubes from the shadows that it throws.
+import widgets/dialog
 import widgets/tooltips
+import ./coach
+import ./ending
 import ./play
 import ./stage
 import ./workbench
@@ -16,9 +19,15 @@ view Page() {
       <section class="bench" aria-label="Workbench">
         <Tally/>
         <workbench.Model/>
-        <workbench.Tools/>
+        if play.game.is_over() {
+          <ending.Ending/>
+        } else {
+          <workbench.Tools/>
+          <coach.Coach/>
+        }
       </section>
     </main>
+    <dialog.ConfirmDialog/>
     <tooltips.Tooltips/>
   </div>
 }

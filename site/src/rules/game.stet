@@ -36,6 +36,8 @@ pub fn Game.shade_of(self, patch: Patch) -> Shade {
   shade(patch.is_shaded_by(@model), patch.is_shaded_by(@puzzle.secret.shape))
 }
 
+pub fn Game.matches(self, hook: Hook) -> Bool { @puzzle.difference(@model, hook) == 0 }
+
 pub fn Game.shows(self, wanted: Shade, hook: Hook) -> Bool {
   @puzzle.patches(hook).any(patch => @shade_of(patch) == wanted)
 }
@@ -99,7 +101,7 @@ pub fn Game.check(edit self) -> Verdict {
   claim @seen == if result is :wrong_at_new_hook(hook) { old @seen + [hook] } else { old @seen }
 
   if @model.count() != @puzzle.level.cube_count { return :wrong_count }
-  if @seen.first_where(hook => @puzzle.difference(@model, hook) > 0) is some(hook) {
+  if @seen.first_where(hook => not @matches(hook)) is some(hook) {
     @lantern = hook
     return :wrong_at_seen_hook(hook)
   }

@@ -1,0 +1,64 @@
+// What the page says to the player. Advice draws only on shadows that the player has seen.
+import ./rules/game { Game, Verdict }
+import ./rules/hooks { Hook }
+
+pub fn advice(game: Game) -> Text {
+  hook = game.lantern else return "Pick any hook to begin. The fewer shadows you need, the better."
+  if game.shows(:spill, hook) {
+    return "Red stripes are where your model blocks light that should get through. "
+      + "Rub them off the wall, or tap cubes to carve them."
+  }
+
+  if game.shows(:gap, hook) {
+    return "Blue is shadow that your model is missing. Point at it to see where a cube could go back."
+  }
+
+  if game.seen.first_where(other => not game.matches(other)) is some(other) {
+    return "This shadow matches, but the one from hook {other.number()} doesn't."
+  }
+
+  advice_on_count(game)
+}
+
+fn advice_on_count(game: Game) -> Text {
+  extra = surplus(game)
+  if extra == 0 {
+    return "The count is right, and your shadows match. Check your model!"
+  }
+
+  next_step = if extra < 0 {
+    "Put some back where they'd stay inside the shadows."
+  } else if game.seen.size < Hook.all.size {
+    "Try another hook, or work out what can go."
+  } else {
+    "Find what can go without leaving any blue."
+  }
+
+  "Your shadows match, but you have {miscount(game)}. {next_step}"
+}
+
+fn surplus(game: Game) -> Int { game.model.count() - game.puzzle.level.cube_count }
+
+fn miscount(game: Game) -> Text {
+  cubes = surplus(game).abs().with_noun("cube", "cubes")
+  if surplus(game) > 0 { "{cubes} too many" } else { "{cubes} too few" }
+}
+
+pub fn about_hint(hook: Hook?, game: Game) -> Text {
+  if hook is some(worst) {
+    return "Hook {worst.number()} is where your model and the hidden stack differ most."
+  }
+
+  if surplus(game) == 0 { return "Your model matches from every hook. Check it!" }
+  "Your model matches from every hook, but it has {miscount(game)}."
+}
+
+pub fn about_verdict(verdict: Verdict, game: Game) -> Text {
+  match verdict {
+    :accepted => "That's it!"
+    :wrong_count => "Not yet. Your model has {miscount(game)}."
+    :wrong_at_seen_hook(hook) => "Not yet. The shadow from hook {hook.number()} doesn't match."
+    :wrong_at_new_hook(hook) =>
+      "Not quite! It took one more shadow, from hook {hook.number()}, to show why."
+  }
+}

@@ -1,0 +1,36 @@
+// The advice under the model, and the buttons that ask for a hint or a verdict.
+import icons { Icon }
+import widgets/dialog
+import ./advice
+import ./play
+
+action ask_to_give_up() {
+  skip if running
+
+  detail = "You'll see the hidden stack, but you'll get no stars for this tent."
+  if await dialog.confirm("Give up?", detail: detail, accept: "Show me", decline: "Keep trying") {
+    play.give_up()
+  }
+}
+
+pub view Coach() {
+  <p class="advice" class.news={play.news is not none} role="status">
+    {play.news else advice.advice(play.game)}
+  </p>
+  <div class="actions">
+    <button class="ghost" on.click={ask_to_give_up()}>"Give up"</button>
+    <button
+      class="end"
+      data-tip="Finds the most telling hook, and costs the third star"
+      on.click={play.take_hint()}
+    >
+      <Icon name={icons.lightbulb}/>"Hint"
+    </button>
+    <button
+      class.primary={play.game.model.count() == play.level.cube_count}
+      on.click={play.check()}
+    >
+      <Icon name={icons.check}/>"Check my model"
+    </button>
+  </div>
+}

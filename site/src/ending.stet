@@ -1,0 +1,34 @@
+// How the game went, once it's over.
+import icons { Icon }
+import ./play
+import ./rules/game { Game }
+
+fn headline(game: Game) -> Text {
+  if game.phase == :given_up { return "Here's the hidden stack" }
+  "Solved in {game.seen.size.with_noun("shadow", "shadows")}!"
+}
+
+fn comparison(game: Game) -> Str {
+  if game.model == game.puzzle.secret.shape { return "Your model is the very same stack." }
+  if game.phase == :given_up { return "The outlined cubes are the ones that differ." }
+  "The outlined cubes differ, but no shadow could tell, so your model counts."
+}
+
+pub view Ending() {
+  <div class="ending" role="status">
+    if play.game.phase == :solved { <Stars count={play.game.stars()}/> }
+    <h2>{headline(play.game)}</h2>
+    <p>"{comparison(play.game)} Drag to spin the two together."</p>
+    if play.game.stars() is 1 | 2 {
+      <p class="muted">"Three stars take {play.level.par} shadows or fewer, and no hint."</p>
+    }
+  </div>
+}
+
+view Stars(count: Int) {
+  <div class="stars" role="img" aria-label="{count} of 3 stars">
+    for star in 1..=3 {
+      <span class.won={star <= count}><Icon name={icons.star}/></span>
+    }
+  </div>
+}
