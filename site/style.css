@@ -154,6 +154,15 @@ main {
 
 /* The ending */
 
+.captions {
+  display: grid;
+  grid-template-columns: 1fr 1fr;
+  margin: -34px 0 14px;
+  color: var(--muted-foreground);
+  text-align: center;
+  pointer-events: none;
+}
+
 .ending {
   display: grid;
   justify-items: center;

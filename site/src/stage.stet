@@ -23,7 +23,7 @@ live picture = Tent {
   pose: @pose,
   hook: play.game.lantern,
   glow: @glow,
-  unveiled: if play.game.is_over() { play.game.puzzle.secret.shape } else { none },
+  unveiled: play.game.unveiled(),
   pointed: pointing.cube,
 }
 

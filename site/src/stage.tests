@@ -108,7 +108,7 @@ test "carving a cube that belongs leaves a blue gap" {
   // Only the bottom left cube at the front shades this spot.
   spot = thrown_by_hook_two(-27.0, -27.0, 27.0)
   expect is_dark(tent_color(tab, spot.x, spot.y))
-  point_in(tab, "#model", 520.0, 235.0, 270.0)
+  point_in(tab, "#model", 520.0, 170.0, 250.0)
   press_and_release(tab)
   tab.hover(css("h1"))
   expect is_blue(tent_color(tab, spot.x, spot.y))

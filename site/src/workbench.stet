@@ -3,23 +3,24 @@ import browser
 import icons { Icon }
 import extra/gestures
 import ./pictures/bench { Bench }
-import ./pictures/camera { Cube, Orbit }
+import ./pictures/camera { Cube }
 import ./pictures/drawing { Pen, density }
 import ./play
 import ./pointing
 import ./rules/plane { Point }
 import ./rules/shape { Cell }
+import ./viewpoint
 
 type Tool = carve | put_back
 
 var tool = Tool.carve
-var orbit = Orbit { yaw: -0.5 }
 
 live picture = Bench {
   side: play.level.side,
-  orbit: @orbit,
+  orbit: viewpoint.orbit,
   cubes: play.game.model.cubes().map(cell => Cube { cell }),
   marked: pointing.cells,
+  real: play.game.unveiled(),
 }
 
 // Shift and the right button swap the tools, to save a trip to the toolbar.
@@ -28,8 +29,9 @@ fn is_carving(event: PointerEvent) -> Bool {
 }
 
 fn cell_under(event: PointerEvent) -> Cell? {
+  if play.game.is_over() { return none }
   point = Point { x: event.x, y: event.y } * (bench.width / event.width)
-  target = bench.target_at(point, play.game.model, play.level.side, @orbit)
+  target = bench.target_at(point, play.game.model, play.level.side, viewpoint.orbit)
   if is_carving(event) { target.cube } else { target.space }
 }
 
@@ -54,12 +56,12 @@ pub view Model() {
     width={bench.width * density}
     height={bench.height * density}
     role="img"
-    aria-label="Your model"
+    aria-label={if play.game.is_over() { "Your model beside the real stack" } else { "Your model" }}
     on.mount={@pen = element.get_context("2d")}
     on.pointerdown={@pointers.press(event)}
     on.pointermove={
       if @pointers.move(event) is some(drag) {
-        @orbit = @orbit.dragged(drag.dx, drag.dy)
+        viewpoint.turn_by(drag.dx, drag.dy)
         pointing.stop()
       } else if not event.touch {
         pointing.at_cube(cell_under(event))
@@ -70,6 +72,9 @@ pub view Model() {
     on.pointercancel={@pointers.cancel(event)}
     on.contextmenu.prevent={}
   ></canvas>
+  if play.game.is_over() {
+    <div class="captions"><span>"Your model"</span><span>"The real stack"</span></div>
+  }
 }
 
 pub view Tools() {
@@ -82,6 +87,15 @@ pub view Tools() {
         <Icon name={icons.box}/>"Put back"
       </button>
     </div>
+    <button
+      class="ghost"
+      aria-label="Lantern's view"
+      data-tip="Look from the lantern"
+      disabled={play.game.lantern is none or viewpoint.is_at_lantern}
+      on.click={viewpoint.look_from_lantern()}
+    >
+      <Icon name={icons.eye}/><span class="wide-only">"Lantern's view"</span>
+    </button>
     <button
       class="icon ghost end"
       aria-label="Undo"

@@ -1,5 +1,5 @@
 import test_tabs { BrowserTab, css }
-import ./helpers { open_game, point_in, press_and_release, text_of }
+import ./helpers { hang, open_game, point_in, press_and_release, text_of }
 
 with test_tabs
 
@@ -48,4 +48,16 @@ test "carving and refilling can be undone and redone" {
     tab.click(button)
     expect text_of(tab, "#cubes") == "{cubes} cubes"
   }
+}
+
+test "the model turns to the lantern's view, and comes back to it after a drag" {
+  tab = open_game()
+  hang(tab, 4)
+  expect tab.is_disabled("Lantern's view")
+  point_at_model(tab)
+  tab.pointer_down()
+  point_at_model(tab, x: 400.0)
+  tab.pointer_up()
+  tab.click("Lantern's view")
+  expect tab.is_disabled("Lantern's view")
 }

@@ -9,7 +9,8 @@ import ./drawing { Pen, wipe }
 pub const width = 520.0
 pub const height = 340.0
 
-pub data Bench { side: Side, orbit: Orbit, cubes: List<Cube>, marked: List<Cell> }
+// `real` is the hidden stack, which stands beside the model once the game is over.
+pub data Bench { side: Side, orbit: Orbit, cubes: List<Cube>, marked: List<Cell>, real: Shape? }
 
 fn camera_for(orbit: Orbit) -> Camera {
   Camera { orbit, center: Point { x: width / 2.0, y: height / 2.0 }, radius: 166.0 }
@@ -17,10 +18,25 @@ fn camera_for(orbit: Orbit) -> Camera {
 
 pub fn Bench.draw(self, pen: Pen) {
   wipe(pen)
-  camera = camera_for(@orbit)
+  if @real is some(real) {
+    model = Shape.of(@cubes.map(cube => cube.cell))
+    @draw_one_of_pair(pen, 0.25, model, real)
+    @draw_one_of_pair(pen, 0.75, real, model)
+  } else {
+    camera = camera_for(@orbit)
+    draw_board(pen, camera, @side)
+    draw_cubes(pen, camera, @cubes, @side)
+    mark_cells(pen, camera, @marked, @side)
+  }
+}
+
+// `across` is a share of the picture's width. The cubes that the other stack lacks are marked.
+fn Bench.draw_one_of_pair(self, pen: Pen, across: F64, stack: Shape, other: Shape) {
+  center = Point { x: width * across, y: height / 2.0 }
+  camera = Camera { orbit: @orbit, center, radius: 140.0 }
   draw_board(pen, camera, @side)
-  draw_cubes(pen, camera, @cubes, @side)
-  mark_cells(pen, camera, @marked, @side)
+  draw_cubes(pen, camera, stack.cubes().map(cell => Cube { cell }), @side)
+  mark_cells(pen, camera, stack.cubes().filter(cell => not other.has(cell)), @side)
 }
 
 // The cube that shows at a point, and the empty cell in which a new cube would stick to it.

@@ -1,4 +1,5 @@
 import math { tau }
+import ../rules/hooks { Hook }
 
 const middle = Point { x: width / 2.0, y: height / 2.0 }
 
@@ -24,4 +25,11 @@ test "a new cube sticks to the face that's pointed at, or to the board" {
   from_above = Orbit { pitch: 1.45 }
   expect target_at(middle, Shape.empty(), 3, from_above).space == Cell { x: 1, y: 0, z: 1 }
   expect target_at(Point {}, lone, 3, from_above) == Target { cube: none, space: none }
+}
+
+test "from the lantern's view, the pointer finds the cube that the light strikes first" {
+  // Hook 4 is high on the east side, and hook 7 is low on the west side, toward the north.
+  (hook, first) =
+    each((Hook.four, Cell { x: 2, y: 2, z: 0 }), (Hook.seven, Cell { x: 0, y: 0, z: 0 }))
+  expect target_at(middle, Shape.solid(3), 3, camera.orbit_at(hook)).cube == first
 }

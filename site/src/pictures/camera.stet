@@ -1,8 +1,10 @@
 // Looks at the block from any side, and works out which faces of its cubes show, and where.
 import math { tau }
-import ../rules/hooks { block_width }
+import ../rules/hooks { Hook, block_width, hook_distance }
 import ../rules/plane { Outline, Point }
 import ../rules/shape { Cell, Side }
+
+const arms_length = 260.0
 
 pub data Spot { x: F64 = 0.0, y: F64 = 0.0, z: F64 = 0.0 }
 pub Spot is vector
@@ -10,11 +12,26 @@ pub Spot is vector
 fn Spot.dot(self, other: Spot) -> F64 { @x * other.x + @y * other.y + @z * other.z }
 
 // Where the eye is. At a yaw of 0 it's due south of the block, and a positive pitch looks down.
-pub data Orbit { yaw: F64 = 0.0, pitch: F64 = 0.45, distance: F64 = 260.0 }
+pub data Orbit { yaw: F64 = 0.0, pitch: F64 = 0.45, distance: F64 = arms_length }
 pub Orbit is vector
 
+// The view from the lantern, in which the cubes that share a beam line up.
+pub fn orbit_at(hook: Hook) -> Orbit {
+  reach = F64(hook.right).hypot(F64(hook_distance))
+  Orbit {
+    yaw: F64(hook.wall.turns) * tau / 4.0 + F64(hook.right).atan2(F64(hook_distance)),
+    pitch: F64(hook.up).atan2(reach),
+    distance: reach.hypot(F64(hook.up)),
+  }
+}
+
+// The lantern's view is very close, so a drag also steps back from it.
 pub fn Orbit.dragged(self, dx: F64, dy: F64) -> Orbit {
-  Orbit { ..self, yaw: @yaw - dx * 0.011, pitch: (@pitch + dy * 0.011).clamp(-1.2, 1.45) }
+  Orbit {
+    yaw: @yaw - dx * 0.011,
+    pitch: (@pitch + dy * 0.011).clamp(-1.2, 1.45),
+    distance: min(@distance + dx.hypot(dy), arms_length),
+  }
 }
 
 // The turn from one angle to another, the short way round.

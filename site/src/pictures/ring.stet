@@ -1,5 +1,4 @@
 // The ring of hooks on the tent's floor. It's drawn small and wide, to leave the wall clear.
-import math { tau }
 import ../rules/hooks { Hook, hook_distance }
 import ../rules/plane { Point }
 import ./camera { shortest_turn }
@@ -10,16 +9,10 @@ pub const center = Point { x: 320.0, y: 558.0 }
 pub data Pose { yaw: F64 = 0.0, bearing: F64 = 0.0, height: F64 = 30.0 }
 pub Pose is vector
 
-fn yaw_of_wall(hook: Hook) -> F64 { F64(hook.wall.turns) * tau / 4.0 }
-
-// The player stands nearly behind the lantern, and just far enough aside to see the stack.
+// The player stands a little to one side of the lantern, to see past it to the stack.
 pub fn pose_at(hook: Hook) -> Pose {
-  aside = F64(hook.right).atan2(F64(hook_distance))
-  Pose {
-    yaw: yaw_of_wall(hook) + aside * 0.3,
-    bearing: yaw_of_wall(hook) + aside,
-    height: 66.0 + F64(hook.up) * 0.55,
-  }
+  bearing = camera.orbit_at(hook).yaw
+  Pose { yaw: bearing - F64(hook.right).sign() * 0.28, bearing, height: 66.0 + F64(hook.up) * 0.55 }
 }
 
 // The step to another pose, which goes the short way round the ring.

@@ -32,6 +32,11 @@ pub fn Game.new(take puzzle: Puzzle) -> Game {
 
 pub fn Game.is_over(self) -> Bool { @phase != :playing }
 
+// The hidden stack, once the player may see it.
+pub fn Game.unveiled(self) -> Shape? {
+  if @is_over() { @puzzle.secret.shape } else { none }
+}
+
 pub fn Game.shade_of(self, patch: Patch) -> Shade {
   shade(patch.is_shaded_by(@model), patch.is_shaded_by(@puzzle.secret.shape))
 }
