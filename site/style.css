@@ -141,6 +141,36 @@ main {
 .actions { gap: 8px }
 .end { margin-inline-start: auto }
 
+.layers {
+  display: flex;
+  flex-wrap: wrap;
+  justify-content: center;
+  gap: 8px 11px;
+  text-align: center;
+}
+
+.layers small { color: var(--muted-foreground); font-size: 0.75rem }
+
+.plan {
+  display: grid;
+  grid-template: repeat(var(--side), 1fr) / repeat(var(--side), 1fr);
+  gap: 2px;
+  width: 90px;
+  aspect-ratio: 1;
+  transition: rotate 650ms;
+}
+
+.plan button {
+  min-width: 0;
+  min-height: 0;
+  padding: 0;
+  border-radius: 3px;
+  background: rgb(170 185 255 / 0.11);
+}
+
+.plan button[aria-pressed="true"] { background: hsl(var(--hue) 58% 60%) }
+.plan button.marked { box-shadow: inset 0 0 0 2px #fff }
+
 .advice {
   display: grid;
   align-items: center;

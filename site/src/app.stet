@@ -3,6 +3,7 @@ import widgets/dialog
 import widgets/tooltips
 import ./coach
 import ./ending
+import ./layers
 import ./play
 import ./stage
 import ./workbench
@@ -23,6 +24,7 @@ view Page() {
           <ending.Ending/>
         } else {
           <workbench.Tools/>
+          <layers.Layers/>
           <coach.Coach/>
         }
       </section>

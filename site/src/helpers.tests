@@ -33,3 +33,13 @@ pub fn hang(tab: BrowserTab, number: Int) { tab.click(css(".hook", text: "{numbe
 // The stack in the first Cub tent, as x, y and z.
 pub const first_stack: List<Text> =
   "000 001 101 201 002 202 111 112 220 121 221 122".words().list().map(word => Text(word))
+
+// The square in the layers' plans for a cube, which is given as x, y and z.
+pub fn square(cube: Str) -> Text { css("#cell-{cube}") }
+
+pub fn carve_first_stack(tab: BrowserTab) {
+  for i in 0..27 {
+    cube = "{i / 9}{i / 3 % 3}{i % 3}"
+    if not first_stack.has(cube) { tab.click(square(cube)) }
+  }
+}

@@ -1,0 +1,65 @@
+import test_tabs { BrowserTab, css, wait }
+import ./helpers { carve_first_stack, hang, open_game, square, text_of }
+
+with test_tabs
+
+fn stars(tab: BrowserTab) -> Text? { tab.attribute(css(".ending .stars"), "aria-label") }
+
+// The colors along a line across one half of the workbench.
+fn colors_across(tab: BrowserTab, half: Int) -> List<Int> {
+  box = tab.bounding_box(css("#model"))
+  List.filled_by(7, i => {
+    x = box.width * (F64(half) / 2.0 + F64(i + 1) / 16.0)
+    tab.color_at(css("#model"), x, box.height * 0.55).g / 16
+  })
+}
+
+test "solving within par wins three stars, and shows two stacks that turn together" {
+  set_time_limit(120s)
+  tab = open_game()
+  for number in [1, 4] { hang(tab, number) }
+  carve_first_stack(tab)
+  tab.click("Check my model")
+  expect text_of(tab, "h2") == "Solved in 2 shadows!" and stars(tab) == "3 of 3 stars"
+  expect tab.has_text(css(".ending"), "the very same stack")
+
+  before = colors_across(tab, 0)
+  tab.point_at(css("#model"), 100.0, 100.0)
+  tab.pointer_down()
+  tab.point_at(css("#model"), 200.0, 100.0)
+  tab.pointer_up()
+  expect colors_across(tab, 0) != before and colors_across(tab, 0) == colors_across(tab, 1)
+}
+
+test "a wrong guess shows the shadow that refutes it, and the game goes on" {
+  set_time_limit(120s)
+  tab = open_game()
+  hang(tab, 2)
+  carve_first_stack(tab)
+
+  // From hook 2, neither of these changes shows.
+  tab.click(square("010"))
+  tab.click(square("121"))
+  expect text_of(tab, ".advice").ends_with("Check your model!")
+  tab.click("Check my model")
+  expect text_of(tab, ".advice").starts_with("Not quite!") and text_of(tab, "#shadows") == "2 par 2"
+  tab.click("Undo")
+  tab.click("Undo")
+  tab.click("Hint")
+  expect text_of(tab, ".advice") == "Your model matches from every hook. Check it!"
+  tab.click("Check my model")
+  expect stars(tab) == "2 of 3 stars"
+}
+
+test "the stacks spin by themselves at the end" {
+  set_time_limit(120s)
+  tab = open_game()
+  tab.set_reduced_motion(false)
+  tab.set_frame_rate(4)
+  tab.click("Give up")
+  tab.click("Show me")
+  wait(1500ms)
+  before = colors_across(tab, 1)
+  wait(1500ms)
+  expect colors_across(tab, 1) != before
+}

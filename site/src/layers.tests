@@ -1,0 +1,41 @@
+import test_tabs { css }
+import ./helpers { hang, open_game, point_in, square, tent_color, text_of }
+
+with test_tabs
+
+test "a square switches its cube off and on" {
+  tab = open_game()
+  tab.click(square("111"))
+  expect text_of(tab, "#cubes") == "26 cubes"
+  expect tab.attribute(css(".plan [aria-pressed=false]"), "aria-label")
+    == "Layer 2, row 2, column 2"
+  tab.click(square("111"))
+  expect text_of(tab, "#cubes") == "27 cubes"
+}
+
+test "the arrow keys go the way that the turned plan shows, and stop at its edge" {
+  tab = open_game()
+  tab.press_in(square("111"), "right")
+  tab.press("right")
+  expect tab.is_focused(square("211"))
+
+  // Facing west, north is to the right.
+  hang(tab, 3)
+  tab.press_in(square("111"), "right")
+  expect tab.is_focused(square("110"))
+  expect tab.bounding_box(square("110")).x > tab.bounding_box(square("111")).x + 10.0
+  tab.press("tab")
+  expect tab.is_focused(square("120"))
+}
+
+test "pointing at a cube shows its shadow, and pointing at the wall marks the cubes in the way" {
+  tab = open_game()
+  hang(tab, 2)
+  unmarked = tent_color(tab, 240.0, 370.0)
+  tab.hover(square("002"))
+  expect tent_color(tab, 240.0, 370.0).g > unmarked.g + 30
+  point_in(tab, "#tent", 640.0, 155.0, 125.0)
+  expect tab.attribute(css(".plan .marked"), "aria-label") == "Layer 3, row 3, column 1"
+  tab.hover(css("h1"))
+  expect tab.count(css(".plan .marked")) == 0
+}
