@@ -50,6 +50,11 @@ h1 {
   text-shadow: 0 0 24px rgb(255 170 70 / 0.45);
 }
 
+.progress { display: flex; gap: 14px; font-weight: 600 }
+.progress span { display: flex; align-items: center; gap: 5px }
+.progress svg { color: #ffc94d; fill: currentColor }
+.segmented small { font-weight: 400; opacity: 0.8 }
+
 main {
   display: grid;
   grid-template-columns: minmax(0, 640px) minmax(360px, 540px);
@@ -202,6 +207,8 @@ main {
 }
 
 .ending h2 { color: var(--lamplight); font-size: 1.8rem }
+
+.next { justify-self: center; margin: 6px 0 8px; padding: 12px 26px; font-size: 1.05rem }
 
 .stars { display: flex; gap: 8px; color: #4a5185 }
 .stars svg { width: 44px; height: 44px; fill: currentColor }

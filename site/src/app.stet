@@ -1,10 +1,12 @@
 // Shadows on the Tent: rebuild a hidden stack of cubes from the shadows that it throws.
+import icons { Icon }
 import widgets/dialog
 import widgets/tooltips
 import ./coach
 import ./ending
 import ./layers
 import ./play
+import ./rules/levels { Level }
 import ./stage
 import ./workbench
 
@@ -12,6 +14,7 @@ view Page() {
   <div class="camp dark">
     <header>
       <h1>"Shadows on the Tent"</h1>
+      <Progress/>
     </header>
     <main>
       <section class="tent" aria-label="Tent">
@@ -31,6 +34,20 @@ view Page() {
     </main>
     <dialog.ConfirmDialog/>
     <tooltips.Tooltips/>
+  </div>
+}
+
+view Progress() {
+  <p class="progress">
+    <span id="number">"Tent {play.game.puzzle.number}"</span>
+    <span id="stars"><Icon name={icons.star}/>{play.stars.with_noun("star", "stars")}</span>
+  </p>
+  <div class="segmented" role="group" aria-label="Level">
+    for level in Level.all {
+      <button aria-pressed={level == play.level} on.click={play.choose_level(level)}>
+        "{level.title} "<small>"{level.side}×{level.side}×{level.side}"</small>
+      </button>
+    }
   </div>
 }
 

@@ -23,6 +23,11 @@ pub view Ending() {
       <p class="muted">"Three stars take {play.level.par} shadows or fewer, and no hint."</p>
     }
   </div>
+
+  // The second half of a double click on Check mustn't skip the ending.
+  <button class="primary next" autofocus on.click={if event.click_count < 2 { play.next_tent() }}>
+    "Next tent"<Icon name={icons.arrow_right}/>
+  </button>
 }
 
 view Stars(count: Int) {

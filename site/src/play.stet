@@ -1,18 +1,25 @@
 // The game in progress, and the moves that the player can make in it.
+import storage
 import extra/undo
 import ./advice
 import ./rules/game { Game }
 import ./rules/hooks { Hook }
+import ./rules/levels { Level }
 import ./rules/puzzle { Puzzle }
 import ./rules/shape { Cell, Shape }
+import ./saves { Saves, pack }
 
-pub var game = Game(Puzzle(:cub, 1))
+live saves = storage.slot("shadows-on-the-tent", Saves {}, on.outside_change: catch_up())
+
+pub var game = @saves.value.resume(@saves.value.level)
+var earlier_stars = @saves.value.earlier_stars(@saves.value.level)
 var history = undo.History<Shape>.new()
 
 // The answer to a hint or a check, which stands until the next move.
 pub var news: Text? = none
 
 pub live level = @game.puzzle.level
+pub live stars = @earlier_stars + @game.stars()
 pub live can_undo = @history.can_undo() and not @game.is_over()
 pub live can_redo = @history.can_redo() and not @game.is_over()
 
@@ -76,4 +83,38 @@ pub fn redo() {
   finish_move()
 }
 
-fn finish_move(take news: Text? = none) { @news = news }
+pub fn choose_level(level: Level) {
+  if level == @level { return }
+  resume(level)
+  finish_move()
+}
+
+pub fn next_tent() {
+  if not @game.is_over() { return }
+  @earlier_stars = @stars
+  @game = Game(Puzzle(@level, @game.puzzle.number + 1))
+  @history.clear()
+  finish_move()
+}
+
+fn finish_move(take news: Text? = none) {
+  @news = news
+  (played, saved) = (@level, pack(@game, @earlier_stars))
+  @saves.change(it => {
+    it.level = played
+    it.games[played.name] = copy saved
+  })
+}
+
+// Another tab has saved. If it played this level, its game replaces the one here.
+fn catch_up() {
+  saved = @saves.value.games.get(@level.name) else return
+  if saved != pack(@game, @earlier_stars) { resume(@level) }
+}
+
+fn resume(level: Level) {
+  @game = @saves.value.resume(level)
+  @earlier_stars = @saves.value.earlier_stars(level)
+  @history.clear()
+  @news = none
+}

@@ -86,10 +86,14 @@ pub fn Game.take_hint(edit self) -> Hook? {
   claim if result is some(hook) { @lantern == hook }
 
   if @is_over() { return none }
-  @has_had_hint = true
+  @count_hint()
   hook = try @puzzle.hint(@model)
   @hang_lantern(hook)
   hook
+}
+
+pub fn Game.count_hint(edit self) {
+  if not @is_over() { @has_had_hint = true }
 }
 
 // A mistake that the player could have seen costs nothing. Any other costs the shadow that shows

@@ -1,0 +1,61 @@
+import test_tabs { BrowserTab, css, open_tab }
+import ./helpers { carve_first_stack, hang, open_game, square, text_of }
+
+with test_tabs
+
+fn summary(tab: BrowserTab) -> Text { text_of(tab, "#number, #stars, .tally dd") }
+
+test "a game outlasts a reload" {
+  tab = open_game()
+  for number in [7, 2] { hang(tab, number) }
+  tab.click(square("000"))
+  tab.reload()
+  expect summary(tab) == "Tent 1|0 stars|12 cubes|26 cubes|2 par 2"
+  expect text_of(tab, ".hook[aria-pressed=true]") == "2"
+}
+
+test "each level keeps its own game, and Undo doesn't reach across them" {
+  set_time_limit(120s)
+  tab = open_game()
+  tab.click(square("000"))
+  tab.click("Ranger 5×5×5")
+  expect summary(tab) == "Tent 1|0 stars|42 cubes|125 cubes|0 par 4" and tab.is_disabled("Undo")
+  tab.click("Scout 4×4×4")
+  hang(tab, 1)
+  tab.reload()
+  expect summary(tab) == "Tent 1|0 stars|26 cubes|64 cubes|1 par 3"
+  tab.click("Cub 3×3×3")
+  expect summary(tab) == "Tent 1|0 stars|12 cubes|26 cubes|0 par 2"
+}
+
+test "stars are counted once, and carry on to the next tent" {
+  set_time_limit(120s)
+  tab = open_game()
+  hang(tab, 1)
+  carve_first_stack(tab)
+  tab.double_click("Check my model")
+  tab.reload()
+  expect summary(tab) == "Tent 1|3 stars|12 cubes|12 cubes|1 par 2"
+  tab.click("Next tent")
+  expect summary(tab) == "Tent 2|3 stars|12 cubes|27 cubes|0 par 2" and tab.is_disabled("Undo")
+  tab.click("Give up")
+  tab.click("Show me")
+  tab.click("Next tent")
+  tab.reload()
+  expect summary(tab) == "Tent 3|3 stars|12 cubes|27 cubes|0 par 2"
+}
+
+test "two tabs play the same game, and neither undoes the other's work" {
+  (first, second) = (open_game(), open_game())
+  first.click(square("000"))
+  second.click(square("100"))
+  hang(second, 3)
+  expect summary(first) == "Tent 1|0 stars|12 cubes|25 cubes|1 par 2" and first.is_disabled("Undo")
+}
+
+test "a save that can't be read starts a new game" {
+  tab = open_game()
+  tab.store(:local, "shadows-on-the-tent", "\{\"level\": \"giant\"")
+  tab.reload()
+  expect summary(tab) == "Tent 1|0 stars|12 cubes|27 cubes|0 par 2"
+}
