@@ -111,6 +111,36 @@ main {
 .hook.seen { background: #d9a566; color: #2a1a24 }
 .hook[aria-pressed="true"] { border-color: #fff; background: #fff0c8 }
 
+.album { display: flex; justify-content: center; gap: min(10px, 1.6vw) }
+
+.album > * {
+  position: relative;
+  flex: 0 1 58px;
+  min-width: 0;
+  aspect-ratio: 1;
+  padding: 0;
+  border-radius: 10px;
+}
+
+.album .frame { border: 2px dashed rgb(255 213 150 / 0.35) }
+.album canvas { border-radius: inherit }
+.album [aria-pressed="true"] { box-shadow: 0 0 0 2px #1b2150, 0 0 0 4px #fff }
+
+.tag {
+  position: absolute;
+  inset: auto -5px -5px auto;
+  display: flex;
+  align-items: center;
+  padding: 0 6px;
+  border-radius: 9px;
+  background: #b8352a;
+  color: #fff;
+  font-size: 0.8rem;
+  font-weight: 700;
+}
+
+.tag.matched { background: var(--match); color: #0c2b1c }
+
 /* The workbench */
 
 .bench {

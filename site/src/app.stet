@@ -2,6 +2,7 @@
 import icons { Icon }
 import widgets/dialog
 import widgets/tooltips
+import ./album
 import ./coach
 import ./ending
 import ./layers
@@ -19,6 +20,7 @@ view Page() {
     <main>
       <section class="tent" aria-label="Tent">
         <stage.Stage/>
+        <album.Album/>
       </section>
       <section class="bench" aria-label="Workbench">
         <Tally/>

@@ -67,3 +67,17 @@ fn draw_beam(pen: Pen, flame: Point, glow: F64) {
   colors: List<Str> = ["rgb(255 222 150 / {0.4 * glow})", "rgb(255 222 150 / {0.1 * glow})"]
   fill_fade(pen, flame, Point { x: flame.x, y: top }, colors)
 }
+
+pub const card_size = 64.0
+
+// The middle of the wall in miniature.
+pub fn draw_card(pen: Pen, shadow: Shadow) {
+  shown_width = 420.0
+  wipe(pen)
+  pen.begin_path()
+  pen.rect(0, 0, card_size, card_size)
+  fill(pen, "#ffe2a2")
+  pen.scale(card_size / shown_width, card_size / shown_width)
+  pen.translate(shown_width / 2.0 - wall_center.x, shown_width / 2.0 - wall_center.y)
+  shadow.draw(pen)
+}
