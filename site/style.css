@@ -217,6 +217,20 @@ main {
 
 .advice.news { background: rgb(255 184 77 / 0.18); color: #ffe9c4 }
 
+/* The instructions */
+
+.help { max-width: min(34rem, 100vw - 24px); background: #191f42 }
+.help h2 { outline: none; color: var(--lamplight); font: 600 1.6rem var(--font-heading) }
+.help ol { display: grid; gap: 10px; padding-inline-start: 1.3em }
+.help strong { color: var(--lamplight) }
+
+.legend { display: grid; gap: 6px; margin-top: 8px; padding: 0 }
+.legend li { display: flex; align-items: center; gap: 10px }
+.legend i { flex: none; width: 24px; height: 24px; border: 3px solid #ffe2a2; border-radius: 6px }
+.legend .matched { background: #33203f }
+.legend .spill { background: repeating-linear-gradient(135deg, #f79c80 0 4px, #e4553f 4px 6px) }
+.legend .gap { background: #3f7fe0 }
+
 /* The ending */
 
 .captions {

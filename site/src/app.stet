@@ -5,6 +5,7 @@ import widgets/tooltips
 import ./album
 import ./coach
 import ./ending
+import ./help
 import ./layers
 import ./play
 import ./rules/levels { Level }
@@ -12,10 +13,11 @@ import ./stage
 import ./workbench
 
 view Page() {
-  <div class="camp dark">
+  <div class="camp dark" on.keydown={help.press(event)}>
     <header>
       <h1>"Shadows on the Tent"</h1>
       <Progress/>
+      <div class="extras"><help.Help/></div>
     </header>
     <main>
       <section class="tent" aria-label="Tent">
