@@ -9,6 +9,7 @@ import ./help
 import ./layers
 import ./play
 import ./rules/levels { Level }
+import ./sound
 import ./stage
 import ./workbench
 
@@ -17,7 +18,7 @@ view Page() {
     <header>
       <h1>"Shadows on the Tent"</h1>
       <Progress/>
-      <div class="extras"><help.Help/></div>
+      <div class="extras"><sound.Switch/><help.Help/></div>
     </header>
     <main>
       <section class="tent" aria-label="Tent">

@@ -8,6 +8,7 @@ import ./rules/levels { Level }
 import ./rules/puzzle { Puzzle }
 import ./rules/shape { Cell, Shape }
 import ./saves { Saves, pack }
+import ./sound
 
 live saves = storage.slot("shadows-on-the-tent", Saves {}, on.outside_change: catch_up())
 
@@ -24,6 +25,7 @@ pub live can_undo = @history.can_undo() and not @game.is_over()
 pub live can_redo = @history.can_redo() and not @game.is_over()
 
 pub fn hang_lantern(hook: Hook) {
+  if @game.lantern != hook { sound.clink() }
   @game.hang_lantern(hook)
   finish_move()
 }
@@ -37,6 +39,7 @@ pub fn take_hint() {
 pub fn check() {
   if @game.is_over() { return }
   verdict = @game.check()
+  if verdict == :accepted { sound.fanfare() }
   finish_move(news: advice.about_verdict(verdict, @game))
 }
 
@@ -57,6 +60,7 @@ fn change_model(model: Shape) {
   if model == @game.model { return }
   @history.record(@game.model)
   @game.rework(model)
+  sound.knock(model.count())
   finish_move()
 }
 
@@ -67,6 +71,7 @@ pub fn carve_along_beams(patch_indexes: [Int], is_new_step: Bool) -> Bool {
   for index in patch_indexes { @game.carve_along_beam(index) }
   if @game.model == before { return false }
   if is_new_step { @history.record(before) }
+  sound.knock(@game.model.count())
   finish_move()
   true
 }

@@ -2,7 +2,8 @@
 import browser
 import icons { Icon }
 import extra/gestures
-import ./pictures/bench { Bench }
+import ./motion { glide }
+import ./pictures/bench { Bench, cubes_on_the_way }
 import ./pictures/camera { Cube }
 import ./pictures/drawing { Pen, density }
 import ./play
@@ -15,12 +16,22 @@ type Tool = carve | put_back
 
 var tool = Tool.carve
 
+// The cubes as they're drawn, which shrink and swell to catch up with the model.
+var cubes = List<Cube>()
+
 live picture = Bench {
   side: play.level.side,
   orbit: viewpoint.orbit,
-  cubes: play.game.model.cubes().map(cell => Cube { cell }),
+  cubes: @cubes.filter(cube => cube.cell.is_inside(play.level.side)),
   marked: pointing.cells,
   real: play.game.unveiled(),
+}
+
+task follow_model {
+  restart on play.game.model
+
+  start = @cubes
+  await glide(200ms, share => @cubes = cubes_on_the_way(start, play.game.model, share))
 }
 
 // Shift and the right button swap the tools, to save a trip to the toolbar.

@@ -1,7 +1,7 @@
 // The picture of the player's model, and what lies under the pointer in it.
 import browser
 import ../rules/plane { Point }
-import ../rules/shape { Cell, Shape, Side }
+import ../rules/shape { Cell, Shape, Side, all_cells, max_side }
 import ./camera { Camera, Cube, Orbit, beside }
 import ./cubes { draw_board, draw_cubes, mark_cells }
 import ./drawing { Pen, wipe }
@@ -37,6 +37,17 @@ fn Bench.draw_one_of_pair(self, pen: Pen, across: F64, stack: Shape, other: Shap
   draw_board(pen, camera, @side)
   draw_cubes(pen, camera, stack.cubes().map(cell => Cube { cell }), @side)
   mark_cells(pen, camera, stack.cubes().filter(cell => not other.has(cell)), @side)
+}
+
+// The cubes at some share of the way from these sizes to the model's.
+pub fn cubes_on_the_way(start: [Cube], model: Shape, share: F64) -> List<Cube> {
+  sizes = Map.of(start, cube => (cube.cell, cube.size))
+  all_cells(max_side)
+    .map(cell => {
+      goal = if model.has(cell) { 1.0 } else { 0.0 }
+      Cube { cell, size: goal + ((sizes.get(cell) else 0.0) - goal) * (1.0 - share) }
+    })
+    .filter(cube => cube.size > 0.0)
 }
 
 // The cube that shows at a point, and the empty cell in which a new cube would stick to it.

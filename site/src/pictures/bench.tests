@@ -33,3 +33,10 @@ test "from the lantern's view, the pointer finds the cube that the light strikes
     each((Hook.four, Cell { x: 2, y: 2, z: 0 }), (Hook.seven, Cell { x: 0, y: 0, z: 0 }))
   expect target_at(middle, Shape.solid(3), 3, camera.orbit_at(hook)).cube == first
 }
+
+test "a carved cube shrinks away as a new one swells" {
+  (old_cell, new_cell) = (Cell { x: 0, y: 0, z: 0 }, Cell { x: 1, y: 0, z: 0 })
+  (start, model) = ([Cube { cell: old_cell }], Shape.of([new_cell]))
+  expect cubes_on_the_way(start, model, 0.25).map(cube => cube.size) == [0.75, 0.25]
+  expect cubes_on_the_way(start, model, 1.0) == [Cube { cell: new_cell }]
+}
