@@ -7,12 +7,25 @@
   --font-heading: "Iowan Old Style", "Palatino Linotype", Palatino, Georgia, serif;
   --lamplight: #ffd596;
   --match: #8fe3b4;
-  --panel: rgb(20 25 52 / 0.82);
+  --panel: #161b3a;
   --panel-edge: rgb(170 185 255 / 0.16);
 }
 
+/* The camp is always at night, so the look's grays give way to blues. */
+.camp {
+  --muted: #262c56;
+  --secondary: #2c3362;
+  --accent: #343c72;
+  --background: #141934;
+  --popover: #191f42;
+  --muted-foreground: #aab1d8;
+}
+
 body {
-  background: #0b1029 linear-gradient(#0a0e28, #1b2150 60%, #2b2a55) fixed;
+  background:
+    url(/pines.svg) bottom repeat-x,
+    url(/stars.svg),
+    #0e132f linear-gradient(#0a0e28, #1b2150 55%, #3a3168);
 }
 
 canvas {
@@ -26,12 +39,12 @@ canvas {
 
 .camp {
   display: grid;
-  align-content: start;
-  gap: 8px;
-  max-width: 1280px;
+  align-content: center;
+  gap: 12px;
+  max-width: 1348px;
   min-height: 100dvh;
   margin: auto;
-  padding: 14px 28px 20px;
+  padding: 14px 28px 16px;
   background: none;
 }
 
@@ -43,21 +56,24 @@ canvas {
 }
 
 h1 {
-  margin-inline-end: auto;
+  margin: 0 auto 0 0;
   color: var(--lamplight);
   font-size: 1.9rem;
   font-weight: 600;
   text-shadow: 0 0 24px rgb(255 170 70 / 0.45);
 }
 
-.progress { display: flex; gap: 14px; font-weight: 600 }
+.extras { display: flex; gap: 4px }
+.extras [aria-pressed]:not(:hover) { background: none }
+
+.progress { display: flex; gap: 14px; margin: 0; font-weight: 600 }
 .progress span { display: flex; align-items: center; gap: 5px }
 .progress svg { color: #ffc94d; fill: currentColor }
 .segmented small { font-weight: 400; opacity: 0.8 }
 
 main {
   display: grid;
-  grid-template-columns: minmax(0, 640px) minmax(360px, 540px);
+  grid-template-columns: minmax(0, clamp(420px, 100dvh - 164px, 720px)) minmax(360px, 540px);
   align-items: start;
   justify-content: center;
   gap: 32px;
@@ -65,7 +81,20 @@ main {
 
 /* The tent */
 
-.tent { display: grid; gap: 10px }
+.tent {
+  display: grid;
+  gap: 10px;
+}
+
+/* The glow that the tent throws into the night. */
+.stage::before {
+  content: "";
+  position: absolute;
+  inset: 12% 4% 2%;
+  z-index: -1;
+  border-radius: 30% 30% 0 0;
+  box-shadow: 0 0 90px 30px rgb(255 160 60 / 0.26);
+}
 
 .stage {
   position: relative;
@@ -80,8 +109,9 @@ main {
   color: #fff4dc;
   font-size: max(3cqw, 0.85rem);
   text-align: center;
-  text-wrap: balance;
 }
+
+.invitation p { text-wrap: balance }
 
 .invitation .large {
   margin-bottom: 0.6em;
@@ -167,6 +197,8 @@ main {
 .tally .even dd { color: var(--match) }
 
 #model {
+  max-width: max(340px, (100dvh - 470px) * 1.53);
+  margin: auto;
   background: radial-gradient(closest-side, rgb(255 200 120 / 0.13), transparent);
   cursor: grab;
   touch-action: none;
@@ -174,6 +206,7 @@ main {
 
 .tools, .actions { display: flex; align-items: center; gap: 2px }
 .actions { gap: 8px }
+.tools button:disabled { opacity: 0.45 }
 .end { margin-inline-start: auto }
 
 .layers {
@@ -206,10 +239,13 @@ main {
 .plan button[aria-pressed="true"] { background: hsl(var(--hue) 58% 60%) }
 .plan button.marked { box-shadow: inset 0 0 0 2px #fff }
 
+.coach { display: grid; gap: 10px }
+
 .advice {
   display: grid;
   align-items: center;
   min-height: calc(2lh + 20px);
+  margin: 0;
   padding: 10px 14px;
   border-radius: var(--radius);
   background: rgb(170 185 255 / 0.09);
@@ -219,7 +255,7 @@ main {
 
 /* The instructions */
 
-.help { max-width: min(34rem, 100vw - 24px); background: #191f42 }
+.help { max-width: min(34rem, 100vw - 24px) }
 .help h2 { outline: none; color: var(--lamplight); font: 600 1.6rem var(--font-heading) }
 .help ol { display: grid; gap: 10px; padding-inline-start: 1.3em }
 .help strong { color: var(--lamplight) }
@@ -250,7 +286,8 @@ main {
   text-wrap: balance;
 }
 
-.ending h2 { color: var(--lamplight); font-size: 1.8rem }
+.ending h2 { margin: 0; outline: none; color: var(--lamplight); font: 600 2rem var(--font-heading) }
+.ending p { margin: 0 }
 
 .next { justify-self: center; margin: 6px 0 8px; padding: 12px 26px; font-size: 1.05rem }
 
@@ -263,6 +300,24 @@ main {
 @keyframes pop {
   from { scale: 0; rotate: -90deg }
   70% { scale: 1.3 }
+}
+
+/* On a phone, the tent goes above the workbench. */
+@media (max-width: 820px) {
+  .camp { align-content: start; max-width: 600px; padding: 8px 10px 16px }
+  .camp > header { gap: 4px 10px }
+  h1 { font-size: min(1.6rem, 6.4vw) }
+  .extras { order: 1 }
+  .progress { order: 2; flex: 1 1 30%; gap: 10px; font-size: 0.85rem; white-space: nowrap }
+  header .segmented { order: 3 }
+  header .segmented small { display: none }
+  main { grid-template-columns: minmax(0, 1fr); gap: 12px }
+  .album > * { flex-basis: 42px }
+  .bench { padding: 10px }
+  .tally dd { font-size: 1.15rem }
+  .plan { width: 104px }
+  .coach { position: sticky; bottom: 0; gap: 6px; padding-block: 6px; background: var(--panel) }
+  .advice { min-height: calc(3lh + 12px); padding-block: 6px; font-size: 0.85rem }
 }
 
 @media (prefers-reduced-motion: reduce) {

@@ -14,18 +14,23 @@ fn comparison(game: Game) -> Str {
   "The outlined cubes differ, but no shadow could tell, so your model counts."
 }
 
+fn go_on(event: PointerEvent) {
+  // The second half of a double click on Check mustn't skip the ending.
+  if event.click_count > 1 { return }
+  play.next_tent()
+  Window.scroll_into_view("tent")
+}
+
 pub view Ending() {
   <div class="ending" role="status">
     if play.game.phase == :solved { <Stars count={play.game.stars()}/> }
-    <h2>{headline(play.game)}</h2>
+    <h2 tabindex="-1" autofocus>{headline(play.game)}</h2>
     <p>"{comparison(play.game)} Drag to spin the two together."</p>
     if play.game.stars() is 1 | 2 {
       <p class="muted">"Three stars take {play.level.par} shadows or fewer, and no hint."</p>
     }
   </div>
-
-  // The second half of a double click on Check mustn't skip the ending.
-  <button class="primary next" autofocus on.click={if event.click_count < 2 { play.next_tent() }}>
+  <button class="primary next" on.click={go_on(event)}>
     "Next tent"<Icon name={icons.arrow_right}/>
   </button>
 }

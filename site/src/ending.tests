@@ -63,3 +63,12 @@ test "the stacks spin by themselves at the end" {
   wait(1500ms)
   expect colors_across(tab, 1) != before
 }
+
+test "pressing Enter twice on Check doesn't skip the ending" {
+  set_time_limit(120s)
+  tab = open_game()
+  carve_first_stack(tab)
+  tab.press_in("Check my model", "enter")
+  tab.press("enter")
+  expect tab.is_visible("Next tent")
+}

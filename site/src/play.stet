@@ -20,6 +20,9 @@ var history = undo.History<Shape>.new()
 pub var news: Text? = none
 
 pub live level = @game.puzzle.level
+
+// This changes whenever a different puzzle comes up.
+pub live puzzle_id = (@level, @game.puzzle.number)
 pub live stars = @earlier_stars + @game.stars()
 pub live can_undo = @history.can_undo() and not @game.is_over()
 pub live can_redo = @history.can_redo() and not @game.is_over()

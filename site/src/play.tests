@@ -59,3 +59,24 @@ test "a save that can't be read starts a new game" {
   tab.reload()
   expect summary(tab) == "Tent 1|0 stars|12 cubes|27 cubes|0 par 2"
 }
+
+test "a new tent starts with the carving tool in hand and nothing marked" {
+  tab = open_game()
+  hang(tab, 1)
+  tab.click("Scout 4×4×4")
+  hang(tab, 1)
+  tab.click("Put back")
+  tab.tap(css("#tent"))
+  expect tab.count(css(".plan .marked")) > 0
+  tab.tap("Cub 3×3×3")
+  expect tab.count(css(".plan .marked")) == 0 and tab.attribute("Carve", "aria-pressed") == "true"
+}
+
+test "a late yes doesn't give up a tent that another tab has just begun" {
+  (first, second) = (open_game(), open_game())
+  for tab in [first, second] { tab.click("Give up") }
+  second.click("Show me")
+  second.click("Next tent")
+  first.click("Show me")
+  expect text_of(first, "#number") == "Tent 2" and first.is_visible("Hint")
+}

@@ -1,4 +1,5 @@
 // What the player is pointing at. Each picture marks it, which ties a cube to its shadow.
+import ./play
 import ./rules/shape { Cell }
 
 type Pointed = nothing | cube(Cell) | beam(List<Cell>)
@@ -11,6 +12,13 @@ pub live cells: List<Cell> = match @pointed {
   :nothing => []
   :cube(cell) => [cell]
   :beam(on_the_way) => on_the_way
+}
+
+// A finger never leaves what it touched, so the marks also go when the scene changes.
+task forget {
+  restart on play.game.lantern, play.game.phase, play.puzzle_id
+
+  stop()
 }
 
 pub fn at_cube(cell: Cell?) {

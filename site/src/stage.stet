@@ -30,7 +30,6 @@ live picture = Tent {
 task carry_lantern {
   restart on play.game.lantern
 
-  pointing.stop()
   @glow = 0.0
   start = @pose
   step = start.step_to(play.game.lantern.map(ring.pose_at) else Pose {})

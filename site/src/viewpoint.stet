@@ -18,7 +18,7 @@ pub fn look_from_lantern() { @is_held = false }
 pub live is_at_lantern = not @is_held and play.game.lantern is not none
 
 task let_go {
-  restart on play.game.lantern, play.game.phase, play.level, play.game.puzzle.number
+  restart on play.game.lantern, play.game.phase, play.puzzle_id
 
   @is_held = false
 }

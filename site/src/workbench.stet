@@ -17,7 +17,7 @@ type Tool = carve | put_back
 var tool = Tool.carve
 
 // The cubes as they're drawn, which shrink and swell to catch up with the model.
-var cubes = List<Cube>()
+var cubes = play.game.model.cubes().map(cell => Cube { cell })
 
 live picture = Bench {
   side: play.level.side,
@@ -32,6 +32,12 @@ task follow_model {
 
   start = @cubes
   await glide(200ms, share => @cubes = cubes_on_the_way(start, play.game.model, share))
+}
+
+task start_by_carving {
+  restart on play.puzzle_id
+
+  @tool = :carve
 }
 
 // Shift and the right button swap the tools, to save a trip to the toolbar.

@@ -6,7 +6,8 @@ import ./camera { shortest_turn }
 pub const center = Point { x: 320.0, y: 558.0 }
 
 // Which way the player faces, and where the lantern is. Its `height` is in the picture's units.
-pub data Pose { yaw: F64 = 0.0, bearing: F64 = 0.0, height: F64 = 30.0 }
+// The defaults have it standing on the floor.
+pub data Pose { yaw: F64 = -0.11, bearing: F64 = -0.11, height: F64 = 30.0 }
 pub Pose is vector
 
 // The player stands a little to one side of the lantern, to see past it to the stack.

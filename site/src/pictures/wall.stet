@@ -5,12 +5,11 @@ import ../rules/game { Game }
 import ../rules/hooks { Hook }
 import ../rules/plane { Outline, Point }
 import ../rules/shape
-import ./drawing { Pen, fill, oval, stroke, trace }
+import ./drawing { Pen, fill, fill_fade, oval, stroke, trace }
 
 const shadow_color = "#33203f"
 const spill_color = "#e4553f"
 const gap_color = "#3f7fe0"
-const stripe_count = 240
 const ring_radius = 17.0
 
 // Where the wall is in a picture. The scale is the same for all hooks, so that sizes compare.
@@ -59,26 +58,23 @@ pub fn shadow_from(hook: Hook, game: Game, frame: Frame) -> Shadow {
 }
 
 pub fn Shadow.draw(self, pen: Pen) {
-  draw_region(pen, @dark, [shadow_color])
-  draw_region(pen, @spills, ["#f79c80", "#f79c80", spill_color])
-  draw_region(pen, @gaps, [gap_color])
+  draw_plain(pen, @dark, shadow_color)
+  draw_striped(pen, @spills)
+  draw_plain(pen, @gaps, gap_color)
 }
 
-// Several colors make stripes, which tell a spill from a gap for those who can't go by color.
-fn draw_region(pen: Pen, outlines: [Outline], colors: [Str]) {
-  stripes = pen.create_linear_gradient(100, 60, 540, 500)
-  for i in 0..stripe_count {
-    stripes.add_color_stop(F64(i) / F64(stripe_count), colors[i % colors.size])
-  }
-
+// The stroke keeps a sliver that's thinner than a pixel in sight.
+fn draw_plain(pen: Pen, outlines: [Outline], color: Str) {
   trace(pen, outlines)
-  pen.fill_style = stripes
-  pen.fill()
+  fill(pen, color)
+  stroke(pen, color, 1.0)
+}
 
-  // The stroke keeps a sliver that's thinner than a pixel in sight.
-  pen.stroke_style = stripes
-  pen.line_width = 1
-  pen.stroke()
+// Stripes tell a spill from a gap for those who can't go by color.
+fn draw_striped(pen: Pen, outlines: [Outline]) {
+  draw_plain(pen, outlines, spill_color)
+  colors = List.filled_by(240, i => if i % 3 == 0 { spill_color } else { "#f79c80" })
+  fill_fade(pen, Point { x: 100.0, y: 60.0 }, Point { x: 540.0, y: 500.0 }, colors)
 }
 
 // The last slivers of a mistake are easy to miss, so they get rings round them.

@@ -1,0 +1,26 @@
+import test_tabs { css }
+import ./helpers { hang, open_game }
+
+with test_tabs
+
+test "the largest game fits a phone, with the advice in sight" {
+  set_time_limit(120s)
+  tab = open_game()
+  tab.resize(360, 740)
+  tab.click("Ranger")
+  for number in 1..=8 { hang(tab, number) }
+  expect not tab.overflows_horizontally(css("html"))
+  advice = tab.bounding_box(css(".advice"))
+  expect advice.y + advice.height <= 740.0
+}
+
+test "the whole game fits a laptop's window" {
+  tab = open_game()
+  tab.resize(1366, 720)
+  expect tab.bounding_box(css(".camp")).height <= 720.0
+}
+
+test "random steps never break the page" {
+  set_time_limit(240s)
+  open_game().run_random_steps(60)
+}
