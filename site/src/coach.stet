@@ -4,6 +4,9 @@ import widgets/dialog
 import ./advice
 import ./play
 
+live looks_right = play.game.model.count() == play.level.cube_count
+  and play.game.seen.all(hook => play.game.matches(hook))
+
 action ask_to_give_up() {
   skip if running
 
@@ -29,10 +32,7 @@ pub view Coach() {
       >
         <Icon name={icons.lightbulb}/>"Hint"
       </button>
-      <button
-        class.primary={play.game.model.count() == play.level.cube_count}
-        on.click={play.check()}
-      >
+      <button class.primary={@looks_right} on.click={play.check()}>
         <Icon name={icons.check}/>"Check my model"
       </button>
     </div>

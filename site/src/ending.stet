@@ -25,7 +25,8 @@ pub view Ending() {
   <div class="ending" role="status">
     if play.game.phase == :solved { <Stars count={play.game.stars()}/> }
     <h2 tabindex="-1" autofocus>{headline(play.game)}</h2>
-    <p>"{comparison(play.game)} Drag to spin the two together."</p>
+    <p>{comparison(play.game)}</p>
+    <p class="muted">"Drag to spin the two together. Every hook is free to try now."</p>
     if play.game.stars() is 1 | 2 {
       <p class="muted">"Three stars take {play.level.par} shadows or fewer, and no hint."</p>
     }

@@ -1,5 +1,8 @@
+import json
 import test_tabs { BrowserTab, css, wait }
 import ./helpers { carve_first_stack, hang, open_game, square, text_of }
+import ./rules/puzzle { Puzzle }
+import ./saves { Saves, pack }
 
 with test_tabs
 
@@ -71,4 +74,26 @@ test "pressing Enter twice on Check doesn't skip the ending" {
   tab.press_in("Check my model", "enter")
   tab.press("enter")
   expect tab.is_visible("Next tent")
+}
+
+// Opens the first Ranger tent with all the right cubes in place.
+fn open_nearly_solved() -> BrowserTab {
+  var game = Game(Puzzle(:ranger, 1)), saved = Saves { level: :ranger }
+  game.rework(copy game.puzzle.secret.shape)
+  saved.games["ranger"] = pack(game, 0)
+  tab = open_game()
+  tab.store(:local, "shadows-on-the-tent", json.encode(saved))
+  tab.reload()
+  tab
+}
+
+test "a different stack that throws the same shadows wins too" {
+  set_time_limit(120s)
+  tab = open_nearly_solved()
+  for number in 1..=7 { hang(tab, number) }
+  tab.click(square("222"))
+  tab.click(square("113"))
+  tab.click("Check my model")
+  expect text_of(tab, "h2") == "Solved in 7 shadows!" and stars(tab) == "1 of 3 stars"
+  expect tab.has_text(css(".ending"), "no shadow could tell")
 }

@@ -39,3 +39,13 @@ test "pointing at a cube shows its shadow, and pointing at the wall marks the cu
   tab.hover(css("h1"))
   expect tab.count(css(".plan .marked")) == 0
 }
+
+test "pointing just beside a gap marks the empty cell that would fill it" {
+  tab = open_game()
+  hang(tab, 2)
+  tab.click(square("002"))
+
+  // The gap's left edge is at x = 143.
+  point_in(tab, "#tent", 640.0, 139.0, 420.0)
+  expect tab.attribute(css(".plan .marked"), "aria-label") == "Layer 1, row 3, column 1"
+}

@@ -45,10 +45,19 @@ fn patches_under(event: PointerEvent, reach: F64) -> List<Int> {
   play.game.puzzle.patches_near(tent.frame_of(hook).point_on_wall(in_picture), reach, hook)
 }
 
+fn reach_of(event: PointerEvent) -> F64 {
+  if event.touch { 10.0 } else { 5.0 }
+}
+
 fn point_along_beam(event: PointerEvent) {
   hook = play.game.lantern else return
-  index = patches_under(event, 0.0).first() else return pointing.stop()
-  patch = play.game.puzzle.patches(hook)[index]
+  patches = play.game.puzzle.patches(hook)
+
+  // A sliver of a mistake is too thin to hit, so one that's near will do.
+  candidates = patches_under(event, 0.0) + patches_under(event, reach_of(event))
+  mistake = candidates.first_where(it => play.game.shade_of(patches[it]) is :spill | :gap)
+  index = mistake else candidates.first() else return pointing.stop()
+  patch = patches[index]
 
   // In a gap, it's the empty cells that matter, since one of them needs a cube.
   is_gap = play.game.shade_of(patch) == :gap
@@ -61,7 +70,7 @@ pub view Stage() {
   var has_rub_carved = false
 
   fn rub(event: PointerEvent) {
-    patches = patches_under(event, if event.touch { 10.0 } else { 5.0 })
+    patches = patches_under(event, reach_of(event))
     if play.carve_along_beams(patches, not @has_rub_carved) { @has_rub_carved = true }
     point_along_beam(event)
   }
