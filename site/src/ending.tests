@@ -1,6 +1,6 @@
 import json
 import test_tabs { BrowserTab, css, wait }
-import ./helpers { carve_first_stack, hang, open_game, square, text_of }
+import ./helpers { carve_first_stack, hang, open_game, square, tent_color, text_of }
 import ./rules/puzzle { Puzzle }
 import ./saves { Saves, pack }
 
@@ -96,4 +96,22 @@ test "a different stack that throws the same shadows wins too" {
   tab.click("Check my model")
   expect text_of(tab, "h2") == "Solved in 7 shadows!" and stars(tab) == "1 of 3 stars"
   expect tab.has_text(css(".ending"), "no shadow could tell")
+}
+
+test "the real stack shows only at the end, on its stump and to the right of the model" {
+  set_time_limit(120s)
+  tab = open_game()
+
+  // The bottom layer is green, and the ghost that hides it is purple.
+  hidden = tent_color(tab, 304.0, 527.0)
+  expect hidden.b > hidden.g
+  tab.click("Give up")
+  tab.click("Show me")
+  shown = tent_color(tab, 304.0, 527.0)
+  expect shown.g > shown.b and shown.g > shown.r
+
+  // The solid model fills its top left corner, where the real stack has no cubes.
+  width = tab.bounding_box(css("#model")).width
+  expect tab.color_at(css("#model"), width * 0.14, width * 0.25).r > 100
+  expect tab.color_at(css("#model"), width * 0.64, width * 0.25).r < 70
 }

@@ -80,3 +80,11 @@ test "a late yes doesn't give up a tent that another tab has just begun" {
   first.click("Show me")
   expect text_of(first, "#number") == "Tent 2" and first.is_visible("Hint")
 }
+
+test "the game goes on when the browser has no room to save it" {
+  tab = open_game()
+  tab.set_storage_full(true)
+  hang(tab, 1)
+  tab.click(square("000"))
+  expect summary(tab) == "Tent 1|0 stars|12 cubes|26 cubes|1 par 2"
+}

@@ -113,3 +113,9 @@ test "carving a cube that belongs leaves a blue gap" {
   tab.hover(css("h1"))
   expect is_blue(tent_color(tab, spot.x, spot.y))
 }
+
+test "a double click on a hook costs one shadow, though the ring turns under it" {
+  tab = open_game()
+  tab.double_click("Hook 5, level")
+  expect text_of(tab, ".hook.seen") == "5"
+}

@@ -79,3 +79,10 @@ test "the difference is the area where just one of the two shadows falls" {
   exact = F64(puzzle.difference(model, hook)) / 1000.0
   expect exact.is_near(sampled_difference(model, puzzle.secret.shape, hook), exact * 0.02)
 }
+
+test "a stack is found for each of a long run of tents, and the next one is different" {
+  set_time_limit(120s)
+  level = Level.all[each(0..3)]
+  stacks = List.filled_by(12, number => Puzzle(level, number + 1).secret.shape)
+  for i in 1..stacks.size { expect stacks[i] != stacks[i - 1] }
+}
