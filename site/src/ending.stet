@@ -14,9 +14,7 @@ fn comparison(game: Game) -> Str {
   "The outlined cubes differ, but no shadow could tell, so your model counts."
 }
 
-fn go_on(event: PointerEvent) {
-  // The second half of a double click on Check mustn't skip the ending.
-  if event.click_count > 1 { return }
+fn go_on() {
   play.next_tent()
   Window.scroll_into_view("tent")
 }
@@ -31,7 +29,7 @@ pub view Ending() {
       <p class="muted">"Three stars take {play.level.par} shadows or fewer, and no hint."</p>
     }
   </div>
-  <button class="primary next" on.click={go_on(event)}>
+  <button class="primary next" on.click={go_on()}>
     "Next tent"<Icon name={icons.arrow_right}/>
   </button>
 }

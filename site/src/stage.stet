@@ -119,7 +119,6 @@ fn describe(hook: Hook) -> Str {
 view HookButton(hook: Hook) {
   live place = ring.footing_of(hook, @pose.yaw).at
 
-  // The ring turns after a click, so the second half of a double click could land on another hook.
   <button
     class="hook plain"
     class.seen={play.game.seen.has(hook)}
@@ -127,7 +126,7 @@ view HookButton(hook: Hook) {
     style.top="{@place.y / cloth.height * 100.0}%"
     aria-label="Hook {hook.number()}, {describe(hook)}"
     aria-pressed={play.game.lantern == hook}
-    on.click={if event.click_count < 2 { play.hang_lantern(hook) }}
+    on.click={play.hang_lantern(hook)}
   >
     "{hook.number()}"
   </button>
