@@ -26,3 +26,18 @@ test "the cards come in the order seen, and keep up with the model" {
   tab.click("Shadow from hook 4, not matched")
   expect text_of(tab, ".hook[aria-pressed=true]") == "4" and text_of(tab, "#shadows") == "2 par 2"
 }
+
+test "each card shows its own hook's shadow" {
+  set_time_limit(120s)
+  tab = open_game()
+  for number in [4, 2] { hang(tab, number) }
+
+  // Near the bottom right, the secret shades the wall from hook 2, and not from hook 4.
+  reds = ["first", "last"].map(which => {
+    card = css(".album button:{which}-of-type canvas")
+    width = tab.bounding_box(card).width
+    tab.color_at(card, width * 0.75, width * 0.72).r
+  })
+
+  expect reds[0] > 200 and reds[1] < 70
+}

@@ -1,5 +1,8 @@
 import test_tabs { BrowserTab, TestColor, css, open_tab, wait }
-import ./helpers { first_stack, hang, open_game, point_in, press_and_release, tent_color, text_of }
+import ./helpers {
+  carve_first_stack, square, first_stack, hang, open_game, point_in, press_and_release, tent_color,
+  text_of,
+}
 import ./rules/plane { Point }
 
 with test_tabs
@@ -118,4 +121,20 @@ test "a double click on a hook costs one shadow, though the ring turns under it"
   tab = open_game()
   tab.double_click("Hook 5, level")
   expect text_of(tab, ".hook.seen") == "5"
+}
+
+test "a last sliver gets a ring, and a tap in the ring carves the cube that throws it" {
+  set_time_limit(120s)
+  tab = open_game()
+  hang(tab, 2)
+  carve_first_stack(tab)
+  expect is_dark(tent_color(tab, 412.0, 246.0))
+
+  // This extra cube pokes out of the shadow at (429, 246), and a ring's radius is 17.
+  tab.click(square("120"))
+  point_in(tab, "#tent", 640.0, 20.0, 20.0)
+  expect is_red(tent_color(tab, 412.0, 246.0))
+  point_in(tab, "#tent", 640.0, 429.0, 246.0)
+  press_and_release(tab)
+  expect text_of(tab, "#cubes") == "12 cubes"
 }

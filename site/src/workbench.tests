@@ -1,5 +1,5 @@
 import test_tabs { BrowserTab, css }
-import ./helpers { hang, open_game, point_in, press_and_release, text_of }
+import ./helpers { hang, open_game, point_in, press_and_release, square, text_of }
 
 with test_tabs
 
@@ -60,4 +60,8 @@ test "the model turns to the lantern's view, and comes back to it after a drag" 
   tab.pointer_up()
   tab.click("Lantern's view")
   expect tab.is_disabled("Lantern's view")
+
+  // Hook 4 is high in the northeast, so that corner of the top layer is in the middle.
+  tab.click(css("#model"))
+  expect tab.attribute(square("220"), "aria-pressed") == "false"
 }
