@@ -36,7 +36,7 @@ Shadows aren't compared by pixels. Each hook's light is cut, in whole numbers, i
 **Proved,** for calls that return:
 
 - The hidden stack is one piece, lies inside the block, and has exactly the stated number of cubes.
-- A model is accepted if, and only if, it has that count and stops the same beams as the hidden stack from all eight hooks. So the real stack is always accepted, and a game is never solved with any other kind of model.
+- A model is accepted if, and only if, it has that count and stops the same beams as the hidden stack from all eight hooks. The real stack is always accepted, and a solved game always has an accepted model.
 - The hint picks a hook whose measured difference is the largest, and never one that already matches. It picks none only when all eight match.
 - Rubbing the wall never removes a cube of the hidden stack, and never adds one.
 - While a game is on, the hook that the lantern hangs from has been counted, and no hook is counted twice.
