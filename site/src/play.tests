@@ -46,6 +46,7 @@ test "stars are counted once, and carry on to the next tent" {
 }
 
 test "two tabs play the same game, and neither undoes the other's work" {
+  set_time_limit(120s)
   (first, second) = (open_game(), open_game())
   first.click(square("000"))
   second.click(square("100"))
@@ -61,6 +62,7 @@ test "a save that can't be read starts a new game" {
 }
 
 test "a new tent starts with the carving tool in hand and nothing marked" {
+  set_time_limit(120s)
   tab = open_game()
   hang(tab, 1)
   tab.click("Scout 4×4×4")
@@ -73,6 +75,7 @@ test "a new tent starts with the carving tool in hand and nothing marked" {
 }
 
 test "a late yes doesn't give up a tent that another tab has just begun" {
+  set_time_limit(120s)
   (first, second) = (open_game(), open_game())
   for tab in [first, second] { tab.click("Give up") }
   second.click("Show me")

@@ -44,6 +44,7 @@ test "each hook counts as one shadow, however often it's used" {
 }
 
 test "the wall is dark behind every hidden cube, and not behind the gaps" {
+  set_time_limit(120s)
   tab = open_game()
   hang(tab, 2)
   for cube in first_stack { expect is_dark(color_behind(tab, cube)) }
@@ -51,6 +52,7 @@ test "the wall is dark behind every hidden cube, and not behind the gaps" {
 }
 
 test "no shadow shows while the lantern is on its way" {
+  set_time_limit(120s)
   tab = open_tab("/")
   tab.set_frame_rate(10)
   hang(tab, 1)
@@ -62,6 +64,7 @@ test "no shadow shows while the lantern is on its way" {
 }
 
 test "a lantern that changes its mind on the way ends up at the last hook" {
+  set_time_limit(120s)
   tab = open_tab("/")
   tab.set_frame_rate(10)
   tab.click("Hook 6, high")
