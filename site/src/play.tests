@@ -91,3 +91,28 @@ test "the game goes on when the browser has no room to save it" {
   tab.click(square("000"))
   expect summary(tab) == "Tent 1|0 stars|12 cubes|26 cubes|1 par 2"
 }
+
+// This is written out, since it stands for what's already in players' browsers.
+const earlier_save = `
+  {"level":"scout","games":{
+  "cub":{"number":100,"earlier_stars":250,"seen":["eight","one","five"],"lantern":"one",
+    "has_had_hint":true,"phase":"solved","cubes":[
+    {"x":0,"y":0,"z":0},{"x":1,"y":0,"z":0},{"x":2,"y":0,"z":0},{"x":1,"y":0,"z":1},
+    {"x":2,"y":0,"z":1},{"x":1,"y":0,"z":2},{"x":0,"y":1,"z":0},{"x":1,"y":1,"z":0},
+    {"x":2,"y":1,"z":0},{"x":0,"y":1,"z":1},{"x":1,"y":2,"z":0},{"x":1,"y":2,"z":1}]},
+  "scout":{"number":2,"earlier_stars":1,"seen":["seven","two"],"lantern":"seven",
+    "has_had_hint":false,"phase":"playing","cubes":[{"x":3,"y":1,"z":2}]}}}
+  `
+
+test "a save from an earlier version opens on the same tents, with the same stacks" {
+  set_time_limit(120s)
+  tab = open_game()
+  tab.store(:local, "shadows-on-the-tent", earlier_save)
+  tab.reload()
+  expect summary(tab) == "Tent 2|1 star|26 cubes|1 cube|2 par 3"
+  expect text_of(tab, ".album .tag") == "7|2" and text_of(tab, ".hook[aria-pressed=true]") == "7"
+  expect tab.attribute(square("312"), "aria-pressed") == "true"
+  tab.click("Cub 3×3×3")
+  expect summary(tab) == "Tent 100|252 stars|12 cubes|12 cubes|3 par 2"
+  expect tab.has_text(css(".ending"), "the very same stack")
+}

@@ -1,4 +1,5 @@
 import ./beams { shadow_of_cube }
+import ./known_tents { known_stack, known_tents }
 import ./plane { Point }
 import ./shadows { lit_cells }
 import ./shape { all_cells }
@@ -80,9 +81,29 @@ test "the difference is the area where just one of the two shadows falls" {
   expect exact.is_near(sampled_difference(model, puzzle.secret.shape, hook), exact * 0.02)
 }
 
-test "a stack is found for each of a long run of tents, and the next one is different" {
+test "a tent still hides the stack that players were given" {
   set_time_limit(120s)
-  level = Level.all[each(0..3)]
-  stacks = List.filled_by(12, number => Puzzle(level, number + 1).secret.shape)
+  (level, number, _) = known_tents[each(0..known_tents.size)]
+  expect Puzzle(level, number).secret.shape.cubes() == known_stack(level, number).cubes()
+}
+
+fn fingerprint(stacks: [Shape]) -> u64 {
+  var hash: u64 = 0
+  for cell in stacks.flat_map(stack => stack.cubes()) {
+    hash = hash *% 131 +% u64(cell.x * 25 + cell.y * 5 + cell.z)
+  }
+
+  hash
+}
+
+test "a stack is found for each of a long run of tents, the next is different, and none changes" {
+  set_time_limit(120s)
+  (level, given) = each(
+    (Level.cub, u64(17514817264842916140)),
+    (Level.scout, u64(9306048278468345824)),
+    (Level.ranger, u64(15174717295081593933)),
+  )
+  stacks = List.filled_by(25, number => Puzzle(level, number + 1).secret.shape)
   for i in 1..stacks.size { expect stacks[i] != stacks[i - 1] }
+  expect fingerprint(stacks) == given
 }
