@@ -8,18 +8,42 @@ pub const known_tents: List<(Level, Int, Str)> = [
   (:cub, 1, "000 001 101 201 002 202 111 112 220 121 221 122"),
   (:cub, 2, "100 101 201 102 010 110 011 111 211 120 021 022"),
   (:cub, 100, "000 100 200 101 201 102 010 110 210 011 120 121"),
-  (:scout, 1, "000 200 001 201 301 202 003 103 203 210 011 111 211 "
-    + "311 112 213 220 221 321 123 223 323 230 132 033 133"),
-  (:scout, 2, "201 002 102 202 302 003 203 303 011 012 112 212 113 "
-    + "020 021 121 022 122 222 023 031 032 132 033 133 233"),
-  (:scout, 100, "300 201 002 102 202 003 103 203 310 311 212 312 013 "
-    + "213 313 321 122 222 023 123 323 230 330 331 133 333"),
-  (:ranger, 1, "400 401 202 302 402 103 403 204 404 010 112 212 013 113 213 313 413 214 314 414 020 "
-    + "220 021 121 221 122 322 023 123 323 224 424 130 031 131 032 132 232 133 140 042 043"),
-  (:ranger, 2, "100 300 001 101 201 301 401 002 102 202 302 402 003 103 403 004 404 110 210 310 410 "
-    + "011 111 411 012 212 013 113 213 313 314 120 021 122 222 023 323 423 424 232 333 334"),
-  (:ranger, 100, "000 400 001 201 301 401 002 102 202 402 103 303 403 004 104 304 404 110 310 410 "
-    + "011 211 112 313 413 014 020 120 220 420 221 323 130 131 032 132 332 033 333 334 141 142"),
+  (
+    :scout,
+    1,
+    "000 200 001 201 301 202 003 103 203 210 011 111 211 "
+      + "311 112 213 220 221 321 123 223 323 230 132 033 133",
+  ),
+  (
+    :scout,
+    2,
+    "201 002 102 202 302 003 203 303 011 012 112 212 113 "
+      + "020 021 121 022 122 222 023 031 032 132 033 133 233",
+  ),
+  (
+    :scout,
+    100,
+    "300 201 002 102 202 003 103 203 310 311 212 312 013 "
+      + "213 313 321 122 222 023 123 323 230 330 331 133 333",
+  ),
+  (
+    :ranger,
+    1,
+    "400 401 202 302 402 103 403 204 404 010 112 212 013 113 213 313 413 214 314 414 020 "
+      + "220 021 121 221 122 322 023 123 323 224 424 130 031 131 032 132 232 133 140 042 043",
+  ),
+  (
+    :ranger,
+    2,
+    "100 300 001 101 201 301 401 002 102 202 302 402 003 103 403 004 404 110 210 310 410 "
+      + "011 111 411 012 212 013 113 213 313 314 120 021 122 222 023 323 423 424 232 333 334",
+  ),
+  (
+    :ranger,
+    100,
+    "000 400 001 201 301 401 002 102 202 402 103 303 403 004 104 304 404 110 310 410 "
+      + "011 211 112 313 413 014 020 120 220 420 221 323 130 131 032 132 332 033 333 334 141 142",
+  ),
 ]
 
 pub fn known_stack(level: Level, number: Int) -> Shape {

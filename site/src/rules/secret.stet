@@ -24,12 +24,27 @@ pub fn grow(side: Side, count: Int, edit rng: Rng) -> Secret {
   var secret = Secret { shape, order }
   while secret.order.size < count {
     openings = all_cells(side).filter(cell => secret.has_room_for(cell))
-    chosen = rng.weighted(openings.map(cell => secret.appeal(cell)))
+    chosen = draw_by_weight(openings.map(cell => secret.appeal(cell)), edit rng)
       else panic("a block that isn't full has room beside the stack")
     secret.add(openings[chosen])
   }
 
   secret
+}
+
+// Stet promises that `float` gives the same numbers in every release, and doesn't promise that of
+// its own `weighted`. A saved tent's stack depends on every draw.
+fn draw_by_weight(weights: [F64], edit rng: Rng) -> Int? {
+  claim if result is some(index) { 0 <= index < weights.size }
+
+  target = rng.float() * weights.sum()
+  var total = 0.0
+  for index, weight in weights {
+    total += weight
+    if target < total { return index }
+  }
+
+  none
 }
 
 fn Secret.has_room_for(self, cell: Cell) -> Bool {
