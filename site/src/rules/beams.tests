@@ -1,45 +1,5 @@
 import random
-
-// Where the hooks are, written out in the tent's own directions.
-const lanterns = [
-  (-40.0, 48.0, 96.0),
-  (40.0, 0.0, 96.0),
-  (96.0, -36.0, 40.0),
-  (96.0, 48.0, -40.0),
-  (40.0, 0.0, -96.0),
-  (-40.0, 48.0, -96.0),
-  (-96.0, -36.0, -40.0),
-  (-96.0, 0.0, 40.0),
-]
-
-// A plain ray caster, which shares no geometry with the beams. It lists the cells between the
-// lantern and a point on its wall.
-fn cells_on_ray(hook: Hook, side: Side, point: Point) -> List<Cell> {
-  from = lanterns[Int(hook)]
-  to = match hook.wall {
-    :north => (point.x, point.y, -144.0)
-    :west => (-144.0, point.y, -point.x)
-    :south => (-point.x, point.y, 144.0)
-    :east => (144.0, point.y, point.x)
-  }
-
-  width = 60.0 / F64(side)
-  all_cells(side).filter(cell => {
-    var enters = 0.0, leaves = 1.0
-    for (start, end, step) in [
-      (from.0, to.0, cell.x),
-      (from.1, to.1, cell.y),
-      (from.2, to.2, cell.z),
-    ] {
-      low = (F64(step) * width - 30.0 - start) / (end - start)
-      high = (F64(step + 1) * width - 30.0 - start) / (end - start)
-      enters = max(enters, min(low, high))
-      leaves = min(leaves, max(low, high))
-    }
-
-    enters < leaves
-  })
-}
+import ./rays { cells_on_ray }
 
 test "every beam passes through just the cubes that it lists" {
   side: Side = each(3, 4, 5)

@@ -19,6 +19,9 @@ pub type Puzzle {
     if @secret.shape.has(cell) { cell.is_inside(@level.side) }
   }
   claim @walls.size == Hook.all.size
+  claim every hook: Hook {
+    identical(@walls[Int(hook)], patches_from(hook, @level.side))
+  }
 
 // A level and a number make the same puzzle for everyone.
 pub fn Puzzle.new(level: Level, number: Int) -> Puzzle {
@@ -29,7 +32,11 @@ pub fn Puzzle.new(level: Level, number: Int) -> Puzzle {
   Puzzle { level, number, secret: level.choose_secret(walls, edit rng), walls: Frozen.of(walls) }
 }
 
-pub fn Puzzle.patches(self, hook: Hook) -> [Patch] { @walls[Int(hook)] }
+pub fn Puzzle.patches(self, hook: Hook) -> [Patch] {
+  claim identical(result, patches_from(hook, @level.side))
+
+  @walls[Int(hook)]
+}
 
 // The positions in `patches(hook)` of those within `reach` of a point on the wall.
 pub fn Puzzle.patches_near(self, point: Point, reach: F64, hook: Hook) -> List<Int> {
@@ -43,6 +50,8 @@ pub fn Puzzle.patches_near(self, point: Point, reach: F64, hook: Hook) -> List<I
 
 // The area of wall on which the model's shadow and the secret's disagree.
 pub fn Puzzle.difference(self, model: Shape, hook: Hook) -> Int {
+  claim result == shadows.difference(patches_from(hook, @level.side), model, @secret.shape)
+
   shadows.difference(@patches(hook), model, @secret.shape)
 }
 

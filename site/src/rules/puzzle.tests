@@ -1,6 +1,7 @@
 import ./beams { shadow_of_cube }
 import ./known_tents { known_stack, known_tents }
 import ./plane { Point }
+import ./rays { cells_on_ray }
 import ./shadows { lit_cells }
 import ./shape { all_cells }
 
@@ -79,6 +80,70 @@ test "the difference is the area where just one of the two shadows falls" {
   model = Shape.of(all_cells(3).filter(cell => cell.y == 2))
   exact = F64(puzzle.difference(model, hook)) / 1000.0
   expect exact.is_near(sampled_difference(model, puzzle.secret.shape, hook), exact * 0.02)
+}
+
+test "a puzzle's patches list the cubes in their light's way, and measure each cube's shadow" {
+  set_time_limit(120s)
+  puzzle = Puzzle(Level.all[each(0..3)], 1)
+  side = puzzle.level.side
+  for hook in Hook.all {
+    patches = puzzle.patches(hook)
+    for patch in patches {
+      expect patch.cells == cells_on_ray(hook, side, patch.outline.middle())
+    }
+
+    for cell in all_cells(side) {
+      behind = patches.filter(patch => patch.cells.has(cell))
+
+      // Each patch's area is rounded to a thousandth.
+      expect F64(behind.sum(patch => patch.area))
+        .is_near(shadow_of_cube(cell, side, hook).area() * 1000.0, F64(behind.size))
+    }
+  }
+}
+
+// For each model, the area where it and the stack differ, by casting rays at a grid of points.
+fn differences_by_rays(models: [Shape], stack: Shape, hook: Hook, level: Level) -> List<F64> {
+  var areas = List.filled(models.size, 0.0)
+  for x in -240..240 by 3 {
+    for y in -240..240 by 3 {
+      // Each row and column is shifted, so that an upright or level edge isn't rounded one way.
+      point = Point {
+        x: F64(x) + (F64(y) * 0.618 + 0.1).floor_mod(3.0),
+        y: F64(y) + (F64(x) * 0.414 + 0.1).floor_mod(3.0),
+      }
+
+      cells = cells_on_ray(hook, level.side, point)
+      for i, model in models {
+        if cells.any(it => model.has(it)) != cells.any(it => stack.has(it)) { areas[i] += 9.0 }
+      }
+    }
+  }
+
+  areas
+}
+
+test "at every level, rays find the same differences, and none worse than the hint's" {
+  set_time_limit(120s)
+  level = Level.all[each(0..3)]
+  (puzzle, stack, block) = (Puzzle(level, 1), known_stack(level, 1), all_cells(level.side))
+  models = [
+    Shape.of(block),
+    Shape.empty(),
+    Shape.of(block.filter(cell => cell.y == level.side - 1)),
+    known_stack(level, 2),
+  ]
+  by_hook = Hook.all.map(hook => differences_by_rays(models, stack, hook, level))
+  for i, model in models {
+    for hook in Hook.all {
+      counted = by_hook[Int(hook)][i]
+      expect (F64(puzzle.difference(model, hook)) / 1000.0).is_near(counted, counted * 0.01)
+    }
+
+    // The grid can't tell two hooks apart that differ by a thousandth, as two do on Cub.
+    hinted = puzzle.hint(model) else panic("each of these models is wrong")
+    expect by_hook.all(areas => areas[i] <= by_hook[Int(hinted)][i] * 1.005)
+  }
 }
 
 test "a tent still hides the stack that players were given" {
