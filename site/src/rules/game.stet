@@ -52,6 +52,7 @@ pub fn Game.hang_lantern(edit self, hook: Hook) {
   spec is_charged = not old @is_over() and not (old @seen).has(hook)
   claim @lantern == hook
   claim @seen == if is_charged { old @seen + [hook] } else { old @seen }
+  claim identical(self, Game { ..old self, seen: @seen, lantern: @lantern })
 
   if not @is_over() and not @seen.has(hook) { @seen.push(hook) }
   @lantern = hook
@@ -84,6 +85,15 @@ pub fn Game.carve_along_beam(edit self, patch_index: Int) {
 pub fn Game.take_hint(edit self) -> Hook? {
   claim if not old @is_over() { result == @puzzle.hint(@model) and @has_had_hint }
   claim if result is some(hook) { @lantern == hook }
+  claim if old @is_over() { result is none and identical(self, old self) }
+
+  // It costs the shadow that it shows, if that's a new one, and nothing else.
+  claim match result {
+    some(hook) => @seen == if (old @seen).has(hook) { old @seen } else { old @seen + [hook] }
+    none => @seen == old @seen and @lantern == old @lantern
+  }
+
+  claim identical(@puzzle, old @puzzle) and @model == old @model and @phase == old @phase
 
   if @is_over() { return none }
   @count_hint()
@@ -102,12 +112,23 @@ pub fn Game.check(edit self) -> Verdict {
   require not @is_over()
   claim (result == :accepted) == @puzzle.accepts(@model)
   claim (result == :accepted) == (@phase == :solved)
-  claim @model == old @model
+  claim (result == :wrong_count) == (@model.count() != @puzzle.level.cube_count)
+  claim identical(self, Game { ..old self, seen: @seen, lantern: @lantern, phase: @phase })
+  claim @phase != :given_up
+  claim if result is :accepted | :wrong_count { @lantern == old @lantern }
   claim if result is :wrong_at_seen_hook(hook) | :wrong_at_new_hook(hook) {
     @lantern == hook and not @puzzle.is_matched(@model, hook)
   }
 
   claim @seen == if result is :wrong_at_new_hook(hook) { old @seen + [hook] } else { old @seen }
+  claim if result is :wrong_at_seen_hook(hook) { (old @seen).has(hook) }
+
+  // The player pays only if no shadow that they had would do, and then gets the worst there is.
+  claim if result is :wrong_at_new_hook(shown) {
+    (every hook in old @seen { @puzzle.is_matched(@model, hook) }) and every hook: Hook {
+      @puzzle.difference(@model, hook) <= @puzzle.difference(@model, shown)
+    }
+  }
 
   if @model.count() != @puzzle.level.cube_count { return :wrong_count }
   if @seen.first_where(hook => not @matches(hook)) is some(hook) {

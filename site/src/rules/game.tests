@@ -59,3 +59,13 @@ test "a model can't reach outside its block" {
   game.rework(Shape.solid(5))
   expect game.model == Shape.solid(3)
 }
+
+test "a check goes back to a seen hook that shows the mistake, though a new one would show more" {
+  var game = first_game()
+  game.rework(near_miss(game))
+  worst = game.puzzle.hint(game.model) else panic("the model is wrong")
+  milder = Hook.all.first_where(hook => hook != worst and not game.matches(hook))
+    else panic("the mistake shows from several hooks")
+  game.hang_lantern(milder)
+  expect game.check() == :wrong_at_seen_hook(milder) and game.seen == [milder]
+}
