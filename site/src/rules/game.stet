@@ -27,6 +27,10 @@ pub type Game {
   }
 
 pub fn Game.new(take puzzle: Puzzle) -> Game {
+  claim identical(result.puzzle, puzzle) and result.phase == :playing
+  claim result.seen.is_empty() and result.lantern is none and not result.has_had_hint
+  claim every cell: Cell { result.model.has(cell) == cell.is_inside(puzzle.level.side) }
+
   Game { model: Shape.solid(puzzle.level.side), puzzle }
 }
 
@@ -61,6 +65,10 @@ pub fn Game.hang_lantern(edit self, hook: Hook) {
 // Replaces the model with as much of this one as lies in the block.
 pub fn Game.rework(edit self, model: Shape) {
   claim if old @is_over() { identical(self, old self) }
+  claim identical(self, Game { ..old self, model: @model })
+  claim @is_over() or every cell: Cell {
+    @model.has(cell) == (model.has(cell) and cell.is_inside(@puzzle.level.side))
+  }
 
   if @is_over() { return }
   @model = Shape.of(all_cells(@puzzle.level.side).filter(cell => model.has(cell)))
@@ -73,6 +81,18 @@ pub fn Game.carve_along_beam(edit self, patch_index: Int) {
   claim every cell: Cell {
     @model.has(cell) == (old @model).has(cell)
       or not (@model.has(cell) or @puzzle.secret.shape.has(cell))
+  }
+
+  claim identical(self, Game { ..old self, model: @model })
+  claim if @is_over() or @lantern is none { identical(self, old self) }
+
+  // It takes all the cubes in a beam that reaches the wall, and no others.
+  claim if not @is_over() and @lantern is some(hook) {
+    beam = @puzzle.patches(hook)[patch_index]
+    every cell: Cell {
+      is_lit = beam.cells.has(cell) and not beam.is_shaded_by(@puzzle.secret.shape)
+      @model.has(cell) == ((old @model).has(cell) and not is_lit)
+    }
   }
 
   hook = @lantern else return
@@ -103,6 +123,8 @@ pub fn Game.take_hint(edit self) -> Hook? {
 }
 
 pub fn Game.count_hint(edit self) {
+  claim identical(self, Game { ..old self, has_had_hint: old @has_had_hint or not @is_over() })
+
   if not @is_over() { @has_had_hint = true }
 }
 
@@ -146,11 +168,16 @@ pub fn Game.check(edit self) -> Verdict {
 }
 
 pub fn Game.give_up(edit self) {
+  claim @phase == if old @is_over() { old @phase } else { :given_up }
+  claim identical(self, Game { ..old self, phase: @phase })
+
   if not @is_over() { @phase = :given_up }
 }
 
 pub fn Game.stars(self) -> Int {
   claim 0 <= result <= 3 and (result > 0) == (@phase == :solved)
+  claim (result == 3) == (result > 0 and @seen.size <= @puzzle.level.par and not @has_had_hint)
+  claim (result == 1) == (result > 0 and @seen.size > @puzzle.level.par + 2)
 
   if @phase != :solved { return 0 }
   over_par = @seen.size - @puzzle.level.par

@@ -27,6 +27,7 @@ fn Cell.index(self) -> Int { (@y * max_side + @z) * max_side + @x }
 // Every cell of the block, from the bottom layer up.
 pub fn all_cells(side: Side) -> List<Cell> {
   claim every cell in result { cell.is_inside(side) }
+  claim every cell: Cell { result.has(cell) == cell.is_inside(side) }
 
   var cells = List<Cell>()
   for y in 0..side {
@@ -63,7 +64,11 @@ pub fn Shape.has(self, cell: Cell) -> Bool { @filled[cell.index()] }
 
 pub fn Shape.count(self) -> Int { @filled.count(is_filled => is_filled) }
 
-pub fn Shape.cubes(self) -> List<Cell> { all_cells(max_side).filter(cell => @has(cell)) }
+pub fn Shape.cubes(self) -> List<Cell> {
+  claim every cell: Cell { result.has(cell) == @has(cell) }
+
+  all_cells(max_side).filter(cell => @has(cell))
+}
 
 pub fn Shape.set(edit self, cell: Cell, is_filled: Bool) {
   claim @has(cell) == is_filled
