@@ -4,12 +4,13 @@ import ./rules/hooks { Hook }
 
 pub fn advice(game: Game) -> Text {
   hook = game.lantern else return "Pick any hook to begin. The fewer shadows you need, the better."
-  if game.shows(:spill, hook) {
+  shades = game.shades(hook)
+  if shades.has(:spill) {
     return "Red stripes are where your model blocks light that should get through. "
       + "Rub them off the wall, or tap cubes to carve them."
   }
 
-  if game.shows(:gap, hook) {
+  if shades.has(:gap) {
     return "Blue is shadow that your model is missing. Point at it to see where a cube could go back."
   }
 
@@ -37,7 +38,7 @@ fn advice_on_count(game: Game) -> Text {
   "Your shadows match, but you have {miscount(game)}. {next_step}"
 }
 
-fn surplus(game: Game) -> Int { game.model.count() - game.puzzle.level.cube_count }
+fn surplus(game: Game) -> Int { game.model.count() - game.level().cube_count }
 
 fn miscount(game: Game) -> Text {
   cubes = surplus(game).abs().with_noun("cube", "cubes")

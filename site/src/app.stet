@@ -44,7 +44,7 @@ view Page() {
 
 view Progress() {
   <p class="progress">
-    <span id="number">"Tent {play.game.puzzle.number}"</span>
+    <span id="number">"Tent {play.game.number()}"</span>
     <span id="stars"><Icon name={icons.star}/>{play.stars.with_noun("star", "stars")}</span>
   </p>
   <div class="segmented" role="group" aria-label="Level">

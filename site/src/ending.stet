@@ -9,7 +9,7 @@ fn headline(game: Game) -> Text {
 }
 
 fn comparison(game: Game) -> Str {
-  if game.model == game.puzzle.secret.shape { return "Your model is the very same stack." }
+  if game.unveiled() == game.model { return "Your model is the very same stack." }
   if game.phase == :given_up { return "The outlined cubes are the ones that differ." }
   "The outlined cubes differ, but no shadow could tell, so your model counts."
 }

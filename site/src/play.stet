@@ -5,7 +5,6 @@ import ./advice
 import ./rules/game { Game }
 import ./rules/hooks { Hook }
 import ./rules/levels { Level }
-import ./rules/puzzle { Puzzle }
 import ./rules/shape { Cell, Shape }
 import ./saves { Saves, pack }
 import ./sound
@@ -19,10 +18,10 @@ var history = undo.History<Shape>.new()
 // The answer to a hint or a check, which stands until the next move.
 pub var news: Text? = none
 
-pub live level = @game.puzzle.level
+pub live level = @game.level()
 
 // This changes whenever a different puzzle comes up.
-pub live puzzle_id = (@level, @game.puzzle.number)
+pub live puzzle_id = (@level, @game.number())
 pub live stars = @earlier_stars + @game.stars()
 pub live can_undo = @history.can_undo() and not @game.is_over()
 pub live can_redo = @history.can_redo() and not @game.is_over()
@@ -100,7 +99,7 @@ pub fn choose_level(level: Level) {
 pub fn next_tent() {
   if not @game.is_over() { return }
   @earlier_stars = @stars
-  @game = Game(Puzzle(@level, @game.puzzle.number + 1))
+  @game = Game(@level, @game.number() + 1)
   @history.clear()
   finish_move()
 }

@@ -3,7 +3,6 @@ import json { Json }
 import ./rules/game { Game, Phase }
 import ./rules/hooks { Hook }
 import ./rules/levels { Level }
-import ./rules/puzzle { Puzzle }
 import ./rules/shape { Cell, Shape }
 
 pub data SavedGame {
@@ -24,7 +23,7 @@ pub Saves is Json
 
 pub fn pack(game: Game, earlier_stars: Int) -> SavedGame {
   SavedGame {
-    number: game.puzzle.number,
+    number: game.number(),
     earlier_stars,
     cubes: game.model.cubes(),
     seen: game.seen,
@@ -40,8 +39,8 @@ pub fn Saves.earlier_stars(self, level: Level) -> Int {
 
 // A saved game is played again by the rules, so a damaged one can't pass for solved.
 pub fn Saves.resume(self, level: Level) -> Game {
-  saved = @games.get(level.name) else return Game(Puzzle(level, 1))
-  var game = Game(Puzzle(level, saved.number))
+  saved = @games.get(level.name) else return Game(level, 1)
+  var game = Game(level, saved.number)
   for hook in saved.seen { game.hang_lantern(hook) }
   game.rework(Shape.of(saved.cubes))
   if saved.has_had_hint { game.count_hint() }

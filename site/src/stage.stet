@@ -42,7 +42,7 @@ fn patches_under(event: PointerEvent, reach: F64) -> List<Int> {
   hook = play.game.lantern else return []
   if @glow == 0.0 { return [] }
   in_picture = Point { x: event.x, y: event.y } * (cloth.width / event.width)
-  play.game.puzzle.patches_near(tent.frame_of(hook).point_on_wall(in_picture), reach, hook)
+  play.game.patches_near(tent.frame_of(hook).point_on_wall(in_picture), reach, hook)
 }
 
 fn reach_of(event: PointerEvent) -> F64 {
@@ -51,16 +51,16 @@ fn reach_of(event: PointerEvent) -> F64 {
 
 fn point_along_beam(event: PointerEvent) {
   hook = play.game.lantern else return
-  patches = play.game.puzzle.patches(hook)
+  shades = play.game.shades(hook)
 
   // A sliver of a mistake is too thin to hit, so one that's near will do.
   candidates = patches_under(event, 0.0) + patches_under(event, reach_of(event))
-  mistake = candidates.first_where(it => play.game.shade_of(patches[it]) is :spill | :gap)
+  mistake = candidates.first_where(it => shades[it] is :spill | :gap)
   index = mistake else candidates.first() else return pointing.stop()
-  patch = patches[index]
+  patch = play.game.patches(hook)[index]
 
   // In a gap, it's the empty cells that matter, since one of them needs a cube.
-  is_gap = play.game.shade_of(patch) == :gap
+  is_gap = shades[index] == :gap
   pointing.along_beam(patch.cells.filter(cell => is_gap or play.game.model.has(cell)))
 }
 

@@ -46,10 +46,10 @@ pub data Shadow { dark: List<Outline> = [], spills: List<Outline> = [], gaps: Li
 
 pub fn shadow_from(hook: Hook, game: Game, frame: Frame) -> Shadow {
   var shadow = Shadow {}
-  for patch in game.puzzle.patches(hook) {
-    shade = game.shade_of(patch)
+  patches = game.patches(hook)
+  for index, shade in game.shades(hook) {
     if shade == :lit { continue }
-    outline = frame.place_outline(patch.outline)
+    outline = frame.place_outline(patches[index].outline)
     if shade == :spill { shadow.spills.push(outline) } else { shadow.dark.push(outline) }
     if shade == :gap { shadow.gaps.push(outline) }
   }

@@ -1,5 +1,7 @@
 // One attempt at a puzzle: the model so far, the shadows that have been seen, and how it ended.
 import ./hooks { Hook }
+import ./levels { Level }
+import ./plane { Point }
 import ./puzzle { Puzzle }
 import ./shadows { Patch, Shade, shade }
 import ./shape { Cell, Shape, all_cells }
@@ -9,7 +11,8 @@ pub type Phase = playing | solved | given_up
 pub type Verdict = accepted | wrong_count | wrong_at_seen_hook(Hook) | wrong_at_new_hook(Hook)
 
 pub type Game {
-  pub readonly puzzle: Puzzle,
+  // This is private, so that the page learns of the hidden stack only by the methods below.
+  puzzle: Puzzle,
   pub readonly model: Shape,
   pub readonly seen: List<Hook> = [],
   pub readonly lantern: Hook? = none,
@@ -26,29 +29,51 @@ pub type Game {
     every earlier in 0..later { @seen[earlier] != @seen[later] }
   }
 
-pub fn Game.new(take puzzle: Puzzle) -> Game {
-  claim identical(result.puzzle, puzzle) and result.phase == :playing
+pub fn Game.new(level: Level, number: Int) -> Game {
+  claim result.level() == level and result.number() == number and result.phase == :playing
   claim result.seen.is_empty() and result.lantern is none and not result.has_had_hint
-  claim every cell: Cell { result.model.has(cell) == cell.is_inside(puzzle.level.side) }
+  claim every cell: Cell { result.model.has(cell) == cell.is_inside(level.side) }
 
-  Game { model: Shape.solid(puzzle.level.side), puzzle }
+  Game { model: Shape.solid(level.side), puzzle: Puzzle(level, number) }
 }
+
+pub fn Game.level(self) -> Level { @puzzle.level }
+
+pub fn Game.number(self) -> Int { @puzzle.number }
 
 pub fn Game.is_over(self) -> Bool { @phase != :playing }
 
 // The hidden stack, once the player may see it.
 pub fn Game.unveiled(self) -> Shape? {
+  claim (result is none) == (@phase == :playing)
+
   if @is_over() { @puzzle.secret.shape } else { none }
 }
 
-pub fn Game.shade_of(self, patch: Patch) -> Shade {
-  shade(patch.is_shaded_by(@model), patch.is_shaded_by(@puzzle.secret.shape))
+// The patches of wall are the same for every stack of a level, so they give nothing away.
+pub fn Game.patches(self, hook: Hook) -> [Patch] { @puzzle.patches(hook) }
+
+pub fn Game.patches_near(self, point: Point, reach: F64, hook: Hook) -> List<Int> {
+  @puzzle.patches_near(point, reach, hook)
 }
 
-pub fn Game.matches(self, hook: Hook) -> Bool { @puzzle.difference(@model, hook) == 0 }
+fn Game.may_show(self, hook: Hook) -> Bool { @is_over() or @seen.has(hook) }
 
-pub fn Game.shows(self, wanted: Shade, hook: Hook) -> Bool {
-  @puzzle.patches(hook).any(patch => @shade_of(patch) == wanted)
+// The shade of each of a hook's patches. The list is empty until that shadow has been counted.
+pub fn Game.shades(self, hook: Hook) -> List<Shade> {
+  claim if @may_show(hook) { result.size == @patches(hook).size }
+
+  if not @may_show(hook) { return [] }
+  @patches(hook).map(patch => {
+    shade(patch.is_shaded_by(@model), patch.is_shaded_by(@puzzle.secret.shape))
+  })
+}
+
+// Whether the model can be seen to match from this hook.
+pub fn Game.matches(self, hook: Hook) -> Bool {
+  claim result == (@may_show(hook) and @puzzle.is_matched(@model, hook))
+
+  @may_show(hook) and @puzzle.difference(@model, hook) == 0
 }
 
 // Once the game is over, the lantern can go anywhere without changing the score.

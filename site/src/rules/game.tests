@@ -1,4 +1,4 @@
-fn first_game() -> Game { Game(Puzzle(:cub, 1)) }
+fn first_game() -> Game { Game(:cub, 1) }
 
 // The secret with one cube moved, so that the count is right and the shadows aren't.
 fn near_miss(game: Game) -> Shape {
@@ -64,8 +64,19 @@ test "a check goes back to a seen hook that shows the mistake, though a new one 
   var game = first_game()
   game.rework(near_miss(game))
   worst = game.puzzle.hint(game.model) else panic("the model is wrong")
-  milder = Hook.all.first_where(hook => hook != worst and not game.matches(hook))
-    else panic("the mistake shows from several hooks")
+  milder = Hook.all.first_where(
+    hook => hook != worst and game.puzzle.difference(game.model, hook) > 0
+  ) else panic("the mistake shows from several hooks")
   game.hang_lantern(milder)
   expect game.check() == :wrong_at_seen_hook(milder) and game.seen == [milder]
+}
+
+test "a game shows a shadow only once it has been counted, or the game is over" {
+  var game = first_game()
+  game.rework(copy game.puzzle.secret.shape)
+  game.hang_lantern(:three)
+  expect Hook.all.filter(hook => game.matches(hook)) == [:three]
+  expect Hook.all.filter(hook => not game.shades(hook).is_empty()) == [:three]
+  game.give_up()
+  expect Hook.all.all(hook => game.matches(hook) and game.shades(hook).has(:matched))
 }

@@ -14,7 +14,7 @@ pub table Level | title: Str | side: Side | cube_count: Int | par: Int | doubts:
 
 // Many stacks give themselves away in one shadow, so this grows them until one suits the level.
 // `walls` has the patches for each hook.
-pub fn Level.choose_secret(self, walls: [List<Patch>], edit rng: Rng) -> Secret {
+internal fn Level.choose_secret(self, walls: [List<Patch>], edit rng: Rng) -> Secret {
   claim result.shape.count() == @cube_count
   claim every cell: Cell {
     if result.shape.has(cell) { cell.is_inside(@side) }

@@ -23,8 +23,9 @@ pub type Puzzle {
     identical(@walls[Int(hook)], patches_from(hook, @level.side))
   }
 
-// A level and a number make the same puzzle for everyone.
-pub fn Puzzle.new(level: Level, number: Int) -> Puzzle {
+// A level and a number make the same puzzle for everyone. The page can't call this, since it
+// could then read the stack.
+internal fn Puzzle.new(level: Level, number: Int) -> Puzzle {
   claim result.level == level and result.number == number
 
   var rng = random.stream(number, Int(level))

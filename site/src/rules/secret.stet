@@ -11,7 +11,7 @@ pub type Secret { pub readonly shape: Shape, order: List<Cell> }
     any earlier in 0..later { @order[later].touches(@order[earlier]) }
   }
 
-pub fn grow(side: Side, count: Int, edit rng: Rng) -> Secret {
+internal fn grow(side: Side, count: Int, edit rng: Rng) -> Secret {
   require 1 <= count <= side * side * side
   claim result.shape.count() == count
   claim every cell: Cell {
