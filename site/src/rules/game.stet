@@ -6,6 +6,8 @@ import ./puzzle { Puzzle }
 import ./shadows { Patch, Shade, shade }
 import ./shape { Cell, Shape, all_cells }
 
+part secrecy
+
 pub type Phase = playing | solved | given_up
 
 pub type Verdict = accepted | wrong_count | wrong_at_seen_hook(Hook) | wrong_at_new_hook(Hook)

@@ -77,3 +77,14 @@ pub fn Shape.set(edit self, cell: Cell, is_filled: Bool) {
 
   @filled[cell.index()] = is_filled
 }
+
+pub proof fn is_just_its_cubes(a: Shape, b: Shape) {
+  require every cell: Cell { a.has(cell) == b.has(cell) }
+
+  claim identical(a, b)
+
+  prove every i in 0..capacity { a.filled[i] == b.filled[i] } by {
+    cell = Cell { x: i % max_side, y: i / (max_side * max_side), z: i / max_side % max_side }
+    prove cell.index() == i and a.has(cell) == b.has(cell)
+  }
+}
