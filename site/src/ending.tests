@@ -1,9 +1,7 @@
-import json
 import test_tabs { BrowserTab, css, wait }
-import ./helpers { carve_first_stack, hang, open_game, square, tent_color, text_of }
+import ./helpers { carve_first_stack, hang, open_game, open_saved, square, tent_color, text_of }
 import ./rules/game { Game }
 import ./rules/known_tents { known_stack }
-import ./saves { Saves, pack }
 
 with test_tabs
 
@@ -79,13 +77,9 @@ test "pressing Enter twice on Check doesn't skip the ending" {
 
 // Opens the first Ranger tent with all the right cubes in place.
 fn open_nearly_solved() -> BrowserTab {
-  var game = Game(:ranger, 1), saved = Saves { level: :ranger }
+  var game = Game(:ranger, 1)
   game.rework(known_stack(:ranger, 1))
-  saved.games["ranger"] = pack(game, 0)
-  tab = open_game()
-  tab.store(:local, "shadows-on-the-tent", json.encode(saved))
-  tab.reload()
-  tab
+  open_saved(game)
 }
 
 test "a different stack that throws the same shadows wins too" {

@@ -1,10 +1,24 @@
 // Steps and questions that the page tests share.
+import json
 import test_tabs { BrowserTab, TestColor, css, open_blank_tab }
+import ./rules/game { Game }
+import ./saves { Saves, pack }
 
 // Opens the page without its animations, which are slow to run in a test.
 pub fn open_game() -> BrowserTab {
   tab = open_blank_tab()
   tab.set_reduced_motion(true)
+  tab.visit("/")
+  tab
+}
+
+// Opens the page in a browser that has saved this game.
+pub fn open_saved(game: Game, browser: Str = "tab") -> BrowserTab {
+  var saves = Saves { level: game.level() }
+  saves.games[game.level().name] = pack(game, 0)
+  tab = open_blank_tab(browser: browser)
+  tab.set_reduced_motion(true)
+  tab.store(:local, "shadows-on-the-tent", json.encode(saves))
   tab.visit("/")
   tab
 }
