@@ -42,6 +42,11 @@ pub fn tent_color(tab: BrowserTab, x: F64, y: F64) -> TestColor {
   tab.color_at(css("#tent"), x * scale, y * scale)
 }
 
+pub fn is_dark(color: TestColor) -> Bool { color.r < 60 and color.g < 40 and color.b < 70 }
+pub fn is_red(color: TestColor) -> Bool { color.r > 220 and color.g < 160 }
+pub fn is_blue(color: TestColor) -> Bool { color.r < 70 and color.b > 210 }
+pub fn is_lit(color: TestColor) -> Bool { color.r > 220 and color.g > 180 }
+
 pub fn hang(tab: BrowserTab, number: Int) { tab.click(css(".hook", text: "{number}")) }
 
 // The stack in the first Cub tent, as x, y and z.

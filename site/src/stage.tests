@@ -1,16 +1,11 @@
 import test_tabs { BrowserTab, TestColor, css, open_tab, wait }
 import ./helpers {
-  carve_first_stack, square, first_stack, hang, open_game, point_in, press_and_release, tent_color,
+  carve_first_stack, square, first_stack, hang, is_blue, is_dark, is_lit, is_red, open_game, point_in, press_and_release, tent_color,
   text_of,
 }
 import ./rules/plane { Point }
 
 with test_tabs
-
-fn is_dark(color: TestColor) -> Bool { color.r < 60 and color.g < 40 and color.b < 70 }
-fn is_red(color: TestColor) -> Bool { color.r > 220 and color.g < 160 }
-fn is_blue(color: TestColor) -> Bool { color.r < 70 and color.b > 210 }
-fn is_lit(color: TestColor) -> Bool { color.r > 220 and color.g > 180 }
 
 // Where hook 2 throws a point of the tent, worked out by similar triangles. The lantern is at
 // (40, 0, 96), the wall is 240 from it, and the block's shadow is centered on x = -96.8.
