@@ -3,8 +3,8 @@ import math { tau }
 import random
 import test_tabs { BrowserTab, TestColor, css }
 import ./helpers {
-  hang, is_blue, is_dark, is_lit, is_red, open_saved, point_in, press_and_release, square,
-  tent_color, text_of,
+  hang, is_blue, is_dark, is_lit, is_red, open_game, open_saved, point_in, press_and_release,
+  square, tent_color, text_of,
 }
 import ./rules/game { Game }
 import ./rules/hooks { Hook }
@@ -12,6 +12,7 @@ import ./rules/known_tents { known_stack, name_of }
 import ./rules/levels { Level }
 import ./rules/plane { Point }
 import ./rules/rays { cells_on_ray, middle_of_block_shadow }
+import ./rules/shadows { patches_from }
 import ./rules/shape { Cell, Shape, all_cells }
 
 with test_tabs
@@ -19,6 +20,11 @@ with test_tabs
 // The picture has the block's shadow centered on (320, 276), at 1.5 units to each of the wall's.
 fn on_wall(spot: Point, hook: Hook) -> Point {
   middle_of_block_shadow(hook) + Point { x: spot.x - 320.0, y: 276.0 - spot.y } / 1.5
+}
+
+fn in_picture(point: Point, hook: Hook) -> Point {
+  offset = (point - middle_of_block_shadow(hook)) * 1.5
+  Point { x: 320.0 + offset.x, y: 276.0 - offset.y }
 }
 
 fn cells_at(spot: Point, hook: Hook, level: Level) -> List<Cell> {
@@ -124,4 +130,53 @@ test "a tap on the red carves the cubes in that light's way, and only spare cube
     expect carved.all(cell => nearby.has(cell) and not stack.has(cell))
     tab.click("Undo")
   }
+}
+
+// Drags over the red until none is left. `carved` gains the cubes that must have gone by then.
+fn rub_wall_clean(tab: BrowserTab, hook: Hook, level: Level, edit carved: Set<Cell>) {
+  stack = known_stack(level, 1)
+  point_in(tab, "#tent", 640.0, 100.0, 300.0)
+  tab.pointer_down()
+
+  // The patches only say where to look, since some slivers would slip through any grid.
+  for patch in patches_from(hook, level.side) {
+    spot = in_picture(patch.outline.middle(), hook)
+    cells = cells_at(spot, hook, level)
+    if cells.any(cell => stack.has(cell)) or cells.all(cell => carved.has(cell)) { continue }
+    point_in(tab, "#tent", 640.0, spot.x, spot.y)
+    for cell in cells { carved.add(cell) }
+  }
+
+  tab.pointer_up()
+}
+
+test "each level can be won at par from the solid block, by rubbing the wall" {
+  set_time_limit(240s)
+
+  // No shadow tells that Ranger's last two spare cubes must go.
+  (level, hooks, to_reason_out) = each<(Level, List<Hook>, List<Str>)>(
+    (:cub, [:six, :eight], []),
+    (:scout, [:one, :three, :four], []),
+    (:ranger, [:two, :five, :seven, :eight], ["222", "223"]),
+  )
+  tab = open_game()
+  tab.click(css("[aria-label=Level] button", showing: level.title))
+  expect carved_cells(tab, level).is_empty()
+  var carved = Set<Cell>()
+  for hook in hooks {
+    hang(tab, hook.number())
+    expect text_of(tab, ".advice").starts_with("Red stripes")
+    rub_wall_clean(tab, hook, level, edit carved)
+    expect tab.is_visible("Shadow from hook {hook.number()}, matched")
+  }
+
+  expect text_of(tab, "#cubes") == "{level.cube_count + to_reason_out.size} cubes"
+  for cube in to_reason_out { tab.click(square(cube)) }
+  stack = known_stack(level, 1)
+  expect carved_cells(tab, level) == all_cells(level.side).filter(cell => not stack.has(cell))
+  tab.click("Check my model")
+  expect text_of(tab, "h2, #stars") == "3 stars|Solved in {hooks.size} shadows!"
+  expect tab.has_text(css(".ending"), "the very same stack")
+  tab.click("Next tent")
+  expect text_of(tab, "#number, #stars") == "Tent 2|3 stars" and carved_cells(tab, level).is_empty()
 }
