@@ -15,7 +15,7 @@ pub fn open_game() -> BrowserTab {
 // Opens the page in a browser that has saved this game.
 pub fn open_saved(game: Game, browser: Str = "tab") -> BrowserTab {
   var saves = Saves { level: game.level() }
-  saves.games[game.level().name] = pack(game, 0)
+  saves.games[game.level().name] = pack(game)
   tab = open_blank_tab(browser: browser)
   tab.set_reduced_motion(true)
   tab.store(:local, "shadows-on-the-tent", json.encode(saves))

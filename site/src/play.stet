@@ -2,7 +2,6 @@
 import storage
 import extra/undo
 import ./advice
-import ./rules/game { Game }
 import ./rules/hooks { Hook }
 import ./rules/levels { Level }
 import ./rules/shape { Cell, Shape }
@@ -12,7 +11,6 @@ import ./sound
 live saves = storage.slot("shadows-on-the-tent", Saves {}, on.outside_change: catch_up())
 
 pub var game = @saves.value.resume(@saves.value.level)
-var earlier_stars = @saves.value.earlier_stars(@saves.value.level)
 var history = undo.History<Shape>.new()
 
 // The answer to a hint or a check, which stands until the next move.
@@ -22,7 +20,7 @@ pub live level = @game.level()
 
 // This changes whenever a different puzzle comes up.
 pub live puzzle_id = (@level, @game.number())
-pub live stars = @earlier_stars + @game.stars()
+pub live stars = @game.total_stars()
 pub live can_undo = @history.can_undo() and not @game.is_over()
 pub live can_redo = @history.can_redo() and not @game.is_over()
 
@@ -98,15 +96,14 @@ pub fn choose_level(level: Level) {
 
 pub fn next_tent() {
   if not @game.is_over() { return }
-  @earlier_stars = @stars
-  @game = Game(@level, @game.number() + 1)
+  @game.go_to_next_tent()
   @history.clear()
   finish_move()
 }
 
 fn finish_move(take news: Text? = none) {
   @news = news
-  (played, saved) = (@level, pack(@game, @earlier_stars))
+  (played, saved) = (@level, pack(@game))
   @saves.change(it => {
     it.level = played
     it.games[played.name] = copy saved
@@ -115,13 +112,12 @@ fn finish_move(take news: Text? = none) {
 
 // Another tab has saved. If it played this level, its game replaces the one here.
 fn catch_up() {
-  saved = @saves.value.games.get(@level.name) else return
-  if saved != pack(@game, @earlier_stars) { resume(@level) }
+  saved = @saves.value.game_at(@level) else return
+  if saved != pack(@game) { resume(@level) }
 }
 
 fn resume(level: Level) {
   @game = @saves.value.resume(level)
-  @earlier_stars = @saves.value.earlier_stars(level)
   @history.clear()
   @news = none
 }

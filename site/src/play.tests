@@ -1,5 +1,8 @@
+import json
 import test_tabs { BrowserTab, css, open_tab }
 import ./helpers { carve_first_stack, hang, open_game, square, text_of }
+import ./rules/game { Game }
+import ./saves { SavedGame }
 
 with test_tabs
 
@@ -115,4 +118,20 @@ test "a save from an earlier version opens on the same tents, with the same stac
   tab.click("Cub 3×3×3")
   expect summary(tab) == "Tent 100|252 stars|12 cubes|12 cubes|3 par 2"
   expect tab.has_text(css(".ending"), "the very same stack")
+}
+
+// A save whose Cub game has just begun.
+fn cub_save(number: Int, stars: Int) -> Text {
+  var stored = Saves {}
+  stored.games["cub"] = SavedGame { ..pack(Game(:cub, 1)), number, earlier_stars: stars }
+  json.encode(stored)
+}
+
+test "a save with a negative tent and score starts a new game, and doesn't replace an open one" {
+  tab = open_game()
+  hang(tab, 1)
+  tab.store(:local, "shadows-on-the-tent", cub_save(-5, -9))
+  expect summary(tab) == "Tent 1|0 stars|12 cubes|27 cubes|1 par 2"
+  tab.reload()
+  expect summary(tab) == "Tent 1|0 stars|12 cubes|27 cubes|0 par 2"
 }

@@ -5,6 +5,9 @@ import ./rules/hooks { Hook }
 import ./rules/levels { Level }
 import ./rules/shape { Cell, Shape }
 
+// Nobody gets this far by playing, and it leaves room to go on counting.
+const last_tent = 1_000_000_000
+
 pub data SavedGame {
   number: Int,
   // The stars from the tents before this one.
@@ -21,10 +24,17 @@ pub data Saves { level: Level = :cub, games: Map<Text, SavedGame> = Map() }
 SavedGame is Json
 pub Saves is Json
 
-pub fn pack(game: Game, earlier_stars: Int) -> SavedGame {
+fn SavedGame.is_possible(self) -> Bool {
+  1 <= @number <= last_tent and 0 <= @earlier_stars <= 3 * (@number - 1)
+}
+
+pub fn pack(game: Game) -> SavedGame {
+  // A player's own progress is never taken for damage.
+  claim game.number() > last_tent or result.is_possible()
+
   SavedGame {
     number: game.number(),
-    earlier_stars,
+    earlier_stars: game.earlier_stars,
     cubes: game.model.cubes(),
     seen: game.seen,
     lantern: game.lantern,
@@ -33,14 +43,22 @@ pub fn pack(game: Game, earlier_stars: Int) -> SavedGame {
   }
 }
 
-pub fn Saves.earlier_stars(self, level: Level) -> Int {
-  @games.get(level.name)?.earlier_stars else 0
+// A game that no play could have led to counts as missing. The other levels keep theirs.
+pub fn Saves.game_at(self, level: Level) -> SavedGame? {
+  saved = try @games.get(level.name)
+  if saved.is_possible() { saved } else { none }
 }
 
 // A saved game is played again by the rules, so a damaged one can't pass for solved.
 pub fn Saves.resume(self, level: Level) -> Game {
-  saved = @games.get(level.name) else return Game(level, 1)
-  var game = Game(level, saved.number)
+  claim result.level() == level
+  claim (result.number(), result.earlier_stars) == match @game_at(level) {
+    some(saved) => (saved.number, saved.earlier_stars)
+    none => (1, 0)
+  }
+
+  saved = @game_at(level) else return Game(level, 1)
+  var game = Game(level, saved.number, earlier_stars: saved.earlier_stars)
   for hook in saved.seen { game.hang_lantern(hook) }
   game.rework(Shape.of(saved.cubes))
   if saved.has_had_hint { game.count_hint() }

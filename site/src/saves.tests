@@ -1,31 +1,73 @@
-import ./rules/known_tents { known_stack }
+import ./rules/known_tents { stack_in }
 
-fn saves_with(saved: SavedGame) -> Saves {
+fn saves_with(saved: SavedGame, level: Level = :cub) -> Saves {
   var saves = Saves {}
-  saves.games["cub"] = saved
+  saves.games[level.name] = saved
   saves
 }
 
-type Move = hang(Hook) | carve(Cell) | copy_secret | hint | check | give_up
+type Move = hang(Hook) | carve(Cell) | copy_secret | hint | check | give_up | go_on
 
-test "a game comes back from its saved text as it was" (moves: List<Move>) {
-  set_time_limit(120s)
-  var game = Game(:cub, 2)
+fn game_after(moves: [Move], level: Level) -> Game {
+  var game = Game(level, 2, earlier_stars: 1)
   for move in moves {
     match move {
       :hang(hook) => game.hang_lantern(hook)
       :carve(cell) => game.rework(Shape.of(game.model.cubes().filter(other => other != cell)))
-      :copy_secret => game.rework(known_stack(:cub, 2))
+      :copy_secret => game.rework(stack_in(level, game.number()))
       :hint => _ = game.take_hint()
       :check => if not game.is_over() { _ = game.check() }
       :give_up => game.give_up()
+      :go_on => if game.is_over() { game.go_to_next_tent() }
     }
   }
 
-  expect json.decode<Saves>(json.encode(saves_with(pack(game, 0)))).resume(:cub) == game
+  game
+}
+
+fn read_back(game: Game) -> Game {
+  text = json.encode(saves_with(pack(game), level: game.level()))
+  json.decode<Saves>(text).resume(game.level())
+}
+
+test "a game comes back from its saved text as it was" (moves: List<Move>) {
+  set_time_limit(120s)
+  game = game_after(moves, :cub)
+  expect read_back(game) == game
+}
+
+test "a game at each level comes back with its stars" {
+  set_time_limit(120s)
+  moves: List<Move> = [:hint, :copy_secret, :check, :hang(:two), :go_on, :hang(:six)]
+  game = game_after(moves[..each(1, 4, 6)], Level.all[each(0..3)])
+  expect read_back(game) == game
+  expect game.total_stars() == if game.number() == 2 and not game.is_over() { 1 } else { 3 }
 }
 
 test "a save that only says it's solved isn't" {
-  saved = SavedGame { ..pack(Game(:cub, 1), 0), phase: :solved }
+  saved = SavedGame { ..pack(Game(:cub, 1)), phase: :solved }
   expect saves_with(saved).resume(:cub).phase == :playing
+}
+
+test "a save with an impossible tent or score starts that level again, and no other" {
+  (number, earlier_stars) = each(
+    (-5, -9),
+    (0, 0),
+    (4, -1),
+    (4, 10),
+    (1, 1),
+    (2, Int.max_value()),
+    (Int.max_value(), 0),
+    (Int.min_value(), 0),
+    (1_000_000_001, 0),
+  )
+  var saves = saves_with(SavedGame { ..pack(Game(:cub, 3)), number, earlier_stars })
+  saves.games["scout"] = pack(Game(:scout, 2))
+  expect saves.resume(:cub) == Game(:cub, 1) and saves.resume(:scout) == Game(:scout, 2)
+}
+
+test "a save at the edge of what's possible is kept" {
+  (number, earlier_stars) = each((1, 0), (4, 0), (4, 9), (1_000_000_000, 2_999_999_997))
+  game = saves_with(SavedGame { ..pack(Game(:cub, 3)), number, earlier_stars }).resume(:cub)
+  expect game.number() == number and game.total_stars() == earlier_stars
 }

@@ -4,9 +4,9 @@ import random { Rng }
 import test_tabs { BrowserTab, css }
 import ./helpers { open_saved, point_in, press_and_release, square, text_of }
 import ./rules/game { Game }
-import ./rules/known_tents { name_of }
+import ./rules/known_tents { name_of, stack_in }
 import ./rules/levels { Level }
-import ./rules/shape { Shape, all_cells }
+import ./rules/shape { all_cells }
 
 with test_tabs
 
@@ -18,12 +18,6 @@ const twins = [
   Twins { level: :scout, numbers: (1, 2), hooks_alike: [] },
   Twins { level: :ranger, numbers: (1, 2), hooks_alike: [] },
 ]
-
-fn stack_in(level: Level, number: Int) -> Shape {
-  var game = Game(level, number)
-  game.give_up()
-  game.unveiled() else panic("the game is over")
-}
 
 // The page's words and controls, and the elements that each of its highlights is on.
 fn wording(tab: BrowserTab) -> List<Text> {

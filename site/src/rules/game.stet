@@ -15,12 +15,16 @@ pub type Verdict = accepted | wrong_count | wrong_at_seen_hook(Hook) | wrong_at_
 pub type Game {
   // This is private, so that the page learns of the hidden stack only by the methods below.
   puzzle: Puzzle,
+  // The stars from the tents before this one.
+  pub readonly earlier_stars: Int,
   pub readonly model: Shape,
   pub readonly seen: List<Hook> = [],
   pub readonly lantern: Hook? = none,
   pub readonly has_had_hint: Bool = false,
   pub readonly phase: Phase = :playing,
 }
+  // Tents count from 1, and each earlier one gave from no stars to three.
+  claim @puzzle.number >= 1 and 0 <= @earlier_stars <= 3 * (@puzzle.number - 1)
   claim if @phase == :solved { @puzzle.accepts(@model) }
   claim every cell: Cell {
     if @model.has(cell) { cell.is_inside(@puzzle.level.side) }
@@ -31,12 +35,14 @@ pub type Game {
     every earlier in 0..later { @seen[earlier] != @seen[later] }
   }
 
-pub fn Game.new(level: Level, number: Int) -> Game {
-  claim result.level() == level and result.number() == number and result.phase == :playing
+pub fn Game.new(level: Level, number: Int, earlier_stars: Int = 0) -> Game {
+  proved require number >= 1 and 0 <= earlier_stars <= 3 * (number - 1)
+  claim result.level() == level and result.number() == number
+  claim result.earlier_stars == earlier_stars and result.phase == :playing
   claim result.seen.is_empty() and result.lantern is none and not result.has_had_hint
   claim every cell: Cell { result.model.has(cell) == cell.is_inside(level.side) }
 
-  Game { model: Shape.solid(level.side), puzzle: Puzzle(level, number) }
+  Game { model: Shape.solid(level.side), puzzle: Puzzle(level, number), earlier_stars }
 }
 
 pub fn Game.level(self) -> Level { @puzzle.level }
@@ -140,7 +146,12 @@ pub fn Game.take_hint(edit self) -> Hook? {
     none => @seen == old @seen and @lantern == old @lantern
   }
 
-  claim identical(@puzzle, old @puzzle) and @model == old @model and @phase == old @phase
+  claim identical(self, Game {
+    ..old self,
+    seen: @seen,
+    lantern: @lantern,
+    has_had_hint: @has_had_hint,
+  })
 
   if @is_over() { return none }
   @count_hint()
@@ -209,4 +220,14 @@ pub fn Game.stars(self) -> Int {
   if @phase != :solved { return 0 }
   over_par = @seen.size - @puzzle.level.par
   if over_par <= 0 and not @has_had_hint { 3 } else if over_par <= 2 { 2 } else { 1 }
+}
+
+pub fn Game.total_stars(self) -> Int { @earlier_stars + @stars() }
+
+pub fn Game.go_to_next_tent(edit self) {
+  require @is_over()
+  claim @level() == old @level() and @number() == old @number() + 1 and @phase == :playing
+  claim @total_stars() == old @total_stars()
+
+  self = Game(@level(), @number() + 1, earlier_stars: @total_stars())
 }

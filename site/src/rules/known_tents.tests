@@ -1,6 +1,7 @@
 // Stacks that players have already been given. A save holds only its tent's number, so if one of
 // these changes, so does someone's game in progress. Mend the code, and not this list.
 import ./levels { Level }
+import ./puzzle { Puzzle }
 import ./shape { Cell, Shape }
 
 // Each cube is its x, y and z.
@@ -51,7 +52,10 @@ pub fn known_stack(level: Level, number: Int) -> Shape {
   Shape.of(tent.2.words().list().map(cell_named))
 }
 
-pub fn cell_named(name: Str) -> Cell {
+// The stack that the code makes today, for any tent.
+pub fn stack_in(level: Level, number: Int) -> Shape { Puzzle(level, number).secret.shape }
+
+fn cell_named(name: Str) -> Cell {
   [x, y, z] = name.bytes.map(digit => Int(digit) - Int('0')) else panic("not a cell")
   Cell { x, y, z }
 }

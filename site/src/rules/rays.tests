@@ -46,12 +46,20 @@ pub fn cells_on_ray(hook: Hook, side: Side, point: Point) -> List<Cell> {
 // The middle of the box round the whole block's shadow, by similar triangles.
 pub fn middle_of_block_shadow(hook: Hook) -> Point {
   (x, up, z) = lanterns[Int(hook)]
-  right = match hook.wall { :north => x; :west => -z; :south => -x; :east => z }
+  right = match hook.wall {
+    :north => x
+    :west => -z
+    :south => -x
+    :east => z
+  }
+
   Point { x: middle_of_span(right), y: middle_of_span(up) }
 }
 
 // The block's near face is 66 from the lantern, its far face is 126, and the wall is 240.
 fn middle_of_span(lantern: F64) -> F64 {
-  ends = [66.0, 126.0].flat_map(gap => [-30.0, 30.0].map(edge => lantern + (edge - lantern) * 240.0 / gap))
+  ends = [66.0, 126.0].flat_map(
+    gap => [-30.0, 30.0].map(edge => lantern + (edge - lantern) * 240.0 / gap)
+  )
   (ends.sorted()[0] + ends.sorted()[3]) / 2.0
 }

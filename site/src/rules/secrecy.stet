@@ -22,7 +22,7 @@ pub proof fn questions_tell_nothing(a: Game, b: Game, hook: Hook, point: Point, 
   require look_alike(a, b)
 
   claim a.unveiled() is none and b.unveiled() is none
-  claim a.stars() == b.stars()
+  claim a.total_stars() == b.total_stars()
   claim identical(a.patches(hook), b.patches(hook))
   claim a.patches_near(point, reach, hook) == b.patches_near(point, reach, hook)
   claim a.shades(hook) == b.shades(hook)
