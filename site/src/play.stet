@@ -11,6 +11,9 @@ import ./sound
 live saves = storage.slot("shadows-on-the-tent", Saves {}, on.outside_change: catch_up())
 
 pub var game = @saves.value.resume(@saves.value.level)
+
+// The saved game that this tab's next move goes on from.
+var last_save = @saves.value.game_at(@saves.value.level)
 var history = undo.History<Shape>.new()
 
 // The answer to a hint or a check, which stands until the next move.
@@ -103,21 +106,22 @@ pub fn next_tent() {
 
 fn finish_move(take news: Text? = none) {
   @news = news
-  (played, saved) = (@level, pack(@game))
-  @saves.change(it => {
-    it.level = played
-    it.games[played.name] = copy saved
-  })
+  (played, before, saved) = (@level, copy @last_save, pack(@game))
+  is_kept = @saves.change(it => it.keep(played, saved, before))
+
+  // A frozen tab doesn't hear of other tabs' saves, so its move may be in a game that has gone on.
+  if is_kept { @last_save = saved } else { resume(played) }
 }
 
 // Another tab has saved. If it played this level, its game replaces the one here.
 fn catch_up() {
   saved = @saves.value.game_at(@level) else return
-  if saved != pack(@game) { resume(@level) }
+  if saved != @last_save { resume(@level) }
 }
 
 fn resume(level: Level) {
   @game = @saves.value.resume(level)
+  @last_save = @saves.value.game_at(level)
   @history.clear()
   @news = none
 }

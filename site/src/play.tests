@@ -135,3 +135,52 @@ test "a save with a negative tent and score starts a new game, and doesn't repla
   tab.reload()
   expect summary(tab) == "Tent 1|0 stars|12 cubes|27 cubes|0 par 2"
 }
+
+test "a tab that slept through another's progress takes it up, and doesn't save over it" {
+  set_time_limit(120s)
+  tab = open_game()
+  if each(false, true) { hang(tab, 1) }
+  tab.store(:local, "shadows-on-the-tent", cub_save(7, 9), is_heard: false)
+  hang(tab, 2)
+  expect summary(tab) == "Tent 7|9 stars|12 cubes|27 cubes|0 par 2"
+  tab.reload()
+  expect summary(tab) == "Tent 7|9 stars|12 cubes|27 cubes|0 par 2"
+}
+
+test "a tab that slept through a game at another level keeps its own move, and that game" {
+  set_time_limit(120s)
+  tab = open_game()
+  tab.click("Scout 4×4×4")
+  var stored = json.decode<Saves>(cub_save(7, 9))
+  stored.games["scout"] = pack(Game(:scout, 1))
+  tab.store(:local, "shadows-on-the-tent", json.encode(stored), is_heard: false)
+  tab.click(square("000"))
+  expect summary(tab) == "Tent 1|0 stars|26 cubes|63 cubes|0 par 3" and tab.is_enabled("Undo")
+  tab.reload()
+  expect summary(tab) == "Tent 1|0 stars|26 cubes|63 cubes|0 par 3"
+  tab.click("Cub 3×3×3")
+  expect summary(tab) == "Tent 7|9 stars|12 cubes|27 cubes|0 par 2"
+}
+
+test "a tab that slept doesn't save over a level by switching to it" {
+  set_time_limit(120s)
+  tab = open_game()
+  tab.click("Scout 4×4×4")
+  tab.store(:local, "shadows-on-the-tent", cub_save(7, 9), is_heard: false)
+  tab.click("Cub 3×3×3")
+  expect summary(tab) == "Tent 7|9 stars|12 cubes|27 cubes|0 par 2"
+  tab.reload()
+  expect summary(tab) == "Tent 7|9 stars|12 cubes|27 cubes|0 par 2"
+}
+
+test "moves that found no room are kept, and saved once there is some" {
+  set_time_limit(120s)
+  tab = open_game()
+  hang(tab, 1)
+  tab.set_storage_full(true)
+  for number in [2, 3] { hang(tab, number) }
+  tab.set_storage_full(false)
+  tab.click(square("000"))
+  tab.reload()
+  expect summary(tab) == "Tent 1|0 stars|12 cubes|26 cubes|3 par 2"
+}

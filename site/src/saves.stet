@@ -49,6 +49,19 @@ pub fn Saves.game_at(self, level: Level) -> SavedGame? {
   if saved.is_possible() { saved } else { none }
 }
 
+// Saves a game that went on from `after`, and returns false if another has been saved since.
+pub fn Saves.keep(edit self, level: Level, game: SavedGame, after: SavedGame?) -> Bool {
+  claim result == (old @game_at(level) is none or old @game_at(level) == after)
+  claim if result { @games.get(level.name) == game } else { identical(@games, old @games) }
+  claim every other: Level { other == level or @game_at(other) == (old self).game_at(other) }
+  claim @level == level
+
+  @level = level
+  if @game_at(level) is some(newest) and newest != after { return false }
+  @games[level.name] = game
+  true
+}
+
 // A saved game is played again by the rules, so a damaged one can't pass for solved.
 pub fn Saves.resume(self, level: Level) -> Game {
   claim result.level() == level
