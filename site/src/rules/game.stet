@@ -54,6 +54,7 @@ pub fn Game.is_over(self) -> Bool { @phase != :playing }
 // The hidden stack, once the player may see it.
 pub fn Game.unveiled(self) -> Shape? {
   claim (result is none) == (@phase == :playing)
+  claim if result is some(stack) { stack == @puzzle.secret.shape }
 
   if @is_over() { @puzzle.secret.shape } else { none }
 }

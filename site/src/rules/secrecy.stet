@@ -37,7 +37,6 @@ pub fn reworking_tells_nothing(edit a: Game, edit b: Game, model: Shape) -> Proo
 
   a.rework(model)
   b.rework(model)
-  proof shape.is_just_its_cubes(a.model, b.model)
   proof_only(look_alike(a, b))
 }
 
