@@ -25,7 +25,9 @@ The keys 1 to 8 hang the lantern, and `?` lists the rest.
 
 Par is the fewest shadows that carve away as much as all eight would. Reasoning from the count, and from the stack being one piece, can beat it. On Ranger, up to two spare cubes may survive every shadow, and you have to reason those out. Solving within par and with no hint earns three stars, within two over par earns two, and any other solution earns one.
 
-A level's tents come in the same order for everyone. The browser keeps one game for each level, and tabs on the same level share it. A save that can't be read starts a new game.
+A level's tents come in the same order for everyone. A save holds only the tent's number, so a tent's stack must never change.
+
+The browser keeps one game for each level, and tabs on the same level share it. If a tab has missed another's progress, as a frozen one does, its next move is dropped and it takes up the newer game. A save that can't be read starts a new game. If a level's save has a tent below 1 or above a billion, or stars that the earlier tents couldn't have given, just that level starts again.
 
 ## The rules that it keeps
 
@@ -33,29 +35,42 @@ The brief left a few things open. "Connected" means face to face, and a stack ma
 
 Shadows aren't compared by pixels. Each hook's light is cut, in whole numbers, into beams whose rays all pass through the same cells, so any shape either stops a whole beam or lets it through. A shadow is the set of beams that are stopped.
 
+Until the game is over, and apart from a hint or a check, the page tells nothing about the hidden stack but its count and the shadows that were counted. That's about what it shows. Anyone who runs the code can work out a stack from its tent's number.
+
 **Proved,** for calls that return:
 
-- The hidden stack is one piece, lies inside the block, and has exactly the stated number of cubes.
+- The hidden stack is one piece, lies inside the block, and has exactly the stated number of cubes. It's the stack that the game gives out at the end.
+- The beams that a puzzle keeps for a hook are the ones that are cut for that hook and that level's block.
 - A model is accepted if, and only if, it has that count and stops the same beams as the hidden stack from all eight hooks. The real stack is always accepted, and a solved game always has an accepted model.
-- The hint picks a hook whose measured difference is the largest, and never one that already matches. It picks none only when all eight match.
-- Rubbing the wall never removes a cube of the hidden stack, and never adds one.
-- While a game is on, the hook that the lantern hangs from has been counted, and no hook is counted twice.
-- A check never changes the model, and costs a shadow only if it shows one that doesn't match.
+- The hint picks a hook whose measured difference is the largest, and never one that already matches. It picks none only when all eight match. It costs one shadow if its hook is new, and otherwise none.
+- A check never changes the model, and says "wrong count" just when the count is wrong. It costs a shadow only if the count is right and every counted shadow matches. It then costs one, which doesn't match and has the largest measured difference.
+- Rubbing a beam that reaches the wall removes all the cubes in it, and no others. So it never removes a cube of the hidden stack, and never adds one.
+- While a game is on, the hook that the lantern hangs from has been counted, and no hook is counted twice. Once it's over, no move changes its model or its score.
+- Take two games in progress that differ only in their tents, and whose stacks throw the same counted shadows. They give the page the same shades, matches and stars, and still do after the same carving, rubbing or free check, or after a new hook whose shadow is also the same (rules/secrecy.stet).
+- A tent's stars are as described above, and going on to the next tent keeps the total.
+- Whatever a save holds, the tent's number is at least 1, and the earlier stars are from none to three for each earlier tent. A game that was reached by playing is never taken for a damaged one, up to tent one billion.
+- Saving a game replaces only the one that it went on from, or a missing or damaged one, and leaves the other levels alone.
+
+These proofs stop at rules/ and saves.stet. None says what's drawn, which beams are under the pointer, or that play.stet passes the right values. The proof of secrecy covers only the methods that it lists.
+
+**Checked by the compiler:** code outside rules/ can't read a game's stack or make a puzzle. Only play.stet and saves.stet may hang the lantern, take a hint, check or give up, so a view can't peek by doing that in a copy of the game. Those two files are trusted not to.
 
 **Only tested:**
 
-- That the beams are the true geometry, and that the measured difference is the area on the wall. Beams are compared with a separate ray caster for every hook and block size, and areas with a count of points.
-- That the search for a stack ends, that the stack suits its level's par, and that rubbing carves all that it can.
-- The stars, the advice and saving.
-- What the page draws, and its controls. Page tests read back the figures and the canvases' pixels, and try interrupted gestures, double clicks, reloads, two tabs and a phone's screen.
+- That the beams are the true geometry, and that the measured difference is the area on the wall. Beams, areas and the hint's choice are compared with a separate ray caster, for every hook and level.
+- That the search for a stack ends, that the stack suits its level's par, and that rubbing the whole wall carves all that it can.
+- That tents stay the same. Three stacks of each level are written out, the first 25 of each have a fingerprint, and a save is written out too.
+- That the page keeps the secret. Pairs of tents are played side by side, and their words, highlights and a sample of pixels are compared after each move. Cub's pairs share two shadows. Scout's and Ranger's are compared only before the first.
+- The advice, that a game comes back from its save as it was, and that tabs share it.
+- What the page draws, and its controls. A sample of the wall's pixels, and a rub, are compared with the ray caster for every hook and level, and each level is played from the solid block to a win. Other page tests read back the figures, and try interrupted gestures, double clicks, reloads, two tabs and a phone's screen.
 
-No test listens to the sounds.
+No test listens to the sounds. A browser has no lock on its storage, so if two tabs save within a few milliseconds, one move may be lost.
 
 ## The code
 
 | In site/src | What it has |
 |-|-|
-| rules/ | Shapes, hooks, beams, puzzles and the game, with all the claims |
+| rules/ | Shapes, hooks, beams, puzzles and the game, with most of the claims |
 | pictures/ | The camera, and what's painted on each canvas |
 | play, pointing, viewpoint | The page's state |
 | advice, saves | What the page says, and what it keeps |

@@ -53,7 +53,10 @@ pub fn Saves.game_at(self, level: Level) -> SavedGame? {
 pub fn Saves.keep(edit self, level: Level, game: SavedGame, after: SavedGame?) -> Bool {
   claim result == (old @game_at(level) is none or old @game_at(level) == after)
   claim if result { @games.get(level.name) == game } else { identical(@games, old @games) }
-  claim every other: Level { other == level or @game_at(other) == (old self).game_at(other) }
+  claim every other: Level {
+    other == level or @game_at(other) == (old self).game_at(other)
+  }
+
   claim @level == level
 
   @level = level

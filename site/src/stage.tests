@@ -1,7 +1,7 @@
 import test_tabs { BrowserTab, TestColor, css, open_tab, wait }
 import ./helpers {
-  carve_first_stack, square, first_stack, hang, is_blue, is_dark, is_lit, is_red, open_game, point_in, press_and_release, tent_color,
-  text_of,
+  carve_first_stack, square, first_stack, hang, is_blue, is_dark, is_lit, is_red, open_game,
+  point_in, press_and_release, tent_color, text_of,
 }
 import ./rules/plane { Point }
 
