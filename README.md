@@ -53,7 +53,7 @@ Until the game is over, and apart from a hint or a check, the page tells nothing
 
 These proofs stop at rules/ and saves.stet. None says what's drawn, which beams are under the pointer, or that play.stet passes the right values. The proof of secrecy covers only the methods that it lists.
 
-**Checked by the compiler:** code outside rules/ can't read a game's stack or make a puzzle. Only play.stet and saves.stet may hang the lantern, take a hint, check or give up, so a view can't peek by doing that in a copy of the game. Those two files are trusted not to.
+**Checked by the compiler:** code outside rules/ can't read a game's stack or make a puzzle. Only play.stet and saves.stet may hang the lantern, take a hint, check, give up or resume a save, so a view can't peek by doing that in a copy of the game. Those two files are trusted not to.
 
 **Only tested:**
 

@@ -9,5 +9,6 @@ limits site
   only site/src/play, site/src/saves may use site/src/rules/game.Game.check
   only site/src/play, site/src/saves may use site/src/rules/game.Game.give_up
   only site/src/play may use site/src/rules/game.Game.take_hint
+  only site/src/play may use site/src/saves.Saves.resume
 
 ui site/
