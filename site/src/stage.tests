@@ -102,6 +102,16 @@ test "one rub is one step to undo" {
   expect text_of(tab, "#cubes") == "27 cubes" and tab.is_disabled("Undo")
 }
 
+test "a quick rub carves the red that it passes over between two events" {
+  tab = open_game()
+  hang(tab, 2)
+  point_in(tab, "#tent", 640.0, 120.0, behind("022").y)
+  tab.pointer_down()
+  point_in(tab, "#tent", 640.0, 520.0, behind("022").y)
+  tab.pointer_up()
+  expect is_lit(color_behind(tab, "022"))
+}
+
 test "carving a cube that belongs leaves a blue gap" {
   tab = open_game()
   hang(tab, 2)
