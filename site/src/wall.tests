@@ -132,6 +132,43 @@ test "a tap on the red carves the cubes in that light's way, and only spare cube
   }
 }
 
+// The cells that light gets through, at each of these spots.
+fn cells_lit_at(spots: [Point], hook: Hook, level: Level) -> List<Cell> {
+  stack = known_stack(level, 1)
+  spots
+    .map(spot => cells_at(spot, hook, level))
+    .filter(cells => not cells.any(cell => stack.has(cell)))
+    .flat_map(cells => cells)
+}
+
+test "a rub carves all along its path and nowhere else, in however few moves it's reported" {
+  set_time_limit(120s)
+  level = Level.all[each(0..3)]
+  tab = open_saved(Game(level, 1))
+  var rng = random.new(Int(level))
+  for hook in Hook.all {
+    hang(tab, hook.number())
+    corners = rng.sample(grid(12), 2 + Int(hook) % 3)
+    var path = List<Point>()
+    for i, corner in corners {
+      point_in(tab, "#tent", 640.0, corner.x, corner.y)
+      if i == 0 {
+        tab.pointer_down()
+      } else {
+        path += List.filled_by(201, n => corner + (corners[i - 1] - corner) * (F64(n) / 200.0))
+      }
+    }
+
+    tab.pointer_up()
+    carved = carved_cells(tab, level)
+    expect cells_lit_at(path, hook, level).filter(cell => not carved.has(cell)) == []
+    nearby =
+      Set.of(path.flat_map(spot => around(spot, 10.0)).flat_map(it => cells_at(it, hook, level)))
+    expect carved.all(cell => nearby.has(cell))
+    tab.click("Refill the block")
+  }
+}
+
 // Drags over the red until none is left. `carved` gains the cubes that must have gone by then.
 fn rub_wall_clean(tab: BrowserTab, hook: Hook, level: Level, edit carved: Set<Cell>) {
   stack = known_stack(level, 1)
