@@ -10,7 +10,7 @@ import ./pictures/wall
 import ./play
 import ./pointing
 import ./rules/hooks { Hook }
-import ./rules/plane { Point }
+import ./rules/plane { Point, Segment }
 
 var pose = Pose {}
 var glow = 0.0
@@ -37,12 +37,19 @@ task carry_lantern {
   if play.game.lantern is not none { await glide(250ms, share => @glow = share) }
 }
 
-// The patches of wall within `reach` of the pointer. There are none until the shadow shows.
-fn patches_under(event: PointerEvent, reach: F64) -> List<Int> {
+// The patches of wall within `reach` of the pointer, all the way along a step that it has just
+// `moved`. There are none until the shadow shows.
+fn patches_under(event: PointerEvent, reach: F64, moved: Point = Point {}) -> List<Int> {
   hook = play.game.lantern else return []
   if @glow == 0.0 { return [] }
-  in_picture = Point { x: event.x, y: event.y } * (cloth.width / event.width)
-  play.game.patches_near(tent.frame_of(hook).point_on_wall(in_picture), reach, hook)
+  (frame, scale) = (tent.frame_of(hook), cloth.width / event.width)
+  here = Point { x: event.x, y: event.y }
+  stroke = Segment {
+    from: frame.point_on_wall((here - moved) * scale),
+    to: frame.point_on_wall(here * scale),
+  }
+
+  play.game.patches_near(stroke, reach, hook)
 }
 
 fn reach_of(event: PointerEvent) -> F64 {
@@ -69,8 +76,8 @@ pub view Stage() {
   var pointers = gestures.Pointers.new()
   var has_rub_carved = false
 
-  fn rub(event: PointerEvent) {
-    patches = patches_under(event, reach_of(event))
+  fn rub(event: PointerEvent, moved: Point = Point {}) {
+    patches = patches_under(event, reach_of(event), moved: moved)
     if play.carve_along_beams(patches, not @has_rub_carved) { @has_rub_carved = true }
     point_along_beam(event)
   }
@@ -94,7 +101,12 @@ pub view Stage() {
         @has_rub_carved = false
       }
       on.pointermove={
-        if @pointers.move(event) is none { point_along_beam(event) } else { rub(event) }
+        if @pointers.move(event) is some(drag) {
+          // A drag is measured at the middle of all the fingers, and only this one has moved.
+          rub(event, moved: Point { x: drag.dx, y: drag.dy } * F64(drag.pointer_count))
+        } else {
+          point_along_beam(event)
+        }
       }
       on.pointerup={if @pointers.lift(event) { rub(event) }}
       on.pointercancel={@pointers.cancel(event)}

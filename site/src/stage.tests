@@ -112,6 +112,26 @@ test "a quick rub carves the red that it passes over between two events" {
   expect is_lit(color_behind(tab, "022"))
 }
 
+test "a finger's quick rub carves as much while another finger rests on the tent" {
+  set_time_limit(120s)
+  tab = open_game()
+  tab.resize(7600, 800)
+  tab.click("Ranger 5×5×5")
+  hang(tab, 1)
+
+  // A slide is eight moves, so the first of these crosses the whole shadow.
+  tab.finger_down(css("#tent"), 120.0, 140.0)
+  tab.finger_move(css("#tent"), 3320.0, 140.0)
+  tab.finger_up()
+  alone = text_of(tab, "#cubes")
+  tab.click("Undo")
+  tab.finger_down(css("#tent"), 40.0, 300.0, finger: 2)
+  tab.finger_down(css("#tent"), 120.0, 140.0)
+  tab.finger_move(css("#tent"), 3320.0, 140.0)
+  for finger in [1, 2] { tab.finger_up(finger: finger) }
+  expect text_of(tab, "#cubes") == alone and alone != "125 cubes"
+}
+
 test "carving a cube that belongs leaves a blue gap" {
   tab = open_game()
   hang(tab, 2)

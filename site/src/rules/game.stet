@@ -1,7 +1,7 @@
 // One attempt at a puzzle: the model so far, the shadows that have been seen, and how it ended.
 import ./hooks { Hook }
 import ./levels { Level }
-import ./plane { Point }
+import ./plane { Segment }
 import ./puzzle { Puzzle }
 import ./shadows { Patch, Shade, shade }
 import ./shape { Cell, Shape, all_cells }
@@ -62,8 +62,8 @@ pub fn Game.unveiled(self) -> Shape? {
 // The patches of wall are the same for every stack of a level, so they give nothing away.
 pub fn Game.patches(self, hook: Hook) -> [Patch] { @puzzle.patches(hook) }
 
-pub fn Game.patches_near(self, point: Point, reach: F64, hook: Hook) -> List<Int> {
-  @puzzle.patches_near(point, reach, hook)
+pub fn Game.patches_near(self, stroke: Segment, reach: F64, hook: Hook) -> List<Int> {
+  @puzzle.patches_near(stroke, reach, hook)
 }
 
 fn Game.may_show(self, hook: Hook) -> Bool { @is_over() or @seen.has(hook) }

@@ -7,14 +7,41 @@ pub fn Point.length(self) -> F64 { @x.hypot(@y) }
 
 fn cross(a: Point, b: Point) -> F64 { a.x * b.y - a.y * b.x }
 
+// A straight line between two points, which may be the same one.
+pub data Segment { from: Point, to: Point }
+
+// Its sign says which side of the segment the point is on.
+fn Segment.side_of(self, point: Point) -> F64 { cross(@to - @from, point - @from) }
+
+fn Segment.separates(self, other: Segment) -> Bool {
+  @side_of(other.from) * @side_of(other.to) < 0.0
+}
+
+fn Segment.distance_to(self, point: Point) -> F64 {
+  (span, offset) = (@to - @from, point - @from)
+  if @from == @to { return offset.length() }
+  share = (offset.x * span.x + offset.y * span.y) / (span.x * span.x + span.y * span.y)
+  (offset - span * share.clamp(0.0, 1.0)).length()
+}
+
+// Two segments that don't cross are closest at an end of one of them.
+fn Segment.is_near(self, other: Segment, reach: F64) -> Bool {
+  (@separates(other) and other.separates(self))
+    or min(@distance_to(other.from), @distance_to(other.to)) <= reach
+    or min(other.distance_to(@from), other.distance_to(@to)) <= reach
+}
+
 // The corners are in order round the outline, either way about.
 pub data Outline { corners: List<Point> }
 
-fn Outline.edges(self) -> List<(Point, Point)> {
-  List.filled_by(@corners.size, i => (@corners[i], @corners[(i + 1) % @corners.size]))
+fn Outline.edges(self) -> List<Segment> {
+  List.filled_by(@corners.size, i => Segment {
+    from: @corners[i],
+    to: @corners[(i + 1) % @corners.size],
+  })
 }
 
-pub fn Outline.area(self) -> F64 { @edges().sum(((from, to)) => cross(from, to)).abs() / 2.0 }
+pub fn Outline.area(self) -> F64 { @edges().sum(edge => cross(edge.from, edge.to)).abs() / 2.0 }
 
 pub fn Outline.middle(self) -> Point {
   var total = Point {}
@@ -24,16 +51,10 @@ pub fn Outline.middle(self) -> Point {
 }
 
 pub fn Outline.contains(self, point: Point) -> Bool {
-  turns = @edges().map(((from, to)) => cross(to - from, point - from))
+  turns = @edges().map(edge => edge.side_of(point))
   turns.all(turn => turn >= 0.0) or turns.all(turn => turn <= 0.0)
 }
 
-pub fn Outline.is_near(self, point: Point, reach: F64) -> Bool {
-  @contains(point) or @edges().any(((from, to)) => distance_to_edge(point, from, to) <= reach)
-}
-
-fn distance_to_edge(point: Point, from: Point, to: Point) -> F64 {
-  (edge, offset) = (to - from, point - from)
-  share = (offset.x * edge.x + offset.y * edge.y) / (edge.x * edge.x + edge.y * edge.y)
-  (offset - edge * share.clamp(0.0, 1.0)).length()
+pub fn Outline.is_near(self, stroke: Segment, reach: F64) -> Bool {
+  @contains(stroke.to) or @edges().any(edge => edge.is_near(stroke, reach))
 }
