@@ -102,6 +102,20 @@ test "one rub is one step to undo" {
   expect text_of(tab, "#cubes") == "27 cubes" and tab.is_disabled("Undo")
 }
 
+test "what a rub carves after an Undo in the middle of it can be undone too" {
+  tab = open_game()
+  hang(tab, 2)
+  point_behind(tab, "002")
+  tab.pointer_down()
+  point_behind(tab, "012")
+  tab.press("ctrl+z")
+  point_behind(tab, "022")
+  tab.pointer_up()
+  expect text_of(tab, "#cubes") != "27 cubes"
+  tab.press("ctrl+z")
+  expect text_of(tab, "#cubes") == "27 cubes"
+}
+
 test "a quick rub carves the red that it passes over between two events" {
   tab = open_game()
   hang(tab, 2)
