@@ -116,6 +116,40 @@ test "what a rub carves after an Undo in the middle of it can be undone too" {
   expect text_of(tab, "#cubes") == "27 cubes"
 }
 
+type Interruption = undo | redo | square | refill | hook | carving_elsewhere | hook_elsewhere
+
+fn interrupt(tab: BrowserTab, interruption: Interruption) {
+  match interruption {
+    :undo => tab.press("ctrl+z")
+    :redo => for key in ["ctrl+z", "ctrl+shift+z"] { tab.press(key) }
+    :square => tab.press_in(square("200"), "enter")
+    :refill => tab.press_in("Refill the block", "enter")
+    :hook => for key in ["1", "2"] { tab.press(key) }
+    :carving_elsewhere => open_game().click(square("200"))
+    :hook_elsewhere => {
+      other = open_game()
+      for key in ["1", "2"] { other.press(key) }
+    }
+  }
+}
+
+test "whatever move comes in the middle of a rub, Undo takes back just the rest of the rub" {
+  set_time_limit(120s)
+  tab = open_game()
+  hang(tab, 2)
+  point_behind(tab, "002")
+  tab.pointer_down()
+  point_behind(tab, "012")
+  expect text_of(tab, "#cubes") != "27 cubes"
+  interrupt(tab, Interruption.all[each(0..Interruption.all.size)])
+  before = text_of(tab, "#cubes")
+  point_behind(tab, "022")
+  tab.pointer_up()
+  expect text_of(tab, "#cubes") != before and tab.is_disabled("Redo")
+  tab.press("ctrl+z")
+  expect text_of(tab, "#cubes") == before
+}
+
 test "a quick rub carves the red that it passes over between two events" {
   tab = open_game()
   hang(tab, 2)
