@@ -16,6 +16,9 @@ pub var game = @saves.value.resume(@saves.value.level)
 var last_save = @saves.value.game_at(@saves.value.level)
 var history = undo.History<Shape>.new()
 
+// A rub is one step to undo, for as long as no other move comes between its parts.
+var is_rub_recorded = false
+
 // The answer to a hint or a check, which stands until the next move.
 pub var news: Text? = none
 
@@ -67,16 +70,15 @@ fn change_model(model: Shape) {
   finish_move()
 }
 
-// One rub is one step to undo, so `is_new_step` is false once it has carved something. Returns
-// whether this part of it did.
-pub fn carve_along_beams(patch_indexes: [Int], is_new_step: Bool) -> Bool {
+pub fn begin_rub() { @is_rub_recorded = false }
+
+pub fn carve_along_beams(patch_indexes: [Int]) {
   before = copy @game.model
   for index in patch_indexes { @game.carve_along_beam(index) }
-  if @game.model == before { return false }
-  if is_new_step { @history.record(before) }
+  if @game.model == before { return }
+  if not @is_rub_recorded { @history.record(before) }
   sound.knock(@game.model.count())
-  finish_move()
-  true
+  finish_move(is_rub: true)
 }
 
 pub fn undo() {
@@ -104,8 +106,9 @@ pub fn next_tent() {
   finish_move()
 }
 
-fn finish_move(take news: Text? = none) {
+fn finish_move(take news: Text? = none, is_rub: Bool = false) {
   @news = news
+  @is_rub_recorded = is_rub
   (played, before, saved) = (@level, copy @last_save, pack(@game))
   is_kept = @saves.change(it => it.keep(played, saved, before))
 
@@ -123,5 +126,6 @@ fn resume(level: Level) {
   @game = @saves.value.resume(level)
   @last_save = @saves.value.game_at(level)
   @history.clear()
+  @is_rub_recorded = false
   @news = none
 }

@@ -74,11 +74,9 @@ fn point_along_beam(event: PointerEvent) {
 pub view Stage() {
   var pen: Pen? = none
   var pointers = gestures.Pointers.new()
-  var has_rub_carved = false
 
   fn rub(event: PointerEvent, moved: Point = Point {}) {
-    patches = patches_under(event, reach_of(event), moved: moved)
-    if play.carve_along_beams(patches, not @has_rub_carved) { @has_rub_carved = true }
+    play.carve_along_beams(patches_under(event, reach_of(event), moved: moved))
     point_along_beam(event)
   }
 
@@ -98,7 +96,7 @@ pub view Stage() {
       on.mount={@pen = element.get_context("2d")}
       on.pointerdown={
         if event.button == 0 { @pointers.press(event) }
-        @has_rub_carved = false
+        play.begin_rub()
       }
       on.pointermove={
         if @pointers.move(event) is some(drag) {

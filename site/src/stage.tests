@@ -102,6 +102,18 @@ test "one rub is one step to undo" {
   expect text_of(tab, "#cubes") == "27 cubes" and tab.is_disabled("Undo")
 }
 
+test "two rubs are two steps to undo" {
+  tab = open_game()
+  hang(tab, 2)
+  for cube in ["022", "012"] {
+    point_behind(tab, cube)
+    press_and_release(tab)
+  }
+
+  tab.click("Undo")
+  expect text_of(tab, "#cubes") == "25 cubes"
+}
+
 test "what a rub carves after an Undo in the middle of it can be undone too" {
   tab = open_game()
   hang(tab, 2)
