@@ -66,6 +66,16 @@ test "the stacks spin by themselves at the end" {
   expect colors_across(tab, 1) != before
 }
 
+test "the keyboard can tilt the real stack, to show what's under it" {
+  set_time_limit(120s)
+  tab = open_game()
+  tab.click("Give up")
+  tab.click("Show me")
+  before = colors_across(tab, 1)
+  for _ in 0..4 { tab.press("w") }
+  expect colors_across(tab, 1) != before
+}
+
 test "pressing Enter twice on Check doesn't skip the ending" {
   set_time_limit(120s)
   tab = open_game()
