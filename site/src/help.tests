@@ -1,5 +1,6 @@
-import test_tabs { css }
-import ./helpers { open_game, square, text_of }
+import test_tabs { BrowserTab, TestColor, css }
+import ./helpers { open_game, open_saved, square, text_of }
+import ./rules/game { Game }
 
 with test_tabs
 
@@ -14,6 +15,29 @@ test "the keys hang the lantern, turn the model, undo and redo" {
   expect text_of(tab, "#cubes") == "27 cubes"
   tab.press("ctrl+shift+z")
   expect text_of(tab, "#cubes") == "26 cubes"
+}
+
+fn model_colors(tab: BrowserTab) -> List<TestColor> {
+  box = tab.bounding_box(css("#model"))
+  List.filled_by(20, i => {
+    tab.color_at(css("#model"), box.width * F64(i % 5 + 2) / 8.0, box.height * F64(i / 5 + 2) / 7.0)
+  })
+}
+
+test "each way that a drag turns the model has a key that does the same, in play and at the end" {
+  set_time_limit(120s)
+  var game = Game(:cub, 1)
+  if each(false, true) { game.give_up() }
+  (by_mouse, by_keys) = (open_saved(game, browser: "mouse"), open_saved(game, browser: "keys"))
+  for (key, dx, dy) in [("a", -24.0, 0.0), ("w", 0.0, -24.0), ("d", 24.0, 0.0), ("s", 0.0, 24.0)] {
+    by_mouse.point_at(css("#model"), 100.0, 100.0)
+    by_mouse.pointer_down()
+    by_mouse.point_at(css("#model"), 100.0 + dx, 100.0 + dy)
+    by_mouse.pointer_up()
+    expect model_colors(by_keys) != model_colors(by_mouse)
+    by_keys.press(key)
+    expect (key, model_colors(by_keys) == model_colors(by_mouse)) == (key, true)
+  }
 }
 
 test "a key that's pressed over the instructions costs no shadow" {
