@@ -6,11 +6,13 @@ import ./play
 import ./rules/hooks { Hook }
 import ./viewpoint
 
-type Order = undo | redo | turn_left | turn_right | hang(Hook) | show_help
+type Order = undo | redo | turn_left | turn_right | tilt_up | tilt_down | hang(Hook) | show_help
 
 const listed: List<Command<Order>> = [
   Command { id: :turn_left, label: "Turn the model left", keys: "a" },
   Command { id: :turn_right, label: "Turn the model right", keys: "d" },
+  Command { id: :tilt_up, label: "Tilt the model up", keys: "w" },
+  Command { id: :tilt_down, label: "Tilt the model down", keys: "s" },
   Command { id: :undo, label: "Undo", keys: "mod+z" },
   Command { id: :redo, label: "Redo", keys: "mod+shift+z" },
   Command { id: :show_help, label: "How to play", keys: "?" },
@@ -30,6 +32,8 @@ pub fn press(event: KeyEvent) {
     :redo => play.redo()
     :turn_left => viewpoint.turn_by(-24.0, 0.0)
     :turn_right => viewpoint.turn_by(24.0, 0.0)
+    :tilt_up => viewpoint.turn_by(0.0, -24.0)
+    :tilt_down => viewpoint.turn_by(0.0, 24.0)
     :hang(hook) => play.hang_lantern(hook)
     :show_help => @is_open = true
   }
