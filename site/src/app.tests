@@ -24,3 +24,13 @@ test "random steps never break the page" {
   set_time_limit(240s)
   open_game().run_random_steps(60)
 }
+
+test "in a narrow window, the advice doesn't hide the square that has the focus" {
+  set_time_limit(120s)
+  tab = open_game()
+  tab.resize(683, 500)
+  tab.click("Ranger")
+  tab.focus("Refill the block")
+  for _ in 0..5 { tab.press("tab") }
+  expect not tab.bounding_box(css(".plan :focus")).overlaps(tab.bounding_box(css(".coach")))
+}
