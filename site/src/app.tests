@@ -1,4 +1,4 @@
-import test_tabs { css }
+import test_tabs { BrowserTab, css }
 import ./helpers { hang, open_game }
 
 with test_tabs
@@ -33,4 +33,34 @@ test "in a narrow window, the advice doesn't hide the square that has the focus"
   tab.focus("Refill the block")
   for _ in 0..5 { tab.press("tab") }
   expect not tab.bounding_box(css(".plan :focus")).overlaps(tab.bounding_box(css(".coach")))
+}
+
+// The control that has the focus, if the advice covers any of it.
+fn covered_control(tab: BrowserTab) -> Text? {
+  if tab.count(css(".coach :focus")) > 0 { return none }
+  is_covered = tab.bounding_box(css(":focus")).overlaps(tab.bounding_box(css(".coach")))
+  if is_covered { tab.name_of(css(":focus")) } else { none }
+}
+
+test "the focus stays clear of the advice all the way down the page, however the plans are turned" {
+  set_time_limit(120s)
+  (width, height, hook) =
+    each((320, 568, "1"), (360, 740, "3"), (683, 360, "5"), (820, 900, "7"), (1280, 500, "1"))
+  tab = open_game()
+  tab.resize(width, height)
+  tab.click("Ranger")
+  tab.press(hook)
+  tab.focus("Hook 8, level")
+  while not tab.is_focused("Give up") {
+    keys: List<Str> = if tab.count(css(".plan :focus")) == 0 {
+      ["tab"]
+    } else {
+      ["down", "down", "tab"]
+    }
+
+    for key in keys {
+      tab.press(key)
+      expect covered_control(tab) is none
+    }
+  }
 }
