@@ -318,6 +318,9 @@ main {
   .plan { width: 104px }
   .coach { position: sticky; bottom: 0; gap: 6px; padding-block: 6px; background: var(--panel) }
   .advice { min-height: calc(3lh + 12px); padding-block: 6px; font-size: 0.85rem }
+
+  /* The focus is scrolled clear of the coach, unless it's in there. */
+  html:not(:has(.coach :focus)) { scroll-padding-bottom: 10rem }
 }
 
 @media (prefers-reduced-motion: reduce) {

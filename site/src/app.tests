@@ -47,8 +47,8 @@ test "the focus stays clear of the advice all the way down the page, however the
   (width, height, hook) =
     each((320, 568, "1"), (360, 740, "3"), (683, 360, "5"), (820, 900, "7"), (1280, 500, "1"))
   tab = open_game()
+  tab.click("Ranger 5×5×5")
   tab.resize(width, height)
-  tab.click("Ranger")
   tab.press(hook)
   tab.focus("Hook 8, level")
   while not tab.is_focused("Give up") {
