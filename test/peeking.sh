@@ -10,11 +10,40 @@ cp package.stet "$copy"
 cp -R site/src site/public site/index.html site/style.css "$copy/site"
 cd "$copy"
 
+# These stand for whatever is added to the game or its saves later.
+cat >> site/src/rules/game.stet <<'STET'
+
+pub fn Game.new_question(self) -> Shape { @puzzle.secret.shape }
+
+pub fn new_function(game: Game) -> Shape { game.puzzle.secret.shape }
+STET
+
+cat >> site/src/saves.stet <<'STET'
+
+pub fn new_helper(edit game: Game) { game.give_up() }
+STET
+
 cat > site/src/peek.stet <<'STET'
 import ./play
 import ./rules/game
+import ./saves { Saves }
 
-pub view Peek() { <p>"{by_a_proof()}"</p> }
+pub view Peek() { <p>"{by_a_proof()} {by_moves()} {by_additions()}"</p> }
+
+fn by_moves() -> Bool {
+  var mine = Saves {}.resume(:cub)
+  mine.hang_lantern(:one)
+  _ = mine.take_hint()
+  _ = mine.check()
+  mine.give_up()
+  mine.matches(:one)
+}
+
+fn by_additions() -> Bool {
+  var mine = copy play.game
+  saves.new_helper(edit mine)
+  mine.new_question() == game.new_function(mine)
+}
 
 fn by_a_proof() -> Bool {
   now = copy play.game
@@ -32,10 +61,15 @@ view Page() { <peek.Peek/> }
 STET
 
 stet check > said 2>&1 || true
-for name in hanging_tells_one_shadow; do
-  if ! grep -q "peek.stet.*error.*$name" said; then
-    cat said
-    echo "A view may use $name."
-    exit 1
-  fi
+allowed=
+for name in resume hang_lantern take_hint check give_up hanging_tells_one_shadow \
+  new_question new_function new_helper
+do
+  grep -q "peek.stet.*error.*[.\`]$name\b" said || allowed="$allowed $name"
 done
+
+if [ -n "$allowed" ]; then
+  cat said
+  echo "A view may use:$allowed"
+  exit 1
+fi
