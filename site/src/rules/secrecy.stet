@@ -1,6 +1,6 @@
 // Proves that a game in progress gives away nothing about the hidden stack but its count and the
-// shadows that were counted. Each proof compares two games that differ only in the rest. A new
-// `pub` method of Game needs a line here.
+// shadows that were counted. Each proof compares two games that differ only in the rest. Each
+// method that package.stet opens to the views needs a line here, apart from the tent's `number`.
 part of game
 
 import ./shadows { is_same_shadow }
@@ -22,7 +22,8 @@ pub proof fn questions_tell_nothing(a: Game, b: Game, hook: Hook, stroke: Segmen
   require look_alike(a, b)
 
   claim a.unveiled() is none and b.unveiled() is none
-  claim a.total_stars() == b.total_stars()
+  claim a.level() == b.level() and a.is_over() == b.is_over()
+  claim a.stars() == b.stars() and a.total_stars() == b.total_stars()
   claim identical(a.patches(hook), b.patches(hook))
   claim a.patches_near(stroke, reach, hook) == b.patches_near(stroke, reach, hook)
   claim a.shades(hook) == b.shades(hook)
