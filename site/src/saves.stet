@@ -31,6 +31,7 @@ fn SavedGame.is_possible(self) -> Bool {
 pub fn pack(game: Game) -> SavedGame {
   // A player's own progress is never taken for damage.
   claim game.number() > last_tent or result.is_possible()
+  claim result.number == game.number() and result.earlier_stars == game.earlier_stars
 
   SavedGame {
     number: game.number(),
@@ -53,6 +54,7 @@ pub fn Saves.game_at(self, level: Level) -> SavedGame? {
 pub fn Saves.keep(edit self, level: Level, game: SavedGame, after: SavedGame?) -> Bool {
   claim result == (old @game_at(level) is none or old @game_at(level) == after)
   claim if result { @games.get(level.name) == game } else { identical(@games, old @games) }
+  claim if result and game.is_possible() { @game_at(level) == game }
   claim every other: Level {
     other == level or @game_at(other) == (old self).game_at(other)
   }

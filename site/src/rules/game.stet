@@ -72,6 +72,13 @@ fn Game.may_show(self, hook: Hook) -> Bool { @is_over() or @seen.has(hook) }
 pub fn Game.shades(self, hook: Hook) -> List<Shade> {
   claim if @may_show(hook) { result.size == @patches(hook).size }
 
+  // The player is never told to carve where the stack has a shadow, or to fill where it has none.
+  claim every i in 0..result.size {
+    patch = @patches(hook)[i]
+    (result[i] is :matched | :spill) == patch.is_shaded_by(@model)
+      and (result[i] is :matched | :gap) == patch.is_shaded_by(@puzzle.secret.shape)
+  }
+
   if not @may_show(hook) { return [] }
   @patches(hook).map(patch => {
     shade(patch.is_shaded_by(@model), patch.is_shaded_by(@puzzle.secret.shape))
@@ -229,6 +236,10 @@ pub fn Game.go_to_next_tent(edit self) {
   require @is_over()
   claim @level() == old @level() and @number() == old @number() + 1 and @phase == :playing
   claim @total_stars() == old @total_stars()
+  claim @earlier_stars == old @earlier_stars + old @stars()
+
+  // The new tent owes nothing for the last one.
+  claim @seen.is_empty() and not @has_had_hint
 
   self = Game(@level(), @number() + 1, earlier_stars: @total_stars())
 }

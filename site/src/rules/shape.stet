@@ -19,6 +19,13 @@ pub fn Cell.is_inside(self, side: Side) -> Bool { @x < side and @y < side and @z
 
 // Whether two cubes share a whole face. An edge or a corner isn't enough to hold them together.
 pub fn Cell.touches(self, other: Cell) -> Bool {
+  // They're in one row, with nothing between them.
+  claim if result {
+    Int(@x == other.x) + Int(@y == other.y) + Int(@z == other.z) == 2
+  }
+
+  claim if result { -1 <= (@x + @y + @z) - (other.x + other.y + other.z) <= 1 }
+
   (@x - other.x).abs() + (@y - other.y).abs() + (@z - other.z).abs() == 1
 }
 
