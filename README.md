@@ -6,6 +6,7 @@ It's a web page that draws on a 2D canvas, written in Stet. Stet's pages are exp
 
     stet run --watch    # serves it at http://127.0.0.1:8080, and needs Node 22.15 or later
     stet test           # runs the tests, most of the page's in Chromium
+    test/peeking.sh     # sees that the compiler refuses a view that peeks
     stet prove          # proves the claims
     stet release        # writes the site to site/dist
 
@@ -15,7 +16,7 @@ It's a web page that draws on a 2D canvas, written in Stet. Stet's pages are exp
 2. **Carve.** Red stripes are where your model blocks light that should get through, and blue is shadow that it's missing. Rub the stripes off the wall, tap cubes on the model, or switch squares in the plans of its layers. Drag the model to turn it. Shift or the right button uses the other tool.
 3. **Check.** If your model is wrong only from hooks that you haven't tried, you're shown the worst of them, and that shadow counts. Any other check is free.
 
-The keys 1 to 8 hang the lantern, and `?` lists the rest.
+The keys 1 to 8 hang the lantern, A, D, W and S turn and tilt the model, and `?` lists the rest. A rub carves all along its path, and is one step to undo unless another move interrupts it. On a touch screen, a rub that starts up or down scrolls the page instead.
 
 | Level | Block | Cubes | Par |
 |-|-|-|-|
@@ -25,9 +26,9 @@ The keys 1 to 8 hang the lantern, and `?` lists the rest.
 
 Par is the fewest shadows that carve away as much as all eight would. Reasoning from the count, and from the stack being one piece, can beat it. On Ranger, up to two spare cubes may survive every shadow, and you have to reason those out. Solving within par and with no hint earns three stars, within two over par earns two, and any other solution earns one.
 
-A level's tents come in the same order for everyone. A save holds only the tent's number, so a tent's stack must never change.
+A level's tents come in the same order for everyone. A save holds only the tent's number, so a tent's stack must never change. Two tents may hide the same stack, as Cub's 168 and 212 do.
 
-The browser keeps one game for each level, and tabs on the same level share it. If a tab has missed another's progress, as a frozen one does, its next move is dropped and it takes up the newer game. A save that can't be read starts a new game. If a level's save has a tent below 1 or above a billion, or stars that the earlier tents couldn't have given, just that level starts again.
+The browser keeps one game for each level, and tabs on the same level share it. If a tab has missed another's progress, as a frozen one does, its next move is dropped and it takes up the newer game. If a tab couldn't save and another has saved since, it plays on unsaved until it's reloaded. A save with any part that can't be read starts every level again. If a level's save has a tent below 1 or above a billion, or stars that the earlier tents couldn't have given, just that level starts again.
 
 ## The rules that it keeps
 
@@ -41,19 +42,20 @@ Until the game is over, and apart from a hint or a check, the page tells nothing
 
 - The hidden stack is one piece, lies inside the block, and has exactly the stated number of cubes. It's the stack that the game gives out at the end.
 - The beams that a puzzle keeps for a hook are the ones that are cut for that hook and that level's block.
+- Each beam of a counted shadow is marked by whether the model stops it and whether the hidden stack does.
 - A model is accepted if, and only if, it has that count and stops the same beams as the hidden stack from all eight hooks. The real stack is always accepted, and a solved game always has an accepted model.
 - The hint picks a hook whose measured difference is the largest, and never one that already matches. It picks none only when all eight match. It costs one shadow if its hook is new, and otherwise none.
 - A check never changes the model, and says "wrong count" just when the count is wrong. It costs a shadow only if the count is right and every counted shadow matches. It then costs one, which doesn't match and has the largest measured difference.
 - Rubbing a beam that reaches the wall removes all the cubes in it, and no others. So it never removes a cube of the hidden stack, and never adds one.
 - While a game is on, the hook that the lantern hangs from has been counted, and no hook is counted twice. Once it's over, no move changes its model or its score.
 - Take two games in progress that differ only in their tents, and whose stacks throw the same counted shadows. They give the page the same shades, matches and stars, and still do after the same carving, rubbing or free check, or after a new hook whose shadow is also the same (rules/secrecy.stet).
-- A tent's stars are as described above, and going on to the next tent keeps the total.
-- Whatever a save holds, the tent's number is at least 1, and the earlier stars are from none to three for each earlier tent. A game that was reached by playing is never taken for a damaged one, up to tent one billion.
+- A tent's stars are as described above, and going on to the next tent adds them to the earlier ones. It starts with no shadows and no hint.
+- Whatever a save holds, the tent's number is at least 1, and the earlier stars are from none to three for each earlier tent. A game that was reached by playing comes back with its tent and its earlier stars, up to tent one billion.
 - Saving a game replaces only the one that it went on from, or a missing or damaged one, and leaves the other levels alone.
 
 These proofs stop at rules/ and saves.stet. None says what's drawn, which beams are under the pointer, or that play.stet passes the right values. The proof of secrecy covers only the methods that it lists.
 
-**Checked by the compiler:** code outside rules/ can't read a game's stack or make a puzzle. Only play.stet and saves.stet may hang the lantern, take a hint, check, give up or resume a save, so a view can't peek by doing that in a copy of the game. Those two files are trusted not to.
+**Checked by the compiler:** code outside rules/ can't read a game's stack or make a puzzle. A view may call only the game's questions that package.stet lists, so it can't peek by making a move in a copy of the game, or by a function that's added to game.stet or saves.stet later. test/peeking.sh plants such views, and sees that they're refused. play.stet, saves.stet and rules/ are trusted not to pass the stack on, and whoever adds to that list has to add to the proof of secrecy.
 
 **Only tested:**
 
@@ -61,8 +63,8 @@ These proofs stop at rules/ and saves.stet. None says what's drawn, which beams 
 - That the search for a stack ends, that the stack suits its level's par, and that rubbing the whole wall carves all that it can.
 - That tents stay the same. Three stacks of each level are written out, the first 25 of each have a fingerprint, and a save is written out too.
 - That the page keeps the secret. Pairs of tents are played side by side, and their words, highlights and a sample of pixels are compared after each move. Cub's pairs share two shadows. Scout's and Ranger's are compared only before the first.
-- The advice, that a game comes back from its save as it was, and that tabs share it.
-- What the page draws, and its controls. A sample of the wall's pixels, and a rub, are compared with the ray caster for every hook and level, and each level is played from the solid block to a win. Other page tests read back the figures, and try interrupted gestures, double clicks, reloads, two tabs and a phone's screen.
+- The advice, that the rest of a game comes back from its save as it was, and that tabs share it.
+- What the page draws, and its controls. A sample of the wall's pixels, a tap and a rub along a drawn path are compared with the ray caster for every hook and level, and each level is played from the solid block to a win. Other page tests read back the figures, and try interrupted gestures, double clicks, reloads, two tabs, a phone's screen, and that keys turn the model as a drag does.
 
 No test listens to the sounds. A browser has no lock on its storage, so if two tabs save within a few milliseconds, one move may be lost.
 
