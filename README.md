@@ -50,7 +50,7 @@ Until the game is over, and apart from a hint or a check, the page tells nothing
 - While a game is on, the hook that the lantern hangs from has been counted, and no hook is counted twice. Once it's over, no move changes its model or its score.
 - Take two games in progress that differ only in their tents, and whose stacks throw the same counted shadows. They give the page the same shades, matches and stars, and still do after the same carving, rubbing or free check, or after a new hook whose shadow is also the same (rules/secrecy.stet).
 - A tent's stars are as described above, and going on to the next tent adds them to the earlier ones. It starts with no shadows and no hint.
-- Whatever a save holds, the tent's number is at least 1, and the earlier stars are from none to three for each earlier tent. A game that was reached by playing comes back with its tent and its earlier stars, up to tent one billion.
+- Whatever a save holds, the tent's number is at least 1, and the earlier stars are from none to three for each earlier tent. A game that was reached by playing, and then saved, is resumed with its tent and its earlier stars, up to tent one billion. Its trip through the browser's storage is only tested.
 - Saving a game replaces only the one that it went on from, or a missing or damaged one, and leaves the other levels alone.
 
 These proofs stop at rules/ and saves.stet. None says what's drawn, which beams are under the pointer, or that play.stet passes the right values. The proof of secrecy covers only the methods that it lists.
