@@ -14,7 +14,7 @@ It's a web page that draws on a 2D canvas, written in Stet. Stet's pages are exp
 
 1. **Hang the lantern.** Each new hook costs one shadow. Going back to one is free.
 2. **Carve.** Red stripes are where your model blocks light that should get through, and blue is shadow that it's missing. Rub the stripes off the wall, tap cubes on the model, or switch squares in the plans of its layers. Drag the model to turn it. Shift or the right button uses the other tool.
-3. **Check.** If your model is wrong only from hooks that you haven't tried, you're shown the worst of them, and that shadow counts. Any other check is free.
+3. **Check.** If your model is wrong only from hooks that you haven't tried, you're shown the worst of them, and that shadow counts. It isn't a hint, so three stars are still possible. Any other check is free.
 
 The keys 1 to 8 hang the lantern, A, D, W and S turn and tilt the model, and `?` lists the rest. A rub carves all along its path, and is one step to undo unless another move interrupts it. On a touch screen, a rub that starts up or down scrolls the page instead.
 
@@ -24,7 +24,7 @@ The keys 1 to 8 hang the lantern, A, D, W and S turn and tilt the model, and `?`
 | Scout | 4×4×4 | 26 | 3 |
 | Ranger | 5×5×5 | 42 | 4 |
 
-Par is the fewest shadows that carve away as much as all eight would. Reasoning from the count, and from the stack being one piece, can beat it. On Ranger, up to two spare cubes may survive every shadow, and you have to reason those out. Solving within par and with no hint earns three stars, within two over par earns two, and any other solution earns one.
+Par is the fewest shadows that carve away as much as all eight would. Reasoning from the count, and from the stack being one piece, can beat it. On Ranger, up to two spare cubes may survive every shadow, and you have to reason those out. Solving within par and with no hint earns three stars, within two over par earns two, and any other solution earns one. Each level has its own stars, and the header says whose it's showing.
 
 A level's tents come in the same order for everyone. A save holds only the tent's number, so a tent's stack must never change. Two tents may hide the same stack, as Cub's 168 and 212 do.
 

@@ -308,7 +308,8 @@ main {
   .camp > header { gap: 4px 10px }
   h1 { font-size: min(1.6rem, 6.4vw) }
   .extras { order: 1 }
-  .progress { order: 2; flex: 1 1 30%; gap: 10px; font-size: 0.85rem; white-space: nowrap }
+  .progress { order: 2; flex: 1 1 30%; flex-wrap: wrap; gap: 0 10px; font-size: 0.85rem }
+  .progress span { line-height: 1.2; white-space: nowrap }
   header .segmented { order: 3 }
   header .segmented small { display: none }
   main { grid-template-columns: minmax(0, 1fr); gap: 12px }

@@ -45,7 +45,9 @@ view Page() {
 view Progress() {
   <p class="progress">
     <span id="number">"Tent {play.game.number()}"</span>
-    <span id="stars"><Icon name={icons.star}/>{play.stars.with_noun("star", "stars")}</span>
+    <span id="stars">
+      <Icon name={icons.star}/>"{play.level.title}: {play.stars.with_noun("star", "stars")}"
+    </span>
   </p>
   <div class="segmented" role="group" aria-label="Level">
     for level in Level.all {

@@ -13,7 +13,7 @@ test "a game outlasts a reload" {
   for number in [7, 2] { hang(tab, number) }
   tab.click(square("000"))
   tab.reload()
-  expect summary(tab) == "Tent 1|0 stars|12 cubes|26 cubes|2 par 2"
+  expect summary(tab) == "Tent 1|Cub: 0 stars|12 cubes|26 cubes|2 par 2"
   expect text_of(tab, ".hook[aria-pressed=true]") == "2"
 }
 
@@ -22,13 +22,14 @@ test "each level keeps its own game, and Undo doesn't reach across them" {
   tab = open_game()
   tab.click(square("000"))
   tab.click("Ranger 5×5×5")
-  expect summary(tab) == "Tent 1|0 stars|42 cubes|125 cubes|0 par 4" and tab.is_disabled("Undo")
+  expect summary(tab) == "Tent 1|Ranger: 0 stars|42 cubes|125 cubes|0 par 4"
+    and tab.is_disabled("Undo")
   tab.click("Scout 4×4×4")
   hang(tab, 1)
   tab.reload()
-  expect summary(tab) == "Tent 1|0 stars|26 cubes|64 cubes|1 par 3"
+  expect summary(tab) == "Tent 1|Scout: 0 stars|26 cubes|64 cubes|1 par 3"
   tab.click("Cub 3×3×3")
-  expect summary(tab) == "Tent 1|0 stars|12 cubes|26 cubes|0 par 2"
+  expect summary(tab) == "Tent 1|Cub: 0 stars|12 cubes|26 cubes|0 par 2"
 }
 
 test "stars are counted once, and carry on to the next tent" {
@@ -38,14 +39,28 @@ test "stars are counted once, and carry on to the next tent" {
   carve_first_stack(tab)
   tab.double_click("Check my model")
   tab.reload()
-  expect summary(tab) == "Tent 1|3 stars|12 cubes|12 cubes|1 par 2"
+  expect summary(tab) == "Tent 1|Cub: 3 stars|12 cubes|12 cubes|1 par 2"
   tab.click("Next tent")
-  expect summary(tab) == "Tent 2|3 stars|12 cubes|27 cubes|0 par 2" and tab.is_disabled("Undo")
+  expect summary(tab) == "Tent 2|Cub: 3 stars|12 cubes|27 cubes|0 par 2" and tab.is_disabled("Undo")
   tab.click("Give up")
   tab.click("Show me")
   tab.click("Next tent")
   tab.reload()
-  expect summary(tab) == "Tent 3|3 stars|12 cubes|27 cubes|0 par 2"
+  expect summary(tab) == "Tent 3|Cub: 3 stars|12 cubes|27 cubes|0 par 2"
+}
+
+test "a check that shows a new hook isn't a hint, and the header says whose the stars are" {
+  set_time_limit(120s)
+  tab = open_game()
+  carve_first_stack(tab)
+  for cube in ["010", "000"] { tab.click(square(cube)) }
+  tab.click("Check my model")
+  expect summary(tab) == "Tent 1|Cub: 0 stars|12 cubes|12 cubes|1 par 2"
+  for cube in ["010", "000"] { tab.click(square(cube)) }
+  tab.click("Check my model")
+  expect text_of(tab, "#stars, h2") == "Cub: 3 stars|Solved in 1 shadow!"
+  tab.click("Scout 4×4×4")
+  expect text_of(tab, "#stars") == "Scout: 0 stars"
 }
 
 test "two tabs play the same game, and neither undoes the other's work" {
@@ -54,14 +69,15 @@ test "two tabs play the same game, and neither undoes the other's work" {
   first.click(square("000"))
   second.click(square("100"))
   hang(second, 3)
-  expect summary(first) == "Tent 1|0 stars|12 cubes|25 cubes|1 par 2" and first.is_disabled("Undo")
+  expect summary(first) == "Tent 1|Cub: 0 stars|12 cubes|25 cubes|1 par 2"
+    and first.is_disabled("Undo")
 }
 
 test "a save that can't be read starts a new game" {
   tab = open_game()
   tab.store(:local, "shadows-on-the-tent", "\{\"level\": \"giant\"")
   tab.reload()
-  expect summary(tab) == "Tent 1|0 stars|12 cubes|27 cubes|0 par 2"
+  expect summary(tab) == "Tent 1|Cub: 0 stars|12 cubes|27 cubes|0 par 2"
 }
 
 test "a new tent starts with the carving tool in hand and nothing marked" {
@@ -92,7 +108,7 @@ test "the game goes on when the browser has no room to save it" {
   tab.set_storage_full(true)
   hang(tab, 1)
   tab.click(square("000"))
-  expect summary(tab) == "Tent 1|0 stars|12 cubes|26 cubes|1 par 2"
+  expect summary(tab) == "Tent 1|Cub: 0 stars|12 cubes|26 cubes|1 par 2"
 }
 
 // This is written out, since it stands for what's already in players' browsers.
@@ -112,11 +128,11 @@ test "a save from an earlier version opens on the same tents, with the same stac
   tab = open_game()
   tab.store(:local, "shadows-on-the-tent", earlier_save)
   tab.reload()
-  expect summary(tab) == "Tent 2|1 star|26 cubes|1 cube|2 par 3"
+  expect summary(tab) == "Tent 2|Scout: 1 star|26 cubes|1 cube|2 par 3"
   expect text_of(tab, ".album .tag") == "7|2" and text_of(tab, ".hook[aria-pressed=true]") == "7"
   expect tab.attribute(square("312"), "aria-pressed") == "true"
   tab.click("Cub 3×3×3")
-  expect summary(tab) == "Tent 100|252 stars|12 cubes|12 cubes|3 par 2"
+  expect summary(tab) == "Tent 100|Cub: 252 stars|12 cubes|12 cubes|3 par 2"
   expect tab.has_text(css(".ending"), "the very same stack")
 }
 
@@ -131,9 +147,9 @@ test "a save with a negative tent and score starts a new game, and doesn't repla
   tab = open_game()
   hang(tab, 1)
   tab.store(:local, "shadows-on-the-tent", cub_save(-5, -9))
-  expect summary(tab) == "Tent 1|0 stars|12 cubes|27 cubes|1 par 2"
+  expect summary(tab) == "Tent 1|Cub: 0 stars|12 cubes|27 cubes|1 par 2"
   tab.reload()
-  expect summary(tab) == "Tent 1|0 stars|12 cubes|27 cubes|0 par 2"
+  expect summary(tab) == "Tent 1|Cub: 0 stars|12 cubes|27 cubes|0 par 2"
 }
 
 test "a tab that slept through another's progress takes it up, and doesn't save over it" {
@@ -142,9 +158,9 @@ test "a tab that slept through another's progress takes it up, and doesn't save 
   if each(false, true) { hang(tab, 1) }
   tab.store(:local, "shadows-on-the-tent", cub_save(7, 9), is_heard: false)
   hang(tab, 2)
-  expect summary(tab) == "Tent 7|9 stars|12 cubes|27 cubes|0 par 2"
+  expect summary(tab) == "Tent 7|Cub: 9 stars|12 cubes|27 cubes|0 par 2"
   tab.reload()
-  expect summary(tab) == "Tent 7|9 stars|12 cubes|27 cubes|0 par 2"
+  expect summary(tab) == "Tent 7|Cub: 9 stars|12 cubes|27 cubes|0 par 2"
 }
 
 test "a tab that slept through a game at another level keeps its own move, and that game" {
@@ -155,11 +171,12 @@ test "a tab that slept through a game at another level keeps its own move, and t
   stored.games["scout"] = pack(Game(:scout, 1))
   tab.store(:local, "shadows-on-the-tent", json.encode(stored), is_heard: false)
   tab.click(square("000"))
-  expect summary(tab) == "Tent 1|0 stars|26 cubes|63 cubes|0 par 3" and tab.is_enabled("Undo")
+  expect summary(tab) == "Tent 1|Scout: 0 stars|26 cubes|63 cubes|0 par 3"
+    and tab.is_enabled("Undo")
   tab.reload()
-  expect summary(tab) == "Tent 1|0 stars|26 cubes|63 cubes|0 par 3"
+  expect summary(tab) == "Tent 1|Scout: 0 stars|26 cubes|63 cubes|0 par 3"
   tab.click("Cub 3×3×3")
-  expect summary(tab) == "Tent 7|9 stars|12 cubes|27 cubes|0 par 2"
+  expect summary(tab) == "Tent 7|Cub: 9 stars|12 cubes|27 cubes|0 par 2"
 }
 
 test "a tab that slept doesn't save over a level by switching to it" {
@@ -168,9 +185,9 @@ test "a tab that slept doesn't save over a level by switching to it" {
   tab.click("Scout 4×4×4")
   tab.store(:local, "shadows-on-the-tent", cub_save(7, 9), is_heard: false)
   tab.click("Cub 3×3×3")
-  expect summary(tab) == "Tent 7|9 stars|12 cubes|27 cubes|0 par 2"
+  expect summary(tab) == "Tent 7|Cub: 9 stars|12 cubes|27 cubes|0 par 2"
   tab.reload()
-  expect summary(tab) == "Tent 7|9 stars|12 cubes|27 cubes|0 par 2"
+  expect summary(tab) == "Tent 7|Cub: 9 stars|12 cubes|27 cubes|0 par 2"
 }
 
 test "moves that found no room are kept, and saved once there is some" {
@@ -182,5 +199,5 @@ test "moves that found no room are kept, and saved once there is some" {
   tab.set_storage_full(false)
   tab.click(square("000"))
   tab.reload()
-  expect summary(tab) == "Tent 1|0 stars|12 cubes|26 cubes|3 par 2"
+  expect summary(tab) == "Tent 1|Cub: 0 stars|12 cubes|26 cubes|3 par 2"
 }

@@ -212,8 +212,9 @@ test "each level can be won at par from the solid block, by rubbing the wall" {
   stack = known_stack(level, 1)
   expect carved_cells(tab, level) == all_cells(level.side).filter(cell => not stack.has(cell))
   tab.click("Check my model")
-  expect text_of(tab, "h2, #stars") == "3 stars|Solved in {hooks.size} shadows!"
+  expect text_of(tab, "h2, #stars") == "{level.title}: 3 stars|Solved in {hooks.size} shadows!"
   expect tab.has_text(css(".ending"), "the very same stack")
   tab.click("Next tent")
-  expect text_of(tab, "#number, #stars") == "Tent 2|3 stars" and carved_cells(tab, level).is_empty()
+  expect text_of(tab, "#number, #stars") == "Tent 2|{level.title}: 3 stars"
+  expect carved_cells(tab, level).is_empty()
 }
