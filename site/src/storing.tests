@@ -1,0 +1,68 @@
+// Damages the browser's storage, fills it and shares it between tabs, and sees what's kept.
+import test_tabs { BrowserTab, css, open_blank_tab }
+import ./helpers { text_of }
+import ./rules/levels { Level }
+
+with test_tabs
+
+// This is written out, since it stands for what's already in players' browsers.
+const old_save = `
+  {"level":"cub","games":{
+  "cub":{"number":7,"earlier_stars":9,"cubes":[{"x":2,"y":0,"z":1}],
+    "seen":["one"],"lantern":"one","has_had_hint":false,"phase":"playing"},
+  "scout":{"number":5,"earlier_stars":8,"cubes":[{"x":3,"y":1,"z":2},{"x":0,"y":0,"z":0}],
+    "seen":["seven","two"],"lantern":"seven","has_had_hint":true,"phase":"playing"},
+  "ranger":{"number":3,"earlier_stars":4,"cubes":[],
+    "seen":[],"has_had_hint":false,"phase":"playing"}}}
+  `
+
+const old_games: List<Text> = [
+  "Tent 7|Cub: 9 stars|1 cube|1 par 2",
+  "Tent 5|Scout: 8 stars|2 cubes|2 par 3",
+  "Tent 3|Ranger: 4 stars|0 cubes|0 par 4",
+]
+
+const new_games: List<Text> = [
+  "Tent 1|Cub: 0 stars|27 cubes|0 par 2",
+  "Tent 1|Scout: 0 stars|64 cubes|0 par 3",
+  "Tent 1|Ranger: 0 stars|125 cubes|0 par 4",
+]
+
+fn open_old_save(text: Str) -> BrowserTab {
+  tab = open_blank_tab()
+  tab.set_reduced_motion(true)
+  tab.store(:local, "shadows-on-the-tent", text)
+  tab.visit("/")
+  tab
+}
+
+fn summary(tab: BrowserTab) -> Text { text_of(tab, "#number, #stars, #cubes, #shadows") }
+
+fn choose(tab: BrowserTab, level: Level) {
+  tab.click(css("[aria-label=Level] button", showing: level.title))
+}
+
+fn all_games(tab: BrowserTab) -> List<Text> {
+  Level.all.map(level => {
+    choose(tab, level)
+    summary(tab)
+  })
+}
+
+test "a value that can't be read in Cub's old save starts only Cub again" {
+  set_time_limit(120s)
+  (good, bad) = each((`"lantern":"one"`, `"lantern":"nine"`), (`"x":2`, `"x":7`))
+  tab = open_old_save(old_save.replace(good, bad))
+  expect all_games(tab) == [new_games[0], old_games[1], old_games[2]]
+}
+
+test "an old save that names an unknown level opens on Cub, and keeps all three games" {
+  set_time_limit(120s)
+  tab = open_old_save(old_save.replace(`"level":"cub"`, `"level":"giant"`))
+  expect summary(tab) == old_games[0] and all_games(tab) == old_games
+  choose(tab, :cub)
+  for button in ["Give up", "Show me", "Next tent"] { tab.click(button) }
+  tab.reload()
+  expect summary(tab) == "Tent 8|Cub: 9 stars|27 cubes|0 par 2"
+  expect all_games(tab)[1..] == old_games[1..]
+}
