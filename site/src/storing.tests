@@ -1,4 +1,5 @@
 // Damages the browser's storage, fills it and shares it between tabs, and sees what's kept.
+import random
 import test_tabs { BrowserTab, css, open_blank_tab }
 import ./helpers { text_of }
 import ./rules/levels { Level }
@@ -65,4 +66,28 @@ test "an old save that names an unknown level opens on Cub, and keeps all three 
   tab.reload()
   expect summary(tab) == "Tent 8|Cub: 9 stars|27 cubes|0 par 2"
   expect all_games(tab)[1..] == old_games[1..]
+}
+
+// What goes in place of a few bytes. Some of these leave text that isn't JSON.
+const scraps: List<Text> = ["", "7", "-", "null", `"`, "}", "\{", "]", ",", "1e999", `"a":1,"a":2,`]
+
+test "whatever is done to one level's part of an old save, the other levels open as saved" {
+  set_time_limit(120s)
+  damaged = each(0..3)
+
+  // Each game has two lines, and Ranger's are followed by the two braces that close the save.
+  lines = old_save.lines()
+  game = Text(lines[1 + 2 * damaged..3 + 2 * damaged].join("\n").replace("}}}", "}"))
+  expect old_save.contains(game)
+  tab = open_old_save(old_save)
+  var rng = random.new(damaged)
+  for scrap in scraps {
+    at = rng.below(game.size - 3)
+    spoiled = "{game[..at]}{scrap}{game[at + 1 + rng.below(3)..]}"
+    tab.store(:local, "shadows-on-the-tent", old_save.replace(game, spoiled), is_heard: false)
+    tab.reload()
+    for i, shown in all_games(tab) {
+      if i != damaged { expect (spoiled, shown) == (spoiled, old_games[i]) }
+    }
+  }
 }
