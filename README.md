@@ -28,7 +28,7 @@ Par is the fewest shadows that carve away as much as all eight would. Reasoning 
 
 A level's tents come in the same order for everyone. A save holds only the tent's number, so a tent's stack must never change. Two tents may hide the same stack, as Cub's 168 and 212 do.
 
-The browser keeps one game for each level, and tabs on the same level share it. If a tab has missed another's progress, as a frozen one does, its next move is dropped and it takes up the newer game. If a tab couldn't save and another has saved since, it plays on unsaved until it's reloaded. A save with any part that can't be read starts every level again. If a level's save has a tent below 1 or above a billion, or stars that the earlier tents couldn't have given, just that level starts again.
+The browser keeps one game for each level, and tabs on the same level share it. If a tab has missed another's progress, as a frozen one does, its next move is dropped and it takes up the newer game. If a tab couldn't save and another has saved since, it plays on unsaved until it's reloaded. If a level's save can't be read, or has a tent below 1 or above a billion, or stars that the earlier tents couldn't have given, just that level starts again. If the level last played can't be read, the page opens on Cub.
 
 ## The rules that it keeps
 

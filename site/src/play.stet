@@ -5,10 +5,15 @@ import ./advice
 import ./rules/hooks { Hook }
 import ./rules/levels { Level }
 import ./rules/shape { Cell, Shape }
-import ./saves { Saves, pack }
+import ./saves { Saves, pack, read_saves }
 import ./sound
 
-live saves = storage.slot("shadows-on-the-tent", Saves {}, on.outside_change: catch_up())
+live saves = storage.slot(
+  "shadows-on-the-tent",
+  Saves {},
+  from_text: read_saves,
+  on.outside_change: catch_up(),
+)
 
 pub var game = @saves.value.resume(@saves.value.level)
 

@@ -22,7 +22,32 @@ pub data SavedGame {
 pub data Saves { level: Level = :cub, games: Map<Text, SavedGame> = Map() }
 
 SavedGame is Json
-pub Saves is Json
+pub Saves is Json { is_saved = true }
+
+pub fn read_saves(text: Str) -> Saves? { json.try_decode<Saves>(text) else salvage(text) }
+
+// Finds each part by its name and reads it by itself, so that damage to one can't spoil another.
+fn salvage(text: Str) -> Saves {
+  var saves = Saves { level: Level.from_name(read_part<Text>(text, "level") else "") else :cub }
+  for level in Level.all {
+    if read_part<SavedGame>(text, level.name) is some(game) { saves.games[level.name] = game }
+  }
+
+  saves
+}
+
+// The whole text may not be JSON any more. No string in a save has a brace or a comma.
+fn read_part<T: Json>(text: Str, name: Str) -> T? {
+  rest = try text.cut_text("\"{name}\":").1
+  var depth = 0
+  for at, byte in rest.bytes {
+    if depth == 0 and byte is ',' | '}' { return json.try_decode<T>(rest[..at]) }
+    if byte == '{' { depth += 1 }
+    if byte == '}' { depth -= 1 }
+  }
+
+  json.try_decode<T>(rest)
+}
 
 fn SavedGame.is_possible(self) -> Bool {
   1 <= @number <= last_tent and 0 <= @earlier_stars <= 3 * (@number - 1)

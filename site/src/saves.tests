@@ -27,7 +27,8 @@ fn game_after(moves: [Move], level: Level) -> Game {
 
 fn read_back(game: Game) -> Game {
   text = json.encode(saves_with(pack(game), level: game.level()))
-  json.decode<Saves>(text).resume(game.level())
+  saves = read_saves(text) else panic("any text is read")
+  saves.resume(game.level())
 }
 
 test "a game comes back from its saved text as it was" (moves: List<Move>) {
