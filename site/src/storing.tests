@@ -1,7 +1,7 @@
 // Damages the browser's storage, fills it and shares it between tabs, and sees what's kept.
 import random
 import test_tabs { BrowserTab, css, open_blank_tab }
-import ./helpers { text_of }
+import ./helpers { hang, open_game, square, text_of }
 import ./rules/levels { Level }
 
 with test_tabs
@@ -90,4 +90,20 @@ test "whatever is done to one level's part of an old save, the other levels open
       if i != damaged { expect (spoiled, shown) == (spoiled, old_games[i]) }
     }
   }
+}
+
+test "a Cub move that found no room doesn't stop Cub's saves once another tab has saved Scout" {
+  set_time_limit(120s)
+  (first, second) = (open_game(), open_game())
+  choose(second, :scout)
+  hang(first, 1)
+  first.set_storage_full(true)
+  hang(first, 2)
+  first.set_storage_full(false)
+  hang(second, 3)
+  hang(first, 4)
+  first.click(square("000"))
+  first.reload()
+  expect all_games(first)[..2]
+    == ["Tent 1|Cub: 0 stars|26 cubes|3 par 2", "Tent 1|Scout: 0 stars|64 cubes|1 par 3"]
 }
