@@ -2,7 +2,9 @@
 import random
 import test_tabs { BrowserTab, css, open_blank_tab }
 import ./helpers { hang, open_game, square, text_of }
+import ./rules/known_tents { name_of }
 import ./rules/levels { Level }
+import ./rules/shape { all_cells }
 
 with test_tabs
 
@@ -29,8 +31,8 @@ const new_games: List<Text> = [
   "Tent 1|Ranger: 0 stars|125 cubes|0 par 4",
 ]
 
-fn open_old_save(text: Str) -> BrowserTab {
-  tab = open_blank_tab()
+fn open_old_save(text: Str, browser: Str = "tab") -> BrowserTab {
+  tab = open_blank_tab(browser: browser)
   tab.set_reduced_motion(true)
   tab.store(:local, "shadows-on-the-tent", text)
   tab.visit("/")
@@ -106,4 +108,66 @@ test "a Cub move that found no room doesn't stop Cub's saves once another tab ha
   first.reload()
   expect all_games(first)[..2]
     == ["Tent 1|Cub: 0 stars|26 cubes|3 par 2", "Tent 1|Scout: 0 stars|64 cubes|1 par 3"]
+}
+
+fn carve_one(tab: BrowserTab, level: Level, carved_before: Int) {
+  tab.press_in(square(name_of(all_cells(level.side)[carved_before])), "enter")
+}
+
+fn cubes_left(level: Level, carved: Int) -> Text { "{level.side.pow(3) - carved} cubes" }
+
+test "tabs on different levels each keep all that they had room to save, in whatever order" {
+  set_time_limit(120s)
+  var rng = random.new(each(0..3))
+  tabs = Level.all.map(_ => open_game())
+  for i, level in Level.all { choose(tabs[i], level) }
+  var carved = [0; 3], saved = [0; 3]
+  for _ in 0..40 {
+    (i, is_full) = (rng.below(3), rng.below(3) == 0)
+    (tab, level) = (tabs[i], Level.all[i])
+    tab.set_storage_full(is_full)
+    match rng.below(6) {
+      0 => {
+        tab.reload()
+        carved[i] = saved[i]
+      }
+      // Looking at another level doesn't touch its save, but it's a chance to save this one.
+      1 => choose(tab, Level.all[(i + 1 + rng.below(2)) % 3])
+      else => {
+        carve_one(tab, level, carved[i])
+        carved[i] += 1
+      }
+    }
+
+    choose(tab, level)
+    if not is_full { saved[i] = carved[i] }
+    expect text_of(tab, "#cubes") == cubes_left(level, carved[i])
+    tab.set_storage_full(false)
+  }
+
+  later = open_game()
+  for i, level in Level.all {
+    choose(later, level)
+    expect text_of(later, "#cubes") == cubes_left(level, saved[i])
+  }
+}
+
+// What a move at this level writes, in a tab that can't see what any other is writing.
+fn writes_of_a_move(level: Level) -> List<(Text, Text?)> {
+  tab = open_old_save(old_save, browser: level.name)
+  choose(tab, level)
+  hang(tab, 8)
+  tab.stored_keys(:local).map(key => (copy key, tab.stored(:local, key)))
+}
+
+test "when all three levels save at the same moment, none loses its move" {
+  set_time_limit(120s)
+  tab = open_old_save(old_save)
+  for (key, text) in Level.all.flat_map(writes_of_a_move) { tab.store(:local, key, text) }
+  tab.reload()
+  expect all_games(tab) == [
+    "Tent 7|Cub: 9 stars|1 cube|2 par 2",
+    "Tent 5|Scout: 8 stars|2 cubes|3 par 3",
+    "Tent 3|Ranger: 4 stars|0 cubes|1 par 4",
+  ]
 }
