@@ -28,7 +28,9 @@ Par is the fewest shadows that carve away as much as all eight would. Reasoning 
 
 A level's tents come in the same order for everyone. A save holds only the tent's number, so a tent's stack must never change. Two tents may hide the same stack, as Cub's 168 and 212 do.
 
-The browser keeps one game for each level, and tabs on the same level share it. If a tab has missed another's progress, as a frozen one does, its next move is dropped and it takes up the newer game. If a tab couldn't save and another has saved since, it plays on unsaved until it's reloaded. If a level's save can't be read, or has a tent below 1 or above a billion, or stars that the earlier tents couldn't have given, just that level starts again. If the level last played can't be read, the page opens on Cub.
+The browser keeps one game for each level, each under its own key, so nothing that happens to one touches another. A move that finds no room is saved with the next move or change of level that does. Tabs on the same level share its game. If a tab has missed another's progress, as a frozen one does, its next move is dropped and it takes up the newer game. If a tab couldn't save a level and another has saved that level since, it plays that level unsaved until it's reloaded. If a level's save can't be read, or has a tent below 1 or above a billion, or stars that the earlier tents couldn't have given, just that level starts again. If the level last played can't be read, the page opens on Cub.
+
+Earlier versions kept all three levels under one key. That old save is still read, a level at a time, and never written. Once a level has had a move saved under its own key, its part of the old save is ignored, even if a tab of the old version goes on writing there.
 
 ## The rules that it keeps
 
@@ -51,11 +53,11 @@ Until the game is over, and apart from a hint or a check, the page tells nothing
 - Take two games in progress that differ only in their tents, and whose stacks throw the same counted shadows. They give the page the same shades, matches and stars, and still do after the same carving, rubbing or free check, or after a new hook whose shadow is also the same (rules/secrecy.stet).
 - A tent's stars are as described above, and going on to the next tent adds them to the earlier ones. It starts with no shadows and no hint.
 - Whatever a save holds, the tent's number is at least 1, and the earlier stars are from none to three for each earlier tent. A game that was reached by playing, and then saved, is resumed with its tent and its earlier stars, up to tent one billion. Its trip through the browser's storage is only tested.
-- Saving a game replaces only the one that it went on from, or a missing or damaged one, and leaves the other levels alone.
+- Saving a game replaces only the one that it went on from, or a missing or damaged one. A game from the old save is never chosen over one that was read from the level's own key.
 
-These proofs stop at rules/ and saves.stet. None says what's drawn, which beams are under the pointer, or that play.stet passes the right values. The proof of secrecy covers only the methods that it lists.
+These proofs stop at rules/ and saves.stet. None says what's drawn, which beams are under the pointer, or that play.stet and slots.stet pass the right values. The proof of secrecy covers only the methods that it lists.
 
-**Checked by the compiler:** code outside rules/ can't read a game's stack or make a puzzle. A view may call only the game's questions that package.stet lists, so it can't peek by making a move in a copy of the game, or by a function that's added to game.stet or saves.stet later. test/peeking.sh plants such views, and sees that they're refused. play.stet, saves.stet and rules/ are trusted not to pass the stack on, and whoever adds to that list has to add to the proof of secrecy.
+**Checked by the compiler:** code outside rules/ can't read a game's stack or make a puzzle. A view may call only the game's questions that package.stet lists, so it can't peek by making a move in a copy of the game, or by a function that's added to game.stet, saves.stet or slots.stet later. test/peeking.sh plants such views, and sees that they're refused. play.stet, saves.stet, slots.stet and rules/ are trusted not to pass the stack on, and whoever adds to that list has to add to the proof of secrecy.
 
 **Only tested:**
 
@@ -64,9 +66,10 @@ These proofs stop at rules/ and saves.stet. None says what's drawn, which beams 
 - That tents stay the same. Three stacks of each level are written out, the first 25 of each have a fingerprint, and a save is written out too.
 - That the page keeps the secret. Pairs of tents are played side by side, and their words, highlights and a sample of pixels are compared after each move. Cub's pairs share two shadows. Scout's and Ranger's are compared only before the first.
 - The advice, that the rest of a game comes back from its save as it was, and that tabs share it.
+- That the levels' saves are kept apart. Old saves are spoiled at drawn places, each key is damaged in turn, and three tabs play three levels in drawn orders, with full disks and reloads, and all at once.
 - What the page draws, and its controls. A sample of the wall's pixels, a tap and a rub along a drawn path are compared with the ray caster for every hook and level, and each level is played from the solid block to a win. Other page tests read back the figures, and try interrupted gestures, double clicks, reloads, two tabs, a phone's screen, and that keys turn the model as a drag does.
 
-No test listens to the sounds. A browser has no lock on its storage, so if two tabs save within a few milliseconds, one move may be lost.
+No test listens to the sounds. A browser has no lock on its storage, so if two tabs save the same level within a few milliseconds, one move may be lost.
 
 ## The code
 
@@ -75,7 +78,7 @@ No test listens to the sounds. A browser has no lock on its storage, so if two t
 | rules/ | Shapes, hooks, beams, puzzles and the game, with most of the claims |
 | pictures/ | The camera, and what's painted on each canvas |
 | play, pointing, viewpoint | The page's state |
-| advice, saves | What the page says, and what it keeps |
+| advice, saves, slots | What the page says, what it keeps, and where |
 | The rest | The views, from app.stet down, with their motion and sound |
 
 The page uses Stet's look, icons, dialog, tooltips, shortcuts, gestures and undo. It leaves out toasts, because the answer to a hint or a check has to stay in sight until the next move.

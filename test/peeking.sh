@@ -26,12 +26,17 @@ STET
 cat > site/src/peek.stet <<'STET'
 import ./play
 import ./rules/game
-import ./saves { Saves }
+import ./saves
+import ./slots
 
-pub view Peek() { <p>"{by_a_proof()} {by_moves()} {by_additions()}"</p> }
+pub view Peek() {
+  live stored = slots.saved_games(on.outside_change: {})
+
+  <p>"{by_a_proof()} {by_moves()} {by_additions()} {@stored.game_at(:cub) is none}"</p>
+}
 
 fn by_moves() -> Bool {
-  var mine = Saves {}.resume(:cub)
+  var mine = saves.resume(:cub, none)
   mine.hang_lantern(:one)
   _ = mine.take_hint()
   _ = mine.check()
@@ -63,7 +68,7 @@ STET
 stet check > said 2>&1 || true
 allowed=
 for name in resume hang_lantern take_hint check give_up hanging_tells_one_shadow \
-  new_question new_function new_helper
+  new_question new_function new_helper saved_games
 do
   grep -q "peek.stet.*error.*[.\`]$name\b" said || allowed="$allowed $name"
 done

@@ -2,7 +2,7 @@
 import json
 import test_tabs { BrowserTab, TestColor, css, open_blank_tab }
 import ./rules/game { Game }
-import ./saves { Saves, pack }
+import ./saves { pack }
 
 // Opens the page without its animations, which are slow to run in a test.
 pub fn open_game() -> BrowserTab {
@@ -14,11 +14,10 @@ pub fn open_game() -> BrowserTab {
 
 // Opens the page in a browser that has saved this game.
 pub fn open_saved(game: Game, browser: Str = "tab") -> BrowserTab {
-  var saves = Saves { level: game.level() }
-  saves.games[game.level().name] = pack(game)
   tab = open_blank_tab(browser: browser)
   tab.set_reduced_motion(true)
-  tab.store(:local, "shadows-on-the-tent", json.encode(saves))
+  tab.store(:local, "shadows-on-the-tent-level", json.quote(game.level().name))
+  tab.store(:local, "shadows-on-the-tent-{game.level().name}", json.encode(pack(game)))
   tab.visit("/")
   tab
 }

@@ -1,24 +1,19 @@
 // The game in progress, and the moves that the player can make in it.
-import storage
 import extra/undo
 import ./advice
 import ./rules/hooks { Hook }
 import ./rules/levels { Level }
 import ./rules/shape { Cell, Shape }
-import ./saves { Saves, pack, read_saves }
+import ./saves { pack }
+import ./slots
 import ./sound
 
-live saves = storage.slot(
-  "shadows-on-the-tent",
-  Saves {},
-  from_text: read_saves,
-  on.outside_change: catch_up(),
-)
-
-pub var game = @saves.value.resume(@saves.value.level)
+live saved_games = slots.saved_games(on.outside_change: catch_up())
 
 // The saved game that this tab's next move goes on from.
-var last_save = @saves.value.game_at(@saves.value.level)
+var last_save = @saved_games.game_at(@saved_games.last_level())
+
+pub var game = saves.resume(@saved_games.last_level(), @last_save)
 var history = undo.History<Shape>.new()
 
 // A rub is one step to undo, for as long as no other move comes between its parts.
@@ -100,8 +95,8 @@ pub fn redo() {
 
 pub fn choose_level(level: Level) {
   if level == @level { return }
+  @saved_games.turn_to(level)
   resume(level)
-  finish_move()
 }
 
 pub fn next_tent() {
@@ -115,7 +110,7 @@ fn finish_move(take news: Text? = none, is_rub: Bool = false) {
   @news = news
   @is_rub_recorded = is_rub
   (played, before, saved) = (@level, copy @last_save, pack(@game))
-  is_kept = @saves.change(it => it.keep(played, saved, before))
+  is_kept = @saved_games.keep(played, saved, before)
 
   // A frozen tab doesn't hear of other tabs' saves, so its move may be in a game that has gone on.
   if is_kept { @last_save = saved } else { resume(played) }
@@ -123,13 +118,13 @@ fn finish_move(take news: Text? = none, is_rub: Bool = false) {
 
 // Another tab has saved. If it played this level, its game replaces the one here.
 fn catch_up() {
-  saved = @saves.value.game_at(@level) else return
+  saved = @saved_games.game_at(@level) else return
   if saved != @last_save { resume(@level) }
 }
 
 fn resume(level: Level) {
-  @game = @saves.value.resume(level)
-  @last_save = @saves.value.game_at(level)
+  @last_save = @saved_games.game_at(level)
+  @game = saves.resume(level, @last_save)
   @history.clear()
   @is_rub_recorded = false
   @news = none

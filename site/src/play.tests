@@ -138,15 +138,13 @@ test "a save from an earlier version opens on the same tents, with the same stac
 
 // A save whose Cub game has just begun.
 fn cub_save(number: Int, stars: Int) -> Text {
-  var stored = Saves {}
-  stored.games["cub"] = SavedGame { ..pack(Game(:cub, 1)), number, earlier_stars: stars }
-  json.encode(stored)
+  json.encode(SavedGame { ..pack(Game(:cub, 1)), number, earlier_stars: stars })
 }
 
 test "a save with a negative tent and score starts a new game, and doesn't replace an open one" {
   tab = open_game()
   hang(tab, 1)
-  tab.store(:local, "shadows-on-the-tent", cub_save(-5, -9))
+  tab.store(:local, "shadows-on-the-tent-cub", cub_save(-5, -9))
   expect summary(tab) == "Tent 1|Cub: 0 stars|12 cubes|27 cubes|1 par 2"
   tab.reload()
   expect summary(tab) == "Tent 1|Cub: 0 stars|12 cubes|27 cubes|0 par 2"
@@ -156,7 +154,7 @@ test "a tab that slept through another's progress takes it up, and doesn't save 
   set_time_limit(120s)
   tab = open_game()
   if each(false, true) { hang(tab, 1) }
-  tab.store(:local, "shadows-on-the-tent", cub_save(7, 9), is_heard: false)
+  tab.store(:local, "shadows-on-the-tent-cub", cub_save(7, 9), is_heard: false)
   hang(tab, 2)
   expect summary(tab) == "Tent 7|Cub: 9 stars|12 cubes|27 cubes|0 par 2"
   tab.reload()
@@ -167,9 +165,7 @@ test "a tab that slept through a game at another level keeps its own move, and t
   set_time_limit(120s)
   tab = open_game()
   tab.click("Scout 4×4×4")
-  var stored = json.decode<Saves>(cub_save(7, 9))
-  stored.games["scout"] = pack(Game(:scout, 1))
-  tab.store(:local, "shadows-on-the-tent", json.encode(stored), is_heard: false)
+  tab.store(:local, "shadows-on-the-tent-cub", cub_save(7, 9), is_heard: false)
   tab.click(square("000"))
   expect summary(tab) == "Tent 1|Scout: 0 stars|26 cubes|63 cubes|0 par 3"
     and tab.is_enabled("Undo")
@@ -183,7 +179,7 @@ test "a tab that slept doesn't save over a level by switching to it" {
   set_time_limit(120s)
   tab = open_game()
   tab.click("Scout 4×4×4")
-  tab.store(:local, "shadows-on-the-tent", cub_save(7, 9), is_heard: false)
+  tab.store(:local, "shadows-on-the-tent-cub", cub_save(7, 9), is_heard: false)
   tab.click("Cub 3×3×3")
   expect summary(tab) == "Tent 7|Cub: 9 stars|12 cubes|27 cubes|0 par 2"
   tab.reload()

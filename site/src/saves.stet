@@ -1,4 +1,4 @@
-// What the browser keeps between visits: a game for each level, and the level that was last played.
+// What's kept of a game between visits, and which save a level goes on from.
 import json { Json }
 import ./rules/game { Game, Phase }
 import ./rules/hooks { Hook }
@@ -19,21 +19,22 @@ pub data SavedGame {
   phase: Phase,
 }
 
-pub data Saves { level: Level = :cub, games: Map<Text, SavedGame> = Map() }
+// Earlier versions kept all the levels, and the one that was last played, under one key.
+pub data OldSave { level: Level = :cub, games: Map<Text, SavedGame> = Map() }
 
-SavedGame is Json
-pub Saves is Json { is_saved = true }
+pub SavedGame is Json
+pub OldSave is Json { is_saved = true }
 
-pub fn read_saves(text: Str) -> Saves? { json.try_decode<Saves>(text) else salvage(text) }
+pub fn read_old_save(text: Str) -> OldSave? { json.try_decode<OldSave>(text) else salvage(text) }
 
 // Finds each part by its name and reads it by itself, so that damage to one can't spoil another.
-fn salvage(text: Str) -> Saves {
-  var saves = Saves { level: Level.from_name(read_part<Text>(text, "level") else "") else :cub }
+fn salvage(text: Str) -> OldSave {
+  var save = OldSave { level: Level.from_name(read_part<Text>(text, "level") else "") else :cub }
   for level in Level.all {
-    if read_part<SavedGame>(text, level.name) is some(game) { saves.games[level.name] = game }
+    if read_part<SavedGame>(text, level.name) is some(game) { save.games[level.name] = game }
   }
 
-  saves
+  save
 }
 
 // The whole text may not be JSON any more. No string in a save has a brace or a comma.
@@ -69,38 +70,41 @@ pub fn pack(game: Game) -> SavedGame {
   }
 }
 
-// A game that no play could have led to counts as missing. The other levels keep theirs.
-pub fn Saves.game_at(self, level: Level) -> SavedGame? {
-  saved = try @games.get(level.name)
+// The game that a level goes on from: its `own`, or else the `earlier` one from the old save. A
+// game that no play could have led to counts as damaged.
+pub fn newest(own: SavedGame?, earlier: SavedGame?) -> SavedGame? {
+  claim if own is some(game) and game.is_possible() { result == game }
+  claim if own is none and earlier is some(game) and game.is_possible() { result == game }
+
+  // An old save never replaces later progress.
+  claim own is none or result is none or result == own
+
+  saved = own else try earlier
   if saved.is_possible() { saved } else { none }
 }
 
-// Saves a game that went on from `after`, and returns false if another has been saved since.
-pub fn Saves.keep(edit self, level: Level, game: SavedGame, after: SavedGame?) -> Bool {
-  claim result == (old @game_at(level) is none or old @game_at(level) == after)
-  claim if result { @games.get(level.name) == game } else { identical(@games, old @games) }
-  claim if result and game.is_possible() { @game_at(level) == game }
-  claim every other: Level {
-    other == level or @game_at(other) == (old self).game_at(other)
-  }
+pub data Overtaken {}
 
-  claim @level == level
+// Saves a game that went on from `after`, and fails if another has been saved since.
+pub fn keep(edit own: SavedGame?, earlier: SavedGame?, game: SavedGame, after: SavedGame?) {
+  claim succeeds == (newest(old own, earlier) is none or newest(old own, earlier) == after)
+  claim if succeeds { own == game } else { identical(own, old own) }
+  claim if succeeds and game.is_possible() { newest(own, earlier) == game }
 
-  @level = level
-  if @game_at(level) is some(newest) and newest != after { return false }
-  @games[level.name] = game
-  true
+  if newest(own, earlier) is some(saved) and saved != after { fail Overtaken {} }
+  own = game
 }
 
 // A saved game is played again by the rules, so a damaged one can't pass for solved.
-pub fn Saves.resume(self, level: Level) -> Game {
+pub fn resume(level: Level, save: SavedGame?) -> Game {
   claim result.level() == level
-  claim (result.number(), result.earlier_stars) == match @game_at(level) {
-    some(saved) => (saved.number, saved.earlier_stars)
-    none => (1, 0)
+  claim (result.number(), result.earlier_stars) == match save {
+    some(saved) if saved.is_possible() => (saved.number, saved.earlier_stars)
+    else => (1, 0)
   }
 
-  saved = @game_at(level) else return Game(level, 1)
+  saved = save else return Game(level, 1)
+  if not saved.is_possible() { return Game(level, 1) }
   var game = Game(level, saved.number, earlier_stars: saved.earlier_stars)
   for hook in saved.seen { game.hang_lantern(hook) }
   game.rework(Shape.of(saved.cubes))

@@ -1,11 +1,5 @@
 import ./rules/known_tents { stack_in }
 
-fn saves_with(saved: SavedGame, level: Level = :cub) -> Saves {
-  var saves = Saves {}
-  saves.games[level.name] = saved
-  saves
-}
-
 type Move = hang(Hook) | carve(Cell) | copy_secret | hint | check | give_up | go_on
 
 fn game_after(moves: [Move], level: Level) -> Game {
@@ -26,9 +20,7 @@ fn game_after(moves: [Move], level: Level) -> Game {
 }
 
 fn read_back(game: Game) -> Game {
-  text = json.encode(saves_with(pack(game), level: game.level()))
-  saves = read_saves(text) else panic("any text is read")
-  saves.resume(game.level())
+  resume(game.level(), json.decode<SavedGame>(json.encode(pack(game))))
 }
 
 test "a game comes back from its saved text as it was" (moves: List<Move>) {
@@ -47,7 +39,7 @@ test "a game at each level comes back with its stars" {
 
 test "a save that only says it's solved isn't" {
   saved = SavedGame { ..pack(Game(:cub, 1)), phase: :solved }
-  expect saves_with(saved).resume(:cub).phase == :playing
+  expect resume(:cub, saved).phase == :playing
 }
 
 test "a save with an impossible tent or score starts that level again, and no other" {
@@ -62,13 +54,18 @@ test "a save with an impossible tent or score starts that level again, and no ot
     (Int.min_value(), 0),
     (1_000_000_001, 0),
   )
-  var saves = saves_with(SavedGame { ..pack(Game(:cub, 3)), number, earlier_stars })
-  saves.games["scout"] = pack(Game(:scout, 2))
-  expect saves.resume(:cub) == Game(:cub, 1) and saves.resume(:scout) == Game(:scout, 2)
+  damaged = SavedGame { ..pack(Game(:cub, 3)), number, earlier_stars }
+  var save = OldSave {}
+  save.games["cub"] = damaged
+  save.games["scout"] = pack(Game(:scout, 2))
+  opened = read_old_save(json.encode(save)) else panic("any text is read")
+  expect resume(:cub, newest(none, opened.games.get("cub"))) == Game(:cub, 1)
+  expect resume(:scout, newest(none, opened.games.get("scout"))) == Game(:scout, 2)
+  expect newest(damaged, pack(Game(:cub, 2))) is none
 }
 
 test "a save at the edge of what's possible is kept" {
   (number, earlier_stars) = each((1, 0), (4, 0), (4, 9), (1_000_000_000, 2_999_999_997))
-  game = saves_with(SavedGame { ..pack(Game(:cub, 3)), number, earlier_stars }).resume(:cub)
+  game = resume(:cub, newest(SavedGame { ..pack(Game(:cub, 3)), number, earlier_stars }, none))
   expect game.number() == number and game.total_stars() == earlier_stars
 }

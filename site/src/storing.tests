@@ -171,3 +171,82 @@ test "when all three levels save at the same moment, none loses its move" {
     "Tent 3|Ranger: 4 stars|0 cubes|1 par 4",
   ]
 }
+
+test "an old save never replaces later progress, though a tab of the old version saves again" {
+  set_time_limit(120s)
+  tab = open_old_save(old_save)
+  hang(tab, 2)
+  tab.store(
+    :local,
+    "shadows-on-the-tent",
+    old_save.replace(`"number":5`, `"number":6`),
+    is_heard: each(true, false),
+  )
+
+  // Scout hasn't been played here, so it goes on from where the old version has got to.
+  games = [
+    "Tent 7|Cub: 9 stars|1 cube|2 par 2",
+    "Tent 6|Scout: 8 stars|2 cubes|2 par 3",
+    old_games[2],
+  ]
+  expect all_games(tab) == games
+  tab.reload()
+  expect all_games(tab) == games
+}
+
+test "a tab that slept through the old version's progress takes it up" {
+  tab = open_game()
+  tab.store(:local, "shadows-on-the-tent", old_save, is_heard: false)
+  hang(tab, 2)
+  expect summary(tab) == old_games[0]
+  tab.reload()
+  expect summary(tab) == old_games[0]
+}
+
+test "a damaged key starts only its own level again, and the old save doesn't come back" {
+  set_time_limit(120s)
+  tab = open_old_save(old_save)
+  for level in Level.all {
+    choose(tab, level)
+    hang(tab, 8)
+  }
+
+  played = all_games(tab)
+  for i, name in ["cub", "scout", "ranger", "level"] {
+    key = "shadows-on-the-tent-{name}"
+    good = tab.stored(:local, key) else panic("it's been saved")
+    for spoiled in [good[1..], "null", `"giant"`] {
+      choose(tab, :ranger)
+      tab.store(:local, key, spoiled, is_heard: false)
+      tab.reload()
+      expect text_of(tab, "#stars").starts_with(if name == "level" { "Cub" } else { "Ranger" })
+      expect all_games(tab) == List.filled_by(3, j => if j == i { new_games[j] } else { played[j] })
+    }
+
+    tab.store(:local, key, good)
+  }
+}
+
+test "a level that was damaged saves again" {
+  tab = open_old_save(old_save)
+  tab.store(:local, "shadows-on-the-tent-cub", "\{")
+  tab.reload()
+  hang(tab, 2)
+  tab.reload()
+  expect summary(tab) == "Tent 1|Cub: 0 stars|27 cubes|1 par 2"
+}
+
+test "a level's own save opens from the text that this version writes" {
+  tab = open_old_save(old_save)
+  tab.store(:local, "shadows-on-the-tent-level", `"scout"`)
+  tab.store(
+    :local,
+    "shadows-on-the-tent-scout",
+    `
+      {"number":6,"earlier_stars":11,"cubes":[{"x":3,"y":1,"z":2}],
+        "seen":["four"],"lantern":"four","has_had_hint":false,"phase":"playing"}
+      `,
+  )
+  tab.reload()
+  expect summary(tab) == "Tent 6|Scout: 11 stars|1 cube|1 par 3"
+}
