@@ -12,6 +12,16 @@ pub fn open_game() -> BrowserTab {
   tab
 }
 
+// The same on a touch screen of this size.
+pub fn open_touch_screen(width: Int, height: Int) -> BrowserTab {
+  tab = open_blank_tab()
+  tab.add_touch_screen()
+  tab.set_reduced_motion(true)
+  tab.resize(width, height)
+  tab.visit("/")
+  tab
+}
+
 // Opens the page in a browser that has saved this game.
 pub fn open_saved(game: Game, browser: Str = "tab") -> BrowserTab {
   tab = open_blank_tab(browser: browser)
