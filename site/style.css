@@ -101,7 +101,20 @@ main {
   container-type: inline-size;
 }
 
-#tent { cursor: crosshair; touch-action: pan-y }
+.scene { cursor: crosshair; touch-action: pan-y; user-select: none }
+.rubbable #tent { touch-action: none }
+
+/* These follow what pictures/cloth.stet draws. */
+.floor { position: absolute; inset: calc(100% * 472 / 650) 0 0 }
+
+.curtain {
+  position: absolute;
+  inset: 11.4% auto 27.3% 0;
+  width: 16%;
+  clip-path: polygon(0 0, 99% 0, 90% 23%, 75% 43%, 55% 60%, 29% 75%, 45% 90%, 50% 100%, 0 100%);
+}
+
+.curtain.right { right: 0; left: auto; scale: -1 1 }
 
 .invitation {
   position: absolute;

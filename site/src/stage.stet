@@ -56,6 +56,11 @@ fn reach_of(event: PointerEvent) -> F64 {
   if event.touch { 10.0 } else { 5.0 }
 }
 
+// A finger gets a little way before the browser takes it for a scroll, and that mustn't carve.
+fn is_scrolling_floor(event: PointerEvent) -> Bool {
+  (event.touch or event.pen) and event.y * cloth.width / event.width >= cloth.floor_line
+}
+
 fn point_along_beam(event: PointerEvent) {
   hook = play.game.lantern else return
   shades = play.game.shades(hook)
@@ -87,15 +92,11 @@ pub view Stage() {
   }
 
   <div class="stage">
-    <canvas
-      id="tent"
-      width={cloth.width * density}
-      height={cloth.height * density}
-      role="img"
-      aria-label="The inside of the tent"
-      on.mount={@pen = element.get_context("2d")}
+    <div
+      class="scene"
+      class.rubbable={play.game.lantern is not none and not play.game.is_over()}
       on.pointerdown={
-        if event.button == 0 { @pointers.press(event) }
+        if event.button == 0 and not is_scrolling_floor(event) { @pointers.press(event) }
         play.begin_rub()
       }
       on.pointermove={
@@ -109,7 +110,20 @@ pub view Stage() {
       on.pointerup={if @pointers.lift(event) { rub(event) }}
       on.pointercancel={@pointers.cancel(event)}
       on.pointerleave={if not event.touch { pointing.stop() }}
-    ></canvas>
+    >
+      <canvas
+        id="tent"
+        width={cloth.width * density}
+        height={cloth.height * density}
+        role="img"
+        aria-label="The inside of the tent"
+        on.mount={@pen = element.get_context("2d")}
+      ></canvas>
+      // Whether a finger scrolls depends on the element under it, so these parts have their own.
+      <div class="floor"></div>
+      <div class="curtain"></div>
+      <div class="curtain right"></div>
+    </div>
     if play.game.lantern is none { <Invitation/> }
     for hook in Hook.all { <HookButton hook={hook}/> }
   </div>

@@ -185,7 +185,7 @@ test "a finger's quick rub carves as much while another finger rests on the tent
   tab.finger_up()
   alone = text_of(tab, "#cubes")
   tab.click("Undo")
-  tab.finger_down(css("#tent"), 40.0, 300.0, finger: 2)
+  tab.finger_down(css(".stage"), 40.0, 300.0, finger: 2)
   tab.finger_down(css("#tent"), 120.0, 140.0)
   tab.finger_move(css("#tent"), 3320.0, 140.0)
   for finger in [1, 2] { tab.finger_up(finger: finger) }

@@ -60,7 +60,9 @@ test "a finger anywhere on the wall never scrolls, whichever way it goes" {
     + [130.0, 250.0, 355.0, 400.0, 466.0].flat_map(y => ends_of_wall(tab, y))
   for i, start in starts {
     for angle in [tau / 4.0, -tau / 4.0, F64(i) * tau / F64(starts.size)] {
-      goal = start + Point { x: angle.cos(), y: angle.sin() } * 90.0
+      // A finger can't leave the screen.
+      far = start + Point { x: angle.cos(), y: angle.sin() } * 90.0
+      goal = Point { ..far, x: far.x.clamp(0.0, 640.0) }
       expect (start, goal, slide(tab, start, goal)) == (start, goal, false)
     }
   }
