@@ -1,6 +1,9 @@
 // Where the hooks' buttons are, and which hook a touch pays for.
-import test_tabs { BrowserTab, css }
-import ./helpers { hang, open_touch_screen, text_of }
+import math { tau }
+import test_tabs { BoundingBox, BrowserTab, css, wait }
+import ./helpers { hang, open_game, open_touch_screen, text_of }
+import ./pictures/cloth
+import ./rules/plane { Point }
 
 with test_tabs
 
@@ -19,4 +22,82 @@ test "a tap just inside the top of hook 3's button pays for hook 3" {
   finger_down_at(tab, box.x + box.width / 2.0, box.y + 3.0)
   tab.finger_up()
   expect text_of(tab, ".hook.seen") == "2|3"
+}
+
+fn gap_between(a: BoundingBox, b: BoundingBox) -> F64 {
+  across = max(a.x - b.x - b.width, b.x - a.x - a.width)
+  max(across, max(a.y - b.y - b.height, b.y - a.y - a.height))
+}
+
+fn expect_room_for_fingers(tab: BrowserTab) {
+  stage = tab.bounding_box(css(".stage"))
+  cards = tab.bounding_box(css(".album"))
+  boxes = tab.bounding_boxes(css(".hook"))
+  expect boxes.size == 8
+  for i, box in boxes {
+    // Boxes are measured in fractions of a pixel, so 30 may come out a hair under.
+    expect min(box.width, box.height) >= 29.999
+    for other in boxes[..i] { expect gap_between(box, other) >= 4.0 }
+    expect gap_between(box, cards) >= 4.0
+
+    // Every shadow is on the wall, so a button that's below the wall covers none.
+    expect box.y >= stage.y + stage.height * cloth.floor_line / cloth.height
+  }
+}
+
+test "in every window, wherever the lantern rests, the buttons are large, apart and off the wall" {
+  set_time_limit(120s)
+  has_touch_screen = each(true, false)
+  tab = if has_touch_screen { open_touch_screen(320, 568) } else { open_game() }
+  for number in 0..=8 {
+    if number > 0 { tab.press("{number}") }
+
+    // A window of 320 has only 305 pixels beside a scroll bar.
+    for (width, height) in [
+      (305, 568), (320, 568), (360, 740), (390, 800), (568, 320), (820, 1180), (821, 400),
+      (1024, 600), (1920, 1080),
+    ] {
+      tab.resize(width, height)
+      expect_room_for_fingers(tab)
+    }
+
+    // A button stays hovered after a tap.
+    tab.resize(320, 568)
+    tab.hover(button(3))
+    expect_room_for_fingers(tab)
+  }
+}
+
+test "a tap pays for the button that it lands on, and for none if it lands beside one" {
+  set_time_limit(120s)
+  number = each(1..=8)
+  tab = open_touch_screen(320, 568)
+  hang(tab, 2)
+  box = tab.bounding_box(button(number))
+  middle = Point { x: box.x + box.width / 2.0, y: box.y + box.height / 2.0 }
+  for (beyond_rim, lantern) in [(2.0, 2), (-2.0, number)] {
+    for angle in List.filled_by(6, i => F64(i) * tau / 6.0) {
+      spot = middle + Point { x: angle.cos(), y: angle.sin() } * (box.width / 2.0 + beyond_rim)
+      finger_down_at(tab, spot.x, spot.y)
+      tab.finger_up()
+      expect text_of(tab, ".hook[aria-pressed=true]") == "{lantern}"
+      tab.press("2")
+      wait(1s)
+    }
+  }
+}
+
+test "a finger doesn't pay for a hook that slides under it as the ring turns" {
+  set_time_limit(120s)
+  tab = open_touch_screen(390, 800)
+  tab.press("2")
+  box = tab.bounding_box(button(each(1, 3, 5, 7)))
+
+  // The finger comes down on a button, or on the floor, and then another button takes that place.
+  tab.press(each("4", "5"))
+  before = text_of(tab, ".hook.seen")
+  finger_down_at(tab, box.x + box.width / 2.0, box.y + box.height / 2.0)
+  tab.press("2")
+  tab.finger_up()
+  expect text_of(tab, ".hook.seen") == before
 }
