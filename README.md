@@ -12,7 +12,7 @@ It's a web page that draws on a 2D canvas, written in Stet. Stet's pages are exp
 
 ## Playing
 
-1. **Hang the lantern.** Each new hook costs one shadow. Going back to one is free.
+1. **Hang the lantern.** Each new hook costs one shadow. Going back to one is free. A touch pays only for the button that it came down on, so a near miss costs nothing.
 2. **Carve.** Red stripes are where your model blocks light that should get through, and blue is shadow that it's missing. Rub the stripes off the wall, tap cubes on the model, or switch squares in the plans of its layers. Drag the model to turn it. Shift or the right button uses the other tool.
 3. **Check.** If your model is wrong only from hooks that you haven't tried, you're shown the worst of them, and that shadow counts. It isn't a hint, so three stars are still possible. Any other check is free.
 
@@ -67,6 +67,7 @@ These proofs stop at rules/ and saves.stet. None says what's drawn, which beams 
 - That the page keeps the secret. Pairs of tents are played side by side, and their words, highlights and a sample of pixels are compared after each move. Cub's pairs share two shadows. Scout's and Ranger's are compared only before the first.
 - The advice, that the rest of a game comes back from its save as it was, and that tabs share it.
 - That the levels' saves are kept apart. Old saves are spoiled at drawn places, each key is damaged in turn, and three tabs play three levels in drawn orders, with full disks and reloads, and all at once.
+- That the hooks' buttons are at least 30 pixels across, 4 apart and off the wall, in nine windows and wherever the lantern rests, and which hook a touch pays for.
 - What the page draws, and its controls. A sample of the wall's pixels, a tap and a rub along a drawn path are compared with the ray caster for every hook and level, and each level is played from the solid block to a win. Other page tests read back the figures, and try interrupted gestures, double clicks, reloads, two tabs, fingers from all round the wall's edge, a phone's screen, and that keys turn the model as a drag does.
 
 No test listens to the sounds. A browser has no lock on its storage, so if two tabs save the same level within a few milliseconds, one move may be lost.

@@ -73,7 +73,8 @@ h1 {
 
 main {
   display: grid;
-  grid-template-columns: minmax(0, clamp(420px, 100dvh - 164px, 720px)) minmax(360px, 540px);
+  /* The hooks' buttons need a tent of 285px, or they crowd each other. */
+  grid-template-columns: minmax(300px, clamp(420px, 100dvh - 164px, 720px)) minmax(420px, 540px);
   align-items: start;
   justify-content: center;
   gap: 32px;
@@ -135,7 +136,7 @@ main {
   position: absolute;
   display: grid;
   place-items: center;
-  width: max(5.2cqw, 26px);
+  width: max(5.2cqw, 30px);
   min-height: 0;
   aspect-ratio: 1;
   padding: 0;
@@ -147,10 +148,11 @@ main {
   font-weight: 700;
   line-height: 1;
   translate: -50% -35%;
-  transition: scale 120ms;
+  transition: filter 120ms;
 }
 
-.hook:hover { scale: 1.15 }
+/* It mustn't grow, or it would crowd its neighbor. */
+.hook:hover { filter: brightness(1.35) }
 .hook.seen { background: #d9a566; color: #2a1a24 }
 .hook[aria-pressed="true"] { border-color: #fff; background: #fff0c8 }
 

@@ -9,16 +9,18 @@ with test_tabs
 
 fn button(number: Int) -> Text { css(".hook", text: "{number}") }
 
-// `x` and `y` are from the window's corner, so the finger lands on whatever is there.
-fn finger_down_at(tab: BrowserTab, x: F64, y: F64) {
-  stage = tab.bounding_box(css(".stage"))
-  tab.finger_down(css(".stage"), x - stage.x, y - stage.y)
+// Places are measured in the tent's section, since a step may scroll the page.
+fn place_of(tab: BrowserTab, number: Int) -> BoundingBox {
+  (box, tent) = (tab.bounding_box(button(number)), tab.bounding_box(css(".tent")))
+  BoundingBox { ..box, x: box.x - tent.x, y: box.y - tent.y }
 }
+
+fn finger_down_at(tab: BrowserTab, x: F64, y: F64) { tab.finger_down(css(".tent"), x, y) }
 
 test "a tap just inside the top of hook 3's button pays for hook 3" {
   tab = open_touch_screen(360, 740)
   hang(tab, 2)
-  box = tab.bounding_box(button(3))
+  box = place_of(tab, 3)
   finger_down_at(tab, box.x + box.width / 2.0, box.y + 3.0)
   tab.finger_up()
   expect text_of(tab, ".hook.seen") == "2|3"
@@ -73,7 +75,7 @@ test "a tap pays for the button that it lands on, and for none if it lands besid
   number = each(1..=8)
   tab = open_touch_screen(320, 568)
   hang(tab, 2)
-  box = tab.bounding_box(button(number))
+  box = place_of(tab, number)
   middle = Point { x: box.x + box.width / 2.0, y: box.y + box.height / 2.0 }
   for (beyond_rim, lantern) in [(2.0, 2), (-2.0, number)] {
     for angle in List.filled_by(6, i => F64(i) * tau / 6.0) {
@@ -91,7 +93,7 @@ test "a finger doesn't pay for a hook that slides under it as the ring turns" {
   set_time_limit(120s)
   tab = open_touch_screen(390, 800)
   tab.press("2")
-  box = tab.bounding_box(button(each(1, 3, 5, 7)))
+  box = place_of(tab, each(1, 3, 5, 7))
 
   // The finger comes down on a button, or on the floor, and then another button takes that place.
   tab.press(each("4", "5"))

@@ -15,6 +15,9 @@ import ./rules/plane { Point, Segment }
 var pose = Pose {}
 var glow = 0.0
 
+// The hook whose button the latest press came down on.
+var landed_on: Hook? = none
+
 live shadow =
   play.game.lantern.map(hook => { wall.shadow_from(hook, play.game, tent.frame_of(hook)) })
 
@@ -98,6 +101,7 @@ pub view Stage() {
       on.pointerdown={
         if event.button == 0 and not is_scrolling_floor(event) { @pointers.press(event) }
         play.begin_rub()
+        @landed_on = none
       }
       on.pointermove={
         if @pointers.move(event) is some(drag) {
@@ -140,6 +144,11 @@ fn describe(hook: Hook) -> Str {
   if hook.up > 0 { "high" } else if hook.up < 0 { "low" } else { "level" }
 }
 
+fn is_inside_circle(event: PointerEvent) -> Bool {
+  radius = event.width / 2.0
+  (event.x - radius).hypot(event.y - radius) <= radius
+}
+
 view HookButton(hook: Hook) {
   live place = ring.footing_of(hook, @pose.yaw).at
 
@@ -150,7 +159,11 @@ view HookButton(hook: Hook) {
     style.top="{@place.y / cloth.height * 100.0}%"
     aria-label="Hook {hook.number()}, {describe(hook)}"
     aria-pressed={play.game.lantern == hook}
-    on.click={play.hang_lantern(hook)}
+    on.pointerdown={@landed_on = if is_inside_circle(event) { hook } else { none }}
+    on.click={
+      // A browser also gives a button the taps that nearly hit it, or that it has slid under.
+      if not event.touch or @landed_on == hook { play.hang_lantern(hook) }
+    }
   >
     "{hook.number()}"
   </button>

@@ -33,7 +33,10 @@ pub fn footing(bearing: F64, yaw: F64) -> Footing {
   // The far hooks are spread outward, so that their numbers cover neither the stack nor the
   // lantern.
   spread = 36.0 * max(0.0, -angle.cos()) * (4.0 * angle.sin()).tanh()
-  offset = Point { x: 232.0 * angle.sin() * scale + spread, y: 52.0 * angle.cos() * scale }
+
+  // The ring is squared off, so that two hooks at its side are still a finger's width apart.
+  nearness = (4.0 * angle.cos()).tanh()
+  offset = Point { x: 232.0 * angle.sin() * scale + spread, y: 46.0 * nearness * scale }
   Footing { at: center + offset, scale }
 }
 
