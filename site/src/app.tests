@@ -14,6 +14,18 @@ test "the largest game fits a phone, with the advice in sight" {
   expect advice.y + advice.height <= 740.0
 }
 
+test "a phone shows the whole model above the advice, and a small tablet shows Check" {
+  set_time_limit(120s)
+  (width, height) = each((390, 800), (1024, 600))
+  tab = open_game()
+  tab.click("Ranger 5×5×5")
+  for number in 1..=8 { tab.press("{number}") }
+  tab.resize(width, height)
+  (model, check) = (tab.bounding_box(css("#model")), tab.bounding_box("Check my model"))
+  expect model.y + model.height <= tab.bounding_box(css(".advice")).y
+  expect check.y + check.height <= F64(height)
+}
+
 test "the whole game fits a laptop's window" {
   tab = open_game()
   tab.resize(1366, 720)
