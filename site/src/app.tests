@@ -1,5 +1,7 @@
 import test_tabs { BrowserTab, css }
-import ./helpers { hang, open_game }
+import ./helpers { hang, open_game, open_saved, open_touch_screen }
+import ./rules/game { Game }
+import ./rules/levels { Level }
 
 with test_tabs
 
@@ -24,6 +26,69 @@ test "a phone shows the whole model above the advice, and a small tablet shows C
   (model, check) = (tab.bounding_box(css("#model")), tab.bounding_box("Check my model"))
   expect model.y + model.height <= tab.bounding_box(css(".advice")).y
   expect check.y + check.height <= F64(height)
+}
+
+const needed_to_play: List<Text> = [
+  "header", ".stage", ".album", ".tally", "#model", ".tools", ".coach",
+]
+
+// The hooks lie over the tent's floor, and the advice, Hint and Check are inside the coach.
+fn expect_all_in_sight(tab: BrowserTab, width: Int, height: Int) {
+  parts = needed_to_play.map(part => (copy part, tab.bounding_box(css(part))))
+  for i, (part, box) in parts {
+    expect parts[..i].filter(other => other.1.overlaps(box)).map(it => (it.0, part)) == []
+  }
+
+  for box in tab.bounding_boxes(css("{needed_to_play.join(", ")}, .hook, .coach *")) {
+    expect 0.0 <= box.x and box.x + box.width <= F64(width)
+    expect 0.0 <= box.y and box.y + box.height <= F64(height)
+  }
+
+  for hook in tab.bounding_boxes(css(".hook")) {
+    expect parts.filter(it => it.0 != ".stage" and it.1.overlaps(hook)).map(it => it.0) == []
+  }
+
+  expect tab.bounding_box(css("#model")).height >= 160.0
+}
+
+test "all that's needed to play is in sight together, on every level and with any advice" {
+  set_time_limit(120s)
+  level = Level.all[each(0..3)]
+
+  // A touch screen has larger controls, and a long run of tents has a longer header.
+  _ = open_saved(Game(level, 1000, earlier_stars: 2000))
+  tab = if each(true, false) { open_touch_screen(390, 800) } else { open_game() }
+  moves: List<List<Text>> = [[], ["2"], ["1", "3", "4", "5", "6", "7", "8"]]
+  for keys in moves {
+    for key in keys { tab.press(key) }
+    for (width, height) in [(390, 800), (412, 860), (768, 1024), (1024, 600), (1180, 740)] {
+      tab.resize(width, height)
+      expect_all_in_sight(tab, width, height)
+    }
+  }
+
+  for (width, height) in [(390, 800), (1024, 600)] {
+    tab.resize(width, height)
+    for button in ["Hint", "Check my model"] {
+      tab.click(button)
+      expect_all_in_sight(tab, width, height)
+    }
+  }
+}
+
+test "nothing is cut off at the side of a touch screen, in play or at the end" {
+  set_time_limit(120s)
+  _ = open_saved(Game(:ranger, 1000, earlier_stars: 2000))
+  tab = open_touch_screen(320, 568)
+  for number in 1..=8 { tab.press("{number}") }
+  if each(false, true) {
+    for button in ["Give up", "Show me"] { tab.click(button) }
+  }
+
+  for width in [320, 360, 390, 600, 820, 821, 900, 1024] {
+    tab.resize(width, 600)
+    expect (width, tab.overflows_horizontally(css("html, .bench"))) == (width, false)
+  }
 }
 
 test "the whole game fits a laptop's window" {
