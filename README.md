@@ -18,6 +18,8 @@ It's a web page that draws on a 2D canvas, written in Stet. Stet's pages are exp
 
 The keys 1 to 8 hang the lantern, A, D, W and S turn and tilt the model, and `?` lists the rest. A rub carves all along its path, and is one step to undo unless another move interrupts it. While the lantern hangs and the game is on, a finger on the wall rubs in any direction and never scrolls. The floor and the curtains still scroll, and a finger that comes down on the floor never carves.
 
+On a phone of 390×800 or a tablet of 1024×600, the wall, the hooks, the whole model, the advice, Hint and Check are in sight together. The plans of the layers may need scrolling.
+
 | Level | Block | Cubes | Par |
 |-|-|-|-|
 | Cub | 3×3×3 | 12 | 2 |
@@ -68,6 +70,7 @@ These proofs stop at rules/ and saves.stet. None says what's drawn, which beams 
 - The advice, that the rest of a game comes back from its save as it was, and that tabs share it.
 - That the levels' saves are kept apart. Old saves are spoiled at drawn places, each key is damaged in turn, and three tabs play three levels in drawn orders, with full disks and reloads, and all at once.
 - That the hooks' buttons are at least 30 pixels across, 4 apart and off the wall, in nine windows and wherever the lantern rests, and which hook a touch pays for.
+- That all that's needed to play is in sight together, in five small windows, on every level, by mouse and by touch.
 - What the page draws, and its controls. A sample of the wall's pixels, a tap and a rub along a drawn path are compared with the ray caster for every hook and level, and each level is played from the solid block to a win. Other page tests read back the figures, and try interrupted gestures, double clicks, reloads, two tabs, fingers from all round the wall's edge, a phone's screen, and that keys turn the model as a drag does.
 
 No test listens to the sounds. A browser has no lock on its storage, so if two tabs save the same level within a few milliseconds, one move may be lost.

@@ -190,6 +190,7 @@ main {
 
 .bench {
   display: grid;
+  grid-template-columns: minmax(0, 1fr);
   gap: 10px;
   padding: 16px 18px;
   border: 1px solid var(--panel-edge);
@@ -219,7 +220,7 @@ main {
   touch-action: none;
 }
 
-.tools, .actions { display: flex; align-items: center; gap: 2px }
+.tools, .actions { display: flex; flex-wrap: wrap; align-items: center; gap: 2px }
 .actions { gap: 8px }
 .tools button:disabled { opacity: 0.45 }
 .end { margin-inline-start: auto }
@@ -255,6 +256,20 @@ main {
 .plan button.marked { box-shadow: inset 0 0 0 2px #fff }
 
 .coach { display: grid; gap: 10px }
+
+/* If the plans don't fit, they scroll out from behind the coach. A phone on its side has no room. */
+@media (max-width: 820px), (min-height: 560px) {
+  .coach {
+    position: sticky;
+    bottom: 0;
+    margin-block: -6px;
+    padding-block: 6px;
+    background: var(--panel);
+  }
+
+  /* The keyboard's focus is scrolled clear of the coach, unless it's in there. */
+  html:has(:focus-visible):not(:has(.coach :focus)) { scroll-padding-bottom: 10rem }
+}
 
 .advice {
   display: grid;
@@ -317,26 +332,56 @@ main {
   70% { scale: 1.3 }
 }
 
-/* On a phone, the tent goes above the workbench. */
+/* Small windows */
+
+/* A touch screen's controls would otherwise be 44px high. */
+@media (max-width: 820px), (max-height: 700px) {
+  .camp { padding-block: 10px }
+  .bench { gap: 8px; padding: 12px }
+  .advice { font-size: 0.9rem }
+  :is(header, .tools, .actions) button { min-height: 40px; padding-inline: 10px; font-size: 0.9rem }
+  :is(header, .tools) button.icon { width: 38px; min-width: 0; padding: 0 }
+  .segmented button { min-height: 34px }
+}
+
+/* While the game is on, the tally goes beside the model. At 246px wide, the model is 160px high. */
+@media (360px <= width <= 820px), (min-width: 360px) and (max-height: 700px) {
+  .bench:has(.coach) { grid-template-columns: min(7rem, 100% - 246px) minmax(0, 1fr); column-gap: 0 }
+  .bench > :not(.tally, #model) { grid-column: 1 / -1 }
+  .bench:has(.coach) .tally { grid-auto-flow: row; align-self: center; white-space: nowrap }
+  .bench:has(.coach) .tally div { padding-block: 4px; border-inline-start: none; line-height: 1.3 }
+  .bench:has(.coach) .tally div + div { border-top: 1px solid var(--panel-edge) }
+  .bench:has(.coach) #model { max-width: max(246px, var(--model-width, (100dvh - 390px) * 1.53)) }
+}
+
+/* On a phone, the tent goes above the workbench. It takes what height the rest can spare. */
 @media (max-width: 820px) {
-  .camp { align-content: start; max-width: 600px; padding: 8px 10px 16px }
-  .camp > header { gap: 4px 10px }
-  h1 { font-size: min(1.6rem, 6.4vw) }
+  .camp { align-content: start; gap: 4px; max-width: 600px; padding: 2px 10px 16px }
+  .camp > header { gap: 0 10px }
+  h1 { flex: 1 1 calc(100% - 100px); font-size: min(1.6rem, 6.4vw) }
   .extras { order: 1 }
   .progress { order: 2; flex: 1 1 30%; flex-wrap: wrap; gap: 0 10px; font-size: 0.85rem }
   .progress span { line-height: 1.2; white-space: nowrap }
   header .segmented { order: 3 }
   header .segmented small { display: none }
-  main { grid-template-columns: minmax(0, 1fr); gap: 12px }
-  .album > * { flex-basis: 42px }
-  .bench { padding: 10px }
-  .tally dd { font-size: 1.15rem }
+  main { grid-template-columns: minmax(0, 1fr); gap: 8px }
+  .stage { justify-self: center; width: min(100%, max(300px, 78dvh - 308px)) }
+  .album > * { flex-basis: 36px }
+  .tag { padding: 0 5px; font-size: 0.7rem }
+  .bench { --model-width: 31dvh; row-gap: 6px; padding: 6px 8px 8px }
+  .tally dt { font-size: 0.75rem }
+  .tally dd { font-size: 1.1rem }
   .plan { width: 104px }
-  .coach { position: sticky; bottom: 0; gap: 6px; padding-block: 6px; background: var(--panel) }
-  .advice { min-height: calc(3lh + 12px); padding-block: 6px; font-size: 0.85rem }
+  .coach { gap: 6px }
+  .advice { min-height: calc(3lh + 12px); padding: 6px 10px; font-size: 0.85rem; line-height: 1.3 }
+}
 
-  /* The focus is scrolled clear of the coach, unless it's in there. */
-  html:not(:has(.coach :focus)) { scroll-padding-bottom: 10rem }
+@media (max-width: 380px) {
+  .tools .segmented svg { display: none }
+  :is(header, .tools, .actions) button { padding-inline: 7px }
+  .tools button.icon { width: 34px }
+  .tally dd { font-size: 1rem }
+  .actions { gap: 4px }
 }
 
 @media (prefers-reduced-motion: reduce) {
