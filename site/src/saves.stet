@@ -75,6 +75,7 @@ pub fn pack(game: Game) -> SavedGame {
 pub fn newest(own: SavedGame?, earlier: SavedGame?) -> SavedGame? {
   claim if own is some(game) and game.is_possible() { result == game }
   claim if own is none and earlier is some(game) and game.is_possible() { result == game }
+  claim if result is some(game) { game.is_possible() and (own == game or earlier == game) }
 
   // An old save never replaces later progress.
   claim own is none or result is none or result == own
