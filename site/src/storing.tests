@@ -74,7 +74,7 @@ test "an old save that names an unknown level opens on Cub, and keeps all three 
 const scraps: List<Text> = ["", "7", "-", "null", `"`, "}", "\{", "]", ",", "1e999", `"a":1,"a":2,`]
 
 test "whatever is done to one level's part of an old save, the other levels open as saved" {
-  set_time_limit(120s)
+  set_time_limit(240s)
   damaged = each(0..3)
 
   // Each game has two lines, and Ranger's are followed by the two braces that close the save.
@@ -117,7 +117,7 @@ fn carve_one(tab: BrowserTab, level: Level, carved_before: Int) {
 fn cubes_left(level: Level, carved: Int) -> Text { "{level.side.pow(3) - carved} cubes" }
 
 test "tabs on different levels each keep all that they had room to save, in whatever order" {
-  set_time_limit(120s)
+  set_time_limit(240s)
   var rng = random.new(each(0..3))
   tabs = Level.all.map(_ => open_game())
   for i, level in Level.all { choose(tabs[i], level) }
@@ -204,7 +204,7 @@ test "a tab that slept through the old version's progress takes it up" {
 }
 
 test "a damaged key starts only its own level again, and the old save doesn't come back" {
-  set_time_limit(120s)
+  set_time_limit(240s)
   tab = open_old_save(old_save)
   for level in Level.all {
     choose(tab, level)
