@@ -18,7 +18,7 @@ It's a web page that draws on a 2D canvas, written in Stet. Stet's pages are exp
 
 The keys 1 to 8 hang the lantern, A, D, W and S turn and tilt the model, and `?` lists the rest. A rub carves all along its path, and is one step to undo unless another move interrupts it. While the lantern hangs and the game is on, a finger on the wall rubs in any direction and never scrolls. The floor and the curtains still scroll, and a finger that comes down on the floor never carves.
 
-On a phone of 390×800 or a tablet of 1024×600, the wall, the hooks, the whole model, the advice, Hint and Check are in sight together. The plans of the layers may need scrolling.
+On a phone of 390×800 or a tablet of 1024×600, the wall, the hooks, their forecasts, the whole model, the tally, the Clues switch, the advice, Hint and Check are in sight together. The plans of the layers may need scrolling.
 
 | Level | Block | Cubes | Par |
 |-|-|-|-|
@@ -33,6 +33,24 @@ A level's tents come in the same order for everyone. A save holds only the tent'
 The browser keeps one game for each level, each under its own key, so nothing that happens to one touches another. A move that finds no room is saved with the next move or change of level that does. Tabs on the same level share its game. If a tab has missed another's progress, as a frozen one does, its next move is dropped and it takes up the newer game. If a tab couldn't save a level and another has saved that level since, it plays that level unsaved until it's reloaded. If a level's save can't be read, or has a tent below 1 or above a billion, or stars that the earlier tents couldn't have given, just that level starts again. If the level last played can't be read, the page opens on Cub.
 
 Earlier versions kept all three levels under one key. That old save is still read, a level at a time, and never written. Once a level has had a move saved under its own key, its part of the old save is ignored, even if a tab of the old version goes on writing there.
+
+## Clues
+
+From the first shadow until the game is over, each cube of the block has a mark, whether or not it's in your model.
+
+| Mark | Kind | When |
+|-|-|-|
+| ✕ | Ruled out | Light from a counted hook reaches the wall through it. |
+| ✓ | Sure | It isn't ruled out, and some part of a counted shadow, however small, could be thrown by no other cube that isn't ruled out. |
+| ? | In doubt | Any other cube. |
+
+Marks come from all the counted shadows together, including those from a hint or a check. They never depend on your model, never reason from the count or from the stack being one piece, and forbid no move. They show on the model and in every square of the plans, and the tally says how many cubes of the block are sure and in doubt.
+
+Each hook that isn't counted has a **forecast**, such as "?6", of how many cubes in doubt it's certain to settle. Those are the ones that some of its light would meet without meeting any other cube that isn't ruled out. It may settle more, so a hook that shows 0 can still be chosen. Pointing at the hook, focusing it or resting a finger on it picks out those cubes, even ones that you've carved. That's free, but a tap still pays.
+
+When every counted shadow matches and your model has too many cubes, the advice says how many of your model's cubes are in doubt. The answers to Hint and Check don't.
+
+The Clues switch in the header hides all of this. It's one setting for all levels and tabs, has a storage key of its own, and is on unless that key can be read and says off. Switching isn't a move. Clues are free, aren't a hint, and aren't saved, since they're worked out from a game's shadows.
 
 ## The rules that it keeps
 
