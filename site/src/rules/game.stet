@@ -1,4 +1,5 @@
 // One attempt at a puzzle: the model so far, the shadows that have been seen, and how it ended.
+import ./clues { Clues }
 import ./hooks { Hook }
 import ./levels { Level }
 import ./plane { Segment }
@@ -90,6 +91,11 @@ pub fn Game.matches(self, hook: Hook) -> Bool {
   claim result == (@may_show(hook) and @puzzle.is_matched(@model, hook))
 
   @may_show(hook) and @puzzle.difference(@model, hook) == 0
+}
+
+// There are clues from the first shadow until the game is over.
+pub fn Game.clues(self) -> Clues? {
+  if @is_over() or @seen.is_empty() { none } else { Clues(@puzzle, @seen) }
 }
 
 // Once the game is over, the lantern can go anywhere without changing the score.

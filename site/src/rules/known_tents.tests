@@ -61,3 +61,8 @@ fn cell_named(name: Str) -> Cell {
 }
 
 pub fn name_of(cell: Cell) -> Text { "{cell.x}{cell.y}{cell.z}" }
+
+// Each cube as layer-row-column, which is how the plans name their squares.
+pub fn plan_names(cells: [Cell]) -> Text {
+  cells.map(cell => "{cell.y + 1}-{cell.z + 1}-{cell.x + 1}").join(" ")
+}
