@@ -1,4 +1,5 @@
-// What the counted shadows have proved about each cube of the block.
+// What the counted shadows have proved about each cube of the block, and what each other hook would
+// settle.
 import ./hooks { Hook }
 import ./puzzle { Puzzle }
 import ./shadows { Patch, lit_cells }
@@ -11,11 +12,14 @@ pub table Mark | label: Str {
 }
 
 // The rest of the block is ruled out.
-pub type Clues { pub readonly sure: Shape, pub readonly in_doubt: Shape }
+pub type Clues { pub readonly sure: Shape, pub readonly in_doubt: Shape, forecasts: List<Shape?> }
 
 pub fn Clues.mark_of(self, cell: Cell) -> Mark {
   if @sure.has(cell) { :sure } else if @in_doubt.has(cell) { :in_doubt } else { :ruled_out }
 }
+
+// The cubes in doubt that this hook is certain to settle, or none if it has been counted.
+pub fn Clues.forecast(self, hook: Hook) -> Shape? { @forecasts[Int(hook)] }
 
 internal fn Clues.new(puzzle: Puzzle, counted: [Hook]) -> Clues {
   block = all_cells(puzzle.level.side)
@@ -25,7 +29,18 @@ internal fn Clues.new(puzzle: Puzzle, counted: [Hook]) -> Clues {
   needed = counted.map(hook => lone_cells(puzzle.patches(hook), ruled_out))
   sure = Shape.of(block.filter(cell => needed.any(cells => cells.has(cell))))
   in_doubt = Shape.of(block.filter(cell => not ruled_out.has(cell) and not sure.has(cell)))
-  Clues { sure, in_doubt }
+
+  // A new beam with one cube left in it either rules that cube out or makes it sure.
+  forecasts = Hook.all.map(hook => {
+    if counted.has(hook) {
+      none
+    } else {
+      lone = lone_cells(puzzle.patches(hook), ruled_out)
+      some(Shape.of(block.filter(cell => in_doubt.has(cell) and lone.has(cell))))
+    }
+  })
+
+  Clues { sure, in_doubt, forecasts }
 }
 
 // This is all that the clues learn of the hidden stack.
