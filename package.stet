@@ -6,7 +6,7 @@ limits site
 
   // A view could otherwise peek at the hidden stack by making a move in a copy of the game. Before
   // you add an exception, prove in rules/secrecy.stet that it tells nothing.
-  only site/src/play, site/src/saves may use site/src/rules/game.stet except site/src/rules/game.Game.level, site/src/rules/game.Game.number, site/src/rules/game.Game.is_over, site/src/rules/game.Game.unveiled, site/src/rules/game.Game.patches, site/src/rules/game.Game.patches_near, site/src/rules/game.Game.shades, site/src/rules/game.Game.matches, site/src/rules/game.Game.stars, site/src/rules/game.Game.total_stars
+  only site/src/play, site/src/saves may use site/src/rules/game.stet except site/src/rules/game.Game.level, site/src/rules/game.Game.number, site/src/rules/game.Game.is_over, site/src/rules/game.Game.unveiled, site/src/rules/game.Game.patches, site/src/rules/game.Game.patches_near, site/src/rules/game.Game.shades, site/src/rules/game.Game.matches, site/src/rules/game.Game.clues, site/src/rules/game.Game.stars, site/src/rules/game.Game.total_stars
   only site/src/play may use site/src/rules/game.Game.take_hint
   only site/src/play, site/src/slots may use site/src/saves.stet
   only site/src/play may use site/src/slots.stet

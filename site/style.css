@@ -7,6 +7,8 @@
   --font-heading: "Iowan Old Style", "Palatino Linotype", Palatino, Georgia, serif;
   --lamplight: #ffd596;
   --match: #8fe3b4;
+  --doubt: #d9e6ff;
+  --ink: #141934;
   --panel: #161b3a;
   --panel-edge: rgb(170 185 255 / 0.16);
 }
@@ -63,8 +65,26 @@ h1 {
   text-shadow: 0 0 24px rgb(255 170 70 / 0.45);
 }
 
-.extras { display: flex; gap: 4px }
+.extras { display: flex; align-items: center; gap: 4px }
 .extras [aria-pressed]:not(:hover) { background: none }
+
+.clues-switch {
+  display: flex;
+  align-items: center;
+  gap: 7px;
+  min-height: 40px;
+  margin-inline-end: 4px;
+  cursor: pointer;
+}
+
+.symbol {
+  flex: none;
+  fill: none;
+  stroke: currentColor;
+  stroke-width: 2.8;
+  stroke-linecap: round;
+  stroke-linejoin: round;
+}
 
 .progress { display: flex; gap: 14px; margin: 0; font-weight: 600 }
 .progress span { display: flex; align-items: center; gap: 5px }
@@ -200,7 +220,7 @@ main {
 
 .tally {
   display: grid;
-  grid-auto-columns: 1fr;
+  grid-auto-columns: minmax(max-content, 1fr);
   grid-auto-flow: column;
   margin: 0;
   text-align: center;
@@ -211,6 +231,11 @@ main {
 .tally dd { margin: 0; font: 600 1.35rem var(--font-heading) }
 .tally small { color: var(--muted-foreground); font: 0.85rem var(--font-sans) }
 .tally .even dd { color: var(--match) }
+
+.proved { display: grid; place-content: center; gap: 2px }
+.tally .proved dd { display: flex; align-items: center; gap: 5px; font: 0.85rem/1.2 var(--font-sans) }
+.proved .symbol { width: 15px; border-radius: 4px; background: var(--match); color: var(--ink) }
+.proved [data-mark="in_doubt"] { background: var(--doubt) }
 
 #model {
   max-width: max(340px, (100dvh - 470px) * 1.53);
@@ -241,10 +266,12 @@ main {
   gap: 2px;
   width: 90px;
   aspect-ratio: 1;
+  rotate: calc(var(--turns) * 90deg);
   transition: rotate 650ms;
 }
 
 .plan button {
+  position: relative;
   min-width: 0;
   min-height: 0;
   padding: 0;
@@ -254,6 +281,25 @@ main {
 
 .plan button[aria-pressed="true"] { background: hsl(var(--hue) 58% 60%) }
 .plan button.marked { box-shadow: inset 0 0 0 2px #fff }
+
+/* A mark stays upright as its plan turns. */
+.plan .symbol {
+  position: absolute;
+  inset: 0;
+  width: 100%;
+  height: 100%;
+  border-radius: inherit;
+  rotate: calc(var(--turns) * -90deg);
+  pointer-events: none;
+}
+
+.plan [data-mark="ruled_out"] { color: #8890c0; stroke-width: 1.6 }
+.plan [data-mark="sure"] { color: var(--match) }
+.plan [data-mark="in_doubt"] { color: var(--doubt) }
+.plan [aria-pressed="true"] .symbol { color: var(--ink) }
+.plan [aria-pressed="true"] [data-mark="ruled_out"] { color: #fff }
+.plan [aria-pressed="true"]:has([data-mark="ruled_out"]) { background: hsl(var(--hue) 34% 43%) }
+.plan [aria-pressed="true"]:has([data-mark="in_doubt"]) { background: hsl(var(--hue) 80% 86%) }
 
 .coach { display: grid; gap: 10px }
 
@@ -337,6 +383,8 @@ main {
 /* A touch screen's controls would otherwise be 44px high. */
 @media (max-width: 820px), (max-height: 700px) {
   .camp { padding-block: 10px }
+  h1 { font-size: 1.5rem }
+  .clues-switch { flex-direction: column-reverse; justify-content: center; gap: 2px; font-size: 0.75rem; line-height: 1 }
   .bench { gap: 8px; padding: 12px }
   .advice { font-size: 0.9rem }
   :is(header, .tools, .actions) button { min-height: 40px; padding-inline: 10px; font-size: 0.9rem }
@@ -349,7 +397,7 @@ main {
   .bench:has(.coach) { grid-template-columns: min(7rem, 100% - 246px) minmax(0, 1fr); column-gap: 0 }
   .bench > :not(.tally, #model) { grid-column: 1 / -1 }
   .bench:has(.coach) .tally { grid-auto-flow: row; align-self: center; white-space: nowrap }
-  .bench:has(.coach) .tally div { padding-block: 4px; border-inline-start: none; line-height: 1.3 }
+  .bench:has(.coach) .tally div { padding-block: 2px; border-inline-start: none; line-height: 1.2 }
   .bench:has(.coach) .tally div + div { border-top: 1px solid var(--panel-edge) }
   .bench:has(.coach) #model { max-width: max(246px, var(--model-width, (100dvh - 390px) * 1.53)) }
 }
@@ -358,7 +406,7 @@ main {
 @media (max-width: 820px) {
   .camp { align-content: start; gap: 4px; max-width: 600px; padding: 2px 10px 16px }
   .camp > header { gap: 0 10px }
-  h1 { flex: 1 1 calc(100% - 100px); font-size: min(1.6rem, 6.4vw) }
+  h1 { flex: 1 1 calc(100% - 150px); font-size: min(1.6rem, 5.8vw); line-height: 1.05 }
   .extras { order: 1 }
   .progress { order: 2; flex: 1 1 30%; flex-wrap: wrap; gap: 0 10px; font-size: 0.85rem }
   .progress span { line-height: 1.2; white-space: nowrap }

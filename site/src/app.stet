@@ -7,6 +7,8 @@ import ./coach
 import ./ending
 import ./help
 import ./layers
+import ./notebook
+import ./pictures/symbols { Symbol }
 import ./play
 import ./rules/levels { Level }
 import ./sound
@@ -18,7 +20,7 @@ view Page() {
     <header>
       <h1>"Shadows on the Tent"</h1>
       <Progress/>
-      <div class="extras"><sound.Switch/><help.Help/></div>
+      <div class="extras"><notebook.Switch/><sound.Switch/><help.Help/></div>
     </header>
     <main>
       <section class="tent" aria-label="Tent">
@@ -69,5 +71,12 @@ view Tally() {
       <dt>"Shadows"</dt>
       <dd id="shadows">"{play.game.seen.size} " <small>"par {play.level.par}"</small></dd>
     </div>
+    if notebook.clues is some(clues) {
+      <div class="proved">
+        <dt class="sr-only">"Cubes of the block"</dt>
+        <dd><Symbol mark={:sure}/>"{clues.sure.count()} sure"</dd>
+        <dd><Symbol mark={:in_doubt}/>"{clues.in_doubt.count()} in doubt"</dd>
+      </div>
+    }
   </dl>
 }

@@ -2,6 +2,13 @@
 import json
 import test_tabs { BrowserTab, TestColor, css, open_blank_tab }
 import ./rules/game { Game }
+import ./rules/hooks { Hook }
+import ./rules/known_tents { known_stack }
+import ./rules/levels { Level }
+import ./rules/plane { Point }
+import ./rules/rays { cells_on_ray, middle_of_block_shadow }
+import ./rules/shadows { patches_from }
+import ./rules/shape { Cell }
 import ./saves { pack }
 
 // Opens the page without its animations, which are slow to run in a test.
@@ -65,9 +72,61 @@ pub const first_stack: List<Text> =
 // The square in the layers' plans for a cube, which is given as x, y and z.
 pub fn square(cube: Str) -> Text { css("#cell-{cube}") }
 
+// The same for a cube that's given as layer-row-column.
+pub fn plan_square(cube: Str) -> Text {
+  [layer, row, column] = cube.split('-').list() else panic("not a cube")
+  css("[aria-label^='Layer {layer}, row {row}, column {column}']")
+}
+
+// The squares that match a selector, each as layer-row-column from what a screen reader calls it.
+pub fn squares(tab: BrowserTab, selector: Str) -> Text {
+  var found = List<Text>()
+  for layer in 1..=5 {
+    in_layer = ".layers > :nth-child({layer}) button"
+    for nth in 1..=tab.count(css("{in_layer}{selector}")) {
+      name = tab.name_of(css("{in_layer}:nth-child({nth} of {selector})"))
+      found.push(name.bytes.filter(byte => byte.is_digit()).map(digit => "{Char(digit)}").join("-"))
+    }
+  }
+
+  found.join(" ")
+}
+
 pub fn carve_first_stack(tab: BrowserTab) {
   for i in 0..27 {
     cube = "{i / 9}{i / 3 % 3}{i % 3}"
     if not first_stack.has(cube) { tab.click(square(cube)) }
   }
+}
+
+// The picture has the block's shadow centered on (320, 276), at 1.5 units to each of the wall's.
+fn on_wall(spot: Point, hook: Hook) -> Point {
+  middle_of_block_shadow(hook) + Point { x: spot.x - 320.0, y: 276.0 - spot.y } / 1.5
+}
+
+fn in_picture(point: Point, hook: Hook) -> Point {
+  offset = (point - middle_of_block_shadow(hook)) * 1.5
+  Point { x: 320.0 + offset.x, y: 276.0 - offset.y }
+}
+
+pub fn cells_at(spot: Point, hook: Hook, level: Level) -> List<Cell> {
+  cells_on_ray(hook, level.side, on_wall(spot, hook))
+}
+
+// Drags over the red until none is left. `carved` gains the cubes that must have gone by then.
+pub fn rub_wall_clean(tab: BrowserTab, hook: Hook, level: Level, edit carved: Set<Cell>) {
+  stack = known_stack(level, 1)
+  point_in(tab, "#tent", 640.0, 100.0, 300.0)
+  tab.pointer_down()
+
+  // The patches only say where to look, since some slivers would slip through any grid.
+  for patch in patches_from(hook, level.side) {
+    spot = in_picture(patch.outline.middle(), hook)
+    cells = cells_at(spot, hook, level)
+    if cells.any(cell => stack.has(cell)) or cells.all(cell => carved.has(cell)) { continue }
+    point_in(tab, "#tent", 640.0, spot.x, spot.y)
+    for cell in cells { carved.add(cell) }
+  }
+
+  tab.pointer_up()
 }

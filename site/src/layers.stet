@@ -1,5 +1,7 @@
 // The model as a floor plan for each layer. That reaches cubes on the inside, and needs no pointer.
+import ./notebook
 import ./pictures/cubes { hue_of_layer }
+import ./pictures/symbols { Symbol }
 import ./play
 import ./pointing
 import ./rules/shape { Cell, Coordinate }
@@ -52,7 +54,7 @@ view Plan(layer: Coordinate) {
       class="plan"
       style.--side={play.level.side}
       style.--hue={hue_of_layer(layer)}
-      style.rotate="{@turns * 90}deg"
+      style.--turns={@turns}
     >
       for cell in shape.all_cells(play.level.side).filter(it => it.y == layer)
           key (cell.x, cell.z) {
@@ -64,12 +66,15 @@ view Plan(layer: Coordinate) {
 }
 
 view Square(cell: Cell) {
+  live mark = notebook.clues?.mark_of(cell)
+  live place = "Layer {cell.y + 1}, row {cell.z + 1}, column {cell.x + 1}"
+
   <button
     id={id_of(cell)}
     class="plain"
     class.marked={pointing.cells.has(cell)}
     tabindex={if is_tab_stop(cell) { 0 } else { -1 }}
-    aria-label="Layer {cell.y + 1}, row {cell.z + 1}, column {cell.x + 1}"
+    aria-label={if @mark is some(mark) { "{@place}, {mark.label}" } else { @place }}
     aria-pressed={play.game.model.has(cell)}
     on.click={play.set_cube(cell, not play.game.model.has(cell))}
     on.keydown={move_focus(cell, event)}
@@ -80,5 +85,7 @@ view Square(cell: Cell) {
     on.blur={pointing.stop()}
     on.pointerenter={pointing.at_cube(cell)}
     on.pointerleave={pointing.stop()}
-  ></button>
+  >
+    if @mark is some(mark) { <Symbol mark={mark}/> }
+  </button>
 }

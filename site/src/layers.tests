@@ -35,7 +35,7 @@ test "pointing at a cube shows its shadow, and pointing at the wall marks the cu
   tab.hover(square("002"))
   expect tent_color(tab, 240.0, 370.0).g > unmarked.g + 30
   point_in(tab, "#tent", 640.0, 155.0, 125.0)
-  expect tab.attribute(css(".plan .marked"), "aria-label") == "Layer 3, row 3, column 1"
+  expect tab.attribute(css(".plan .marked"), "aria-label") == "Layer 3, row 3, column 1, ruled out"
   tab.hover(css("h1"))
   expect tab.count(css(".plan .marked")) == 0
 }
@@ -47,5 +47,5 @@ test "pointing just beside a gap marks the empty cell that would fill it" {
 
   // The gap's left edge is at x = 143.
   point_in(tab, "#tent", 640.0, 139.0, 420.0)
-  expect tab.attribute(css(".plan .marked"), "aria-label") == "Layer 1, row 3, column 1"
+  expect tab.attribute(css(".plan .marked"), "aria-label") == "Layer 1, row 3, column 1, sure"
 }

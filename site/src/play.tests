@@ -6,7 +6,7 @@ import ./saves { SavedGame }
 
 with test_tabs
 
-fn summary(tab: BrowserTab) -> Text { text_of(tab, "#number, #stars, .tally dd") }
+fn summary(tab: BrowserTab) -> Text { text_of(tab, "#number, #stars, .tally div:not(.proved) dd") }
 
 test "a game outlasts a reload" {
   tab = open_game()

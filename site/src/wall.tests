@@ -3,7 +3,7 @@ import math { tau }
 import random
 import test_tabs { BrowserTab, TestColor, css }
 import ./helpers {
-  hang, is_blue, is_dark, is_lit, is_red, open_game, open_saved, point_in, press_and_release,
+  cells_at, rub_wall_clean, hang, is_blue, is_dark, is_lit, is_red, open_game, open_saved, point_in, press_and_release,
   square, tent_color, text_of,
 }
 import ./rules/game { Game }
@@ -11,25 +11,9 @@ import ./rules/hooks { Hook }
 import ./rules/known_tents { known_stack, name_of }
 import ./rules/levels { Level }
 import ./rules/plane { Point }
-import ./rules/rays { cells_on_ray, middle_of_block_shadow }
-import ./rules/shadows { patches_from }
 import ./rules/shape { Cell, Shape, all_cells }
 
 with test_tabs
-
-// The picture has the block's shadow centered on (320, 276), at 1.5 units to each of the wall's.
-fn on_wall(spot: Point, hook: Hook) -> Point {
-  middle_of_block_shadow(hook) + Point { x: spot.x - 320.0, y: 276.0 - spot.y } / 1.5
-}
-
-fn in_picture(point: Point, hook: Hook) -> Point {
-  offset = (point - middle_of_block_shadow(hook)) * 1.5
-  Point { x: 320.0 + offset.x, y: 276.0 - offset.y }
-}
-
-fn cells_at(spot: Point, hook: Hook, level: Level) -> List<Cell> {
-  cells_on_ray(hook, level.side, on_wall(spot, hook))
-}
 
 // Spots all over the wall, down to the tops of the poles.
 fn grid(step: Int) -> List<Point> {
@@ -167,24 +151,6 @@ test "a rub carves all along its path and nowhere else, in however few moves it'
     expect carved.all(cell => nearby.has(cell))
     tab.click("Refill the block")
   }
-}
-
-// Drags over the red until none is left. `carved` gains the cubes that must have gone by then.
-fn rub_wall_clean(tab: BrowserTab, hook: Hook, level: Level, edit carved: Set<Cell>) {
-  stack = known_stack(level, 1)
-  point_in(tab, "#tent", 640.0, 100.0, 300.0)
-  tab.pointer_down()
-
-  // The patches only say where to look, since some slivers would slip through any grid.
-  for patch in patches_from(hook, level.side) {
-    spot = in_picture(patch.outline.middle(), hook)
-    cells = cells_at(spot, hook, level)
-    if cells.any(cell => stack.has(cell)) or cells.all(cell => carved.has(cell)) { continue }
-    point_in(tab, "#tent", 640.0, spot.x, spot.y)
-    for cell in cells { carved.add(cell) }
-  }
-
-  tab.pointer_up()
 }
 
 test "each level can be won at par from the solid block, by rubbing the wall" {

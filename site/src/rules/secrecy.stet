@@ -28,6 +28,7 @@ pub proof fn questions_tell_nothing(a: Game, b: Game, hook: Hook, stroke: Segmen
   claim a.patches_near(stroke, reach, hook) == b.patches_near(stroke, reach, hook)
   claim a.shades(hook) == b.shades(hook)
   claim a.matches(hook) == b.matches(hook)
+  claim identical(a.clues(), b.clues())
 }
 
 // Nothing calls the functions below. They're functions because a claim can't make a move.

@@ -1,0 +1,16 @@
+// The clues that the page shows, and the switch that hides them.
+import storage
+import ./play
+import ./rules/clues { Clues }
+
+live is_on = storage.slot("shadows-on-the-tent-clues", true)
+
+// Every view gets its clues from here, so the switch hides them all.
+pub live clues: Clues? = if @is_on.value { play.game.clues() } else { none }
+
+pub view Switch() {
+  <label class="clues-switch">
+    "Clues"
+    <input type="checkbox" role="switch" checked={@is_on.value} on.change={@is_on.set(checked)}/>
+  </label>
+}

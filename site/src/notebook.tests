@@ -1,0 +1,201 @@
+// Reads the clues back from the page. A cube is layer-row-column, as in its square's name.
+import test_tabs { BrowserTab, css, role }
+import ./helpers {
+  carve_first_stack, hang, open_game, open_saved, plan_square, rub_wall_clean, squares, text_of,
+}
+import ./rules/game { Game }
+import ./rules/hooks { Hook }
+import ./rules/shape { Cell }
+
+with test_tabs
+
+fn tally(tab: BrowserTab) -> Text { text_of(tab, ".proved dd") }
+
+fn marked_as(tab: BrowserTab, name: Str) -> Text { squares(tab, ":has([data-mark={name}])") }
+
+fn switch_clues(tab: BrowserTab) { tab.click(role(:switch, "Clues")) }
+
+fn expect_no_clues(tab: BrowserTab) {
+  expect tab.count(css(".symbol")) == 0
+  for word in ["sure", "doubt", "ruled out"] { expect not tab.screen().contains(word) }
+}
+
+// The first Cub tent, with just hook 3 counted.
+fn expect_clues_of_hook_three(tab: BrowserTab) {
+  expect tally(tab) == "9 sure|7 in doubt" and text_of(tab, "#shadows") == "1 par 2"
+  expect marked_as(tab, "in_doubt") == "1-2-2 1-3-2 1-3-3 2-2-1 2-3-3 3-2-1 3-2-2"
+  for (name, label, count) in [
+    ("ruled_out", "ruled out", 11), ("sure", "sure", 9), ("in_doubt", "in doubt", 7),
+  ] {
+    expect tab.count(css(".plan [aria-label$=', {label}'] [data-mark={name}]")) == count
+  }
+}
+
+test "the first shadow marks every square, and carves nothing" {
+  set_time_limit(120s)
+  tab = open_game()
+  expect tab.is_checked("Clues")
+  expect_no_clues(tab)
+  hang(tab, 3)
+  expect_clues_of_hook_three(tab)
+  expect text_of(tab, "#cubes") == "27 cubes"
+  expect tab.name_of(plan_square("1-2-2")) == "Layer 1, row 2, column 2, in doubt"
+  shapes = ["000", "100", "101"].map(cube => tab.attribute(css("#cell-{cube} path"), "d"))
+  expect Set.of(shapes).size == 3
+}
+
+fn expect_model(tab: BrowserTab, cubes: Int) {
+  expect text_of(tab, "#cubes") == "{cubes} cubes"
+  expect_clues_of_hook_three(tab)
+}
+
+test "marks forbid no move, and no change to the model changes them" {
+  set_time_limit(120s)
+  tab = open_game()
+  hang(tab, 3)
+  expect tab.name_of(plan_square("1-1-1")).ends_with(", sure")
+  tab.click(plan_square("1-1-1"))
+  expect_model(tab, 26)
+  var carved = Set<Cell>()
+  rub_wall_clean(tab, :three, :cub, edit carved)
+  expect_model(tab, 15)
+  expect tab.name_of(plan_square("1-1-2")).ends_with(", ruled out")
+  tab.click(plan_square("1-1-2"))
+  expect_model(tab, 16)
+  tab.click("Undo")
+  expect_model(tab, 15)
+  tab.click("Refill the block")
+  expect_model(tab, 27)
+  tab.reload()
+  expect_model(tab, 27)
+}
+
+test "a hint gives the same clues as its hook does, and only the hint costs a star" {
+  set_time_limit(120s)
+  (button, stars) = each(("Hint", 2), ("Hook 5, level", 3))
+  tab = open_game()
+  tab.click(button)
+  expect text_of(tab, ".hook.seen") == "5" and tally(tab) == "12 sure|1 in doubt"
+  expect tab.count(css(".plan [data-mark=ruled_out]")) == 14
+    and marked_as(tab, "in_doubt") == "1-3-2"
+  carve_first_stack(tab)
+  expect squares(tab, "[aria-pressed=true]") == marked_as(tab, "sure")
+  tab.click("Check my model")
+  expect text_of(tab, "#stars") == "Cub: {stars} stars"
+  expect_no_clues(tab)
+}
+
+test "giving up ends the clues, and the next tent starts without any" {
+  set_time_limit(120s)
+  tab = open_game()
+  hang(tab, 3)
+  for button in ["Give up", "Show me", "Hook 2, level", "Next tent"] {
+    tab.click(button)
+    if button != "Give up" { expect_no_clues(tab) }
+  }
+}
+
+test "a saved game opens with the clues that its shadows give" {
+  set_time_limit(120s)
+  var game = Game(:scout, 1)
+  for hook in each([Hook.one, :three], [Hook.three, :one]) { game.hang_lantern(hook) }
+  tab = open_saved(game)
+  expect tally(tab) == "20 sure|8 in doubt" and tab.count(css(".plan [data-mark=ruled_out]")) == 36
+  expect marked_as(tab, "in_doubt") == "1-2-3 1-2-4 2-1-2 2-2-2 2-2-3 2-2-4 3-1-2 3-4-3"
+}
+
+test "Ranger's last doubts outlast all eight shadows, and are the player's to reason out" {
+  set_time_limit(120s)
+  tab = open_saved(Game(:ranger, 1))
+  var carved = Set<Cell>()
+  for hook in Hook.all {
+    hang(tab, hook.number())
+    rub_wall_clean(tab, hook, :ranger, edit carved)
+  }
+
+  doubts = "2-4-2 2-4-3 3-3-2 3-3-3 3-4-2 3-4-3 4-3-2"
+  expect text_of(tab, "#cubes") == "44 cubes" and tally(tab) == "37 sure|7 in doubt"
+  expect marked_as(tab, "in_doubt") == doubts
+  for cube in ["3-4-2", "3-4-3"] { tab.click(plan_square(cube)) }
+  expect text_of(tab, ".tag:not(.matched)") == "4|8" and text_of(tab, ".advice").starts_with("Blue")
+  expect tally(tab) == "37 sure|7 in doubt" and marked_as(tab, "in_doubt") == doubts
+  for cube in ["3-4-2", "3-4-3", "2-4-2", "3-3-2"] { tab.click(plan_square(cube)) }
+  tab.click("Check my model")
+  expect text_of(tab, "h2") == "Solved in 8 shadows!"
+}
+
+test "the switch hides the clues on every level, outlasts a reload, and leaves Undo alone" {
+  set_time_limit(120s)
+  tab = open_game()
+  hang(tab, 3)
+  tab.click(plan_square("1-1-1"))
+  switch_clues(tab)
+  expect_no_clues(tab)
+  tab.click("Undo")
+  expect text_of(tab, "#cubes") == "27 cubes" and tab.is_disabled("Undo")
+  tab.click("Scout 4×4×4")
+  hang(tab, 1)
+  tab.reload()
+  expect not tab.is_checked("Clues")
+  expect_no_clues(tab)
+  tab.click("Cub 3×3×3")
+  switch_clues(tab)
+  expect_clues_of_hook_three(tab)
+}
+
+fn saved_games(tab: BrowserTab) -> List<(Text, Text?)> {
+  keys = tab.stored_keys(:local).filter(key => key != "shadows-on-the-tent-clues")
+  keys.map(key => (copy key, tab.stored(:local, key)))
+}
+
+test "switching isn't a move, so it saves no game and leaves the last answer and the keys" {
+  set_time_limit(120s)
+  tab = open_game()
+  switch_clues(tab)
+  expect saved_games(tab).is_empty()
+  for cube in ["1-1-1", "1-1-2"] { tab.click(plan_square(cube)) }
+  for button in ["Undo", "Hint"] { tab.click(button) }
+  (saved, answer) = (saved_games(tab), text_of(tab, ".news"))
+  for _ in 0..2 {
+    switch_clues(tab)
+    expect saved_games(tab) == saved and text_of(tab, ".news") == answer
+  }
+
+  expect tab.is_focused("Clues") and answer.starts_with("Hook 5")
+  for key in ["ctrl+shift+z", "3"] { tab.press(key) }
+  expect text_of(tab, "#cubes, #shadows") == "25 cubes|2 par 2"
+}
+
+test "clues are on if their setting can't be read, and can be switched off again" {
+  set_time_limit(120s)
+  tab = open_game()
+  hang(tab, 3)
+  tab.store(:local, "shadows-on-the-tent-clues", each("", "fals", "0", "null", `"false"`))
+  tab.reload()
+  expect_clues_of_hook_three(tab)
+  switch_clues(tab)
+  tab.reload()
+  expect_no_clues(tab)
+}
+
+test "the switch works when the browser has no room to save it" {
+  set_time_limit(120s)
+  tab = open_game()
+  hang(tab, 3)
+  tab.set_storage_full(true)
+  switch_clues(tab)
+  expect_no_clues(tab)
+  switch_clues(tab)
+  expect_clues_of_hook_three(tab)
+}
+
+test "two tabs share the switch and the clues, and switching in one leaves the other's Undo" {
+  set_time_limit(120s)
+  (first, second) = (open_game(), open_game())
+  hang(second, 3)
+  expect_clues_of_hook_three(first)
+  first.click(plan_square("1-1-1"))
+  switch_clues(second)
+  expect_no_clues(first)
+  expect not first.is_checked("Clues") and first.is_enabled("Undo")
+}
