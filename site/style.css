@@ -72,7 +72,7 @@ h1 {
   display: flex;
   align-items: center;
   gap: 7px;
-  min-height: 40px;
+  align-self: stretch;
   margin-inline-end: 4px;
   cursor: pointer;
 }

@@ -3,8 +3,8 @@ import math { tau }
 import random
 import test_tabs { BrowserTab, TestColor, css }
 import ./helpers {
-  cells_at, rub_wall_clean, hang, is_blue, is_dark, is_lit, is_red, open_game, open_saved, point_in, press_and_release,
-  square, tent_color, text_of,
+  cells_at, rub_wall_clean, hang, is_blue, is_dark, is_lit, is_red, open_game, open_saved, point_in,
+  press_and_release, square, tent_color, text_of,
 }
 import ./rules/game { Game }
 import ./rules/hooks { Hook }

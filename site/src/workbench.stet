@@ -3,6 +3,7 @@ import browser
 import icons { Icon }
 import extra/gestures
 import ./motion { glide }
+import ./notebook
 import ./pictures/bench { Bench, cubes_on_the_way }
 import ./pictures/camera { Cube }
 import ./pictures/drawing { Pen, density }
@@ -23,6 +24,7 @@ live picture = Bench {
   side: play.level.side,
   orbit: viewpoint.orbit,
   cubes: @cubes.filter(cube => cube.cell.is_inside(play.level.side)),
+  clues: notebook.clues,
   marked: pointing.cells,
   real: play.game.unveiled(),
 }

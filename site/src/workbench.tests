@@ -1,5 +1,8 @@
-import test_tabs { BrowserTab, css }
+import test_tabs { BrowserTab, TestColor, css }
 import ./helpers { hang, open_game, point_in, press_and_release, square, text_of }
+import ./pictures/camera { Camera, Face }
+import ./rules/known_tents { name_of }
+import ./rules/shape { all_cells }
 
 with test_tabs
 
@@ -64,4 +67,64 @@ test "the model turns to the lantern's view, and comes back to it after a drag" 
   // Hook 4 is high in the northeast, so that corner of the top layer is in the middle.
   tab.click(css("#model"))
   expect tab.attribute(square("220"), "aria-pressed") == "false"
+}
+
+// The nine faces of Cub's solid block that look toward hook 3, as seen from there.
+fn faces_toward_hook_three() -> List<Face> {
+  eye = Camera {
+    orbit: camera.orbit_at(:three),
+    center: Point { x: 260.0, y: 170.0 },
+    radius: 166.0,
+  }
+
+  eye.faces(all_cells(3).map(cell => Cube { cell }), 3).filter(face => face.facing == :east)
+}
+
+// `right` and `down` each run from -10 to 10 across the face.
+fn color_on(tab: BrowserTab, face: Face, right: F64, down: F64) -> TestColor {
+  [high_left, low_left, low_right, high_right] = face.outline.corners else panic("it has four")
+  spot = face.outline.middle()
+    + (low_right + high_right - low_left - high_left) * (right / 40.0)
+    + (low_left + low_right - high_left - high_right) * (down / 40.0)
+  scale = tab.bounding_box(css("#model")).width / 520.0
+  tab.color_at(css("#model"), spot.x * scale, spot.y * scale)
+}
+
+fn lightness(color: TestColor) -> Int { (color.r + color.g + color.b) / 3 }
+
+test "each cube of the model shows its mark by symbol and by shade, in its layer's color" {
+  set_time_limit(120s)
+  tab = open_game()
+  hang(tab, 3)
+  tab.hover(css("h1"))
+  var found = Set<Text>()
+  for face in faces_toward_hook_three() {
+    panel = color_on(tab, face, -7.0, -7.0)
+    by_shade = if lightness(panel) < 85 {
+      "ruled out"
+    } else if lightness(panel) < 180 {
+      "sure"
+    } else {
+      "in doubt"
+    }
+
+    // Each of these spots is on just one of the three symbols.
+    by_symbol = [("ruled out", 3.5, 3.5), ("sure", -4.6, 0.9), ("in doubt", 0.0, -6.3)]
+      .filter(((_, x, y)) => (lightness(color_on(tab, face, x, y)) - lightness(panel)).abs() > 60)
+      .map(it => it.0)
+    expect tab.name_of(square(name_of(face.cell))).ends_with(by_shade) and by_symbol == [by_shade]
+    found.add(by_shade)
+
+    // From the bottom up, the layers are green, blue and purple.
+    expect [panel.g > panel.b, panel.b > panel.g > panel.r, panel.r > panel.g].find(true)
+      == face.cell.y
+  }
+
+  expect found.size == 3
+  tab.click("Clues")
+  for face in faces_toward_hook_three() {
+    for (x, y) in [(3.5, 3.5), (-4.6, 0.9), (0.0, -6.3)] {
+      expect color_on(tab, face, x, y) == color_on(tab, face, -7.0, -7.0)
+    }
+  }
 }

@@ -1,5 +1,6 @@
 // The picture of the player's model, and what lies under the pointer in it.
 import browser
+import ../rules/clues { Clues }
 import ../rules/plane { Point }
 import ../rules/shape { Cell, Shape, Side, all_cells, max_side }
 import ./camera { Camera, Cube, Orbit, beside }
@@ -10,7 +11,14 @@ pub const width = 520.0
 pub const height = 340.0
 
 // `real` is the hidden stack, which stands beside the model once the game is over.
-pub data Bench { side: Side, orbit: Orbit, cubes: List<Cube>, marked: List<Cell>, real: Shape? }
+pub data Bench {
+  side: Side,
+  orbit: Orbit,
+  cubes: List<Cube>,
+  clues: Clues?,
+  marked: List<Cell>,
+  real: Shape?,
+}
 
 fn camera_for(orbit: Orbit) -> Camera {
   Camera { orbit, center: Point { x: width / 2.0, y: height / 2.0 }, radius: 166.0 }
@@ -25,7 +33,7 @@ pub fn Bench.draw(self, pen: Pen) {
   } else {
     camera = camera_for(@orbit)
     draw_board(pen, camera, @side)
-    draw_cubes(pen, camera, @cubes, @side)
+    draw_cubes(pen, camera, @cubes, @side, clues: @clues)
     mark_cells(pen, camera, @marked, @side)
   }
 }
