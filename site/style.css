@@ -176,6 +176,23 @@ main {
 .hook.seen { background: #d9a566; color: #2a1a24 }
 .hook[aria-pressed="true"] { border-color: #fff; background: #fff0c8 }
 
+/* A forecast is no wider than its button, and hangs less far below it than the gap to the next. */
+.forecast {
+  position: absolute;
+  bottom: -5px;
+  display: flex;
+  align-items: center;
+  height: 1.2em;
+  padding-inline: 0.1em 0.3em;
+  border-radius: 0.35em;
+  background: var(--doubt);
+  color: var(--ink);
+  font-size: max(1.9cqw, 11px);
+}
+
+.forecast .symbol { width: 1em; height: 1em; margin-inline: -0.05em }
+.hook:has(.forecast) { padding-bottom: 0.6em }
+
 .album { display: flex; justify-content: center; gap: min(10px, 1.6vw) }
 
 .album > * {

@@ -1,5 +1,5 @@
 import test_tabs { BrowserTab, css }
-import ./helpers { hang, open_game, open_saved, open_touch_screen }
+import ./helpers { hang, hook_button, open_game, open_saved, open_touch_screen }
 import ./rules/game { Game }
 import ./rules/levels { Level }
 
@@ -39,12 +39,14 @@ fn expect_all_in_sight(tab: BrowserTab, width: Int, height: Int) {
     expect parts[..i].filter(other => other.1.overlaps(box)).map(it => (it.0, part)) == []
   }
 
-  for box in tab.bounding_boxes(css("{needed_to_play.join(", ")}, .hook, .coach *")) {
+  for box in tab.bounding_boxes(
+    css("{needed_to_play.join(", ")}, .hook, .forecast, .clues-switch, .tally *, .coach *")
+  ) {
     expect 0.0 <= box.x and box.x + box.width <= F64(width)
     expect 0.0 <= box.y and box.y + box.height <= F64(height)
   }
 
-  for hook in tab.bounding_boxes(css(".hook")) {
+  for hook in tab.bounding_boxes(css(".hook, .forecast")) {
     expect parts.filter(it => it.0 != ".stage" and it.1.overlaps(hook)).map(it => it.0) == []
   }
 
@@ -74,6 +76,20 @@ test "all that's needed to play is in sight together, on every level and with an
       expect_all_in_sight(tab, width, height)
     }
   }
+}
+
+test "Ranger's first clues are all in sight on a phone and on a small tablet" {
+  set_time_limit(120s)
+  (width, height) = each((390, 800), (1024, 600))
+  tab = open_touch_screen(width, height)
+  tab.click(css("[aria-label=Level] button", showing: "Ranger"))
+  hang(tab, 1)
+  expect tab.texts(css(".proved dd")) == ["16 sure", "55 in doubt"]
+  expect tab.texts(css(".forecast")) == ["11", "14", "13", "10", "14", "12", "9"]
+  expect_all_in_sight(tab, width, height)
+  switch = tab.bounding_box(css(".clues-switch"))
+  expect min(switch.width, switch.height) >= 30.0
+  expect tab.bounding_boxes(css("h1, .progress, header button")).all(it => not it.overlaps(switch))
 }
 
 test "nothing is cut off at the side of a touch screen, in play or at the end" {
@@ -127,7 +143,7 @@ test "the focus stays clear of the advice all the way down the page, however the
   tab.click("Ranger 5×5×5")
   tab.resize(width, height)
   tab.press(hook)
-  tab.focus("Hook 8, level")
+  tab.focus(hook_button(8))
   while not tab.is_focused("Give up") {
     keys: List<Str> = if tab.count(css(".plan :focus")) == 0 {
       ["tab"]

@@ -63,7 +63,10 @@ pub fn is_red(color: TestColor) -> Bool { color.r > 220 and color.g < 160 }
 pub fn is_blue(color: TestColor) -> Bool { color.r < 70 and color.b > 210 }
 pub fn is_lit(color: TestColor) -> Bool { color.r > 220 and color.g > 180 }
 
-pub fn hang(tab: BrowserTab, number: Int) { tab.click(css(".hook", text: "{number}")) }
+// A hook's text and its name may go on to give its forecast.
+pub fn hook_button(number: Int) -> Text { css(".hook[aria-label^='Hook {number},']") }
+
+pub fn hang(tab: BrowserTab, number: Int) { tab.click(hook_button(number)) }
 
 // The stack in the first Cub tent, as x, y and z.
 pub const first_stack: List<Text> =

@@ -1,17 +1,17 @@
 // Where the hooks' buttons are, and which hook a touch pays for.
 import math { tau }
 import test_tabs { BoundingBox, BrowserTab, css, wait }
-import ./helpers { hang, open_game, open_touch_screen, text_of }
+import ./helpers { hang, hook_button, open_game, open_saved, open_touch_screen, text_of }
 import ./pictures/cloth
+import ./rules/game { Game }
+import ./rules/hooks { Hook }
 import ./rules/plane { Point }
 
 with test_tabs
 
-fn button(number: Int) -> Text { css(".hook", text: "{number}") }
-
 // Places are measured in the tent's section, since a step may scroll the page.
 fn place_of(tab: BrowserTab, number: Int) -> BoundingBox {
-  (box, tent) = (tab.bounding_box(button(number)), tab.bounding_box(css(".tent")))
+  (box, tent) = (tab.bounding_box(hook_button(number)), tab.bounding_box(css(".tent")))
   BoundingBox { ..box, x: box.x - tent.x, y: box.y - tent.y }
 }
 
@@ -45,6 +45,20 @@ fn expect_room_for_fingers(tab: BrowserTab) {
     // Every shadow is on the wall, so a button that's below the wall covers none.
     expect box.y >= stage.y + stage.height * cloth.floor_line / cloth.height
   }
+
+  expect_room_for_forecasts(tab)
+}
+
+// Each forecast is large enough to read, and touches no button but its own, which is below the
+// wall.
+fn expect_room_for_forecasts(tab: BrowserTab) {
+  if tab.count(css(".forecast")) == 0 { return }
+  others = tab.bounding_boxes(css(".hook, .album, .forecast"))
+  owners = tab.bounding_boxes(css(".hook:has(.forecast)"))
+  for i, box in tab.bounding_boxes(css(".forecast")) {
+    expect box.height >= 13.0 and box.y >= owners[i].y + owners[i].height / 2.0
+    expect others.filter(other => other.overlaps(box)) == [owners[i], box]
+  }
 }
 
 test "in every window, wherever the lantern rests, the buttons are large, apart and off the wall" {
@@ -65,7 +79,7 @@ test "in every window, wherever the lantern rests, the buttons are large, apart 
 
     // A button stays hovered after a tap.
     tab.resize(320, 568)
-    tab.hover(button(3))
+    tab.hover(hook_button(3))
     expect_room_for_fingers(tab)
   }
 }
@@ -102,4 +116,14 @@ test "a finger doesn't pay for a hook that slides under it as the ring turns" {
   tab.press("2")
   tab.finger_up()
   expect text_of(tab, ".hook.seen") == before
+}
+
+test "Ranger's long forecasts have room on the smallest phone, wherever the lantern rests" {
+  set_time_limit(120s)
+  var game = Game(:ranger, 1)
+  game.hang_lantern(Hook.all[each(0..8)])
+  tab = open_saved(game)
+  tab.resize(320, 568)
+  expect tab.count(css(".forecast")) == 7 and not tab.overflows_horizontally(css(".forecast"))
+  expect_room_for_fingers(tab)
 }

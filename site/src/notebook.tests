@@ -1,7 +1,8 @@
 // Reads the clues back from the page. A cube is layer-row-column, as in its square's name.
 import test_tabs { BrowserTab, css, role }
 import ./helpers {
-  carve_first_stack, hang, open_game, open_saved, plan_square, rub_wall_clean, squares, text_of,
+  carve_first_stack, hang, hook_button, open_game, open_saved, plan_square, rub_wall_clean, squares,
+  text_of,
 }
 import ./rules/game { Game }
 import ./rules/hooks { Hook }
@@ -13,17 +14,30 @@ fn tally(tab: BrowserTab) -> Text { text_of(tab, ".proved dd") }
 
 fn marked_as(tab: BrowserTab, name: Str) -> Text { squares(tab, ":has([data-mark={name}])") }
 
+// The forecast on each hook in turn, with a dash for one that has none.
+fn forecasts(tab: BrowserTab) -> Text {
+  shown = Hook.all.map(hook => {
+    name = tab.name_of(hook_button(hook.number()))
+    count = text_of(tab, ".hook[aria-label='{name}'] .forecast")
+    expect name.contains("certain to settle {count} cube") == not count.is_empty()
+    if count.is_empty() { "-" } else { count }
+  })
+
+  shown.join(" ")
+}
+
 fn switch_clues(tab: BrowserTab) { tab.click(role(:switch, "Clues")) }
 
 fn expect_no_clues(tab: BrowserTab) {
-  expect tab.count(css(".symbol")) == 0
-  for word in ["sure", "doubt", "ruled out"] { expect not tab.screen().contains(word) }
+  expect tab.count(css(".symbol, .forecast")) == 0
+  for word in ["sure", "doubt", "ruled out", "settle"] { expect not tab.screen().contains(word) }
 }
 
 // The first Cub tent, with just hook 3 counted.
 fn expect_clues_of_hook_three(tab: BrowserTab) {
   expect tally(tab) == "9 sure|7 in doubt" and text_of(tab, "#shadows") == "1 par 2"
   expect marked_as(tab, "in_doubt") == "1-2-2 1-3-2 1-3-3 2-2-1 2-3-3 3-2-1 3-2-2"
+  expect forecasts(tab) == "6 5 - 4 6 4 4 5"
   for (name, label, count) in [
     ("ruled_out", "ruled out", 11), ("sure", "sure", 9), ("in_doubt", "in doubt", 7),
   ] {
@@ -78,6 +92,8 @@ test "a hint gives the same clues as its hook does, and only the hint costs a st
   expect text_of(tab, ".hook.seen") == "5" and tally(tab) == "12 sure|1 in doubt"
   expect tab.count(css(".plan [data-mark=ruled_out]")) == 14
     and marked_as(tab, "in_doubt") == "1-3-2"
+  expect forecasts(tab) == "1 1 0 0 - 0 1 1"
+  expect tab.name_of(hook_button(1)) == "Hook 1, high, certain to settle 1 cube in doubt"
   carve_first_stack(tab)
   expect squares(tab, "[aria-pressed=true]") == marked_as(tab, "sure")
   tab.click("Check my model")
@@ -102,6 +118,15 @@ test "a saved game opens with the clues that its shadows give" {
   tab = open_saved(game)
   expect tally(tab) == "20 sure|8 in doubt" and tab.count(css(".plan [data-mark=ruled_out]")) == 36
   expect marked_as(tab, "in_doubt") == "1-2-3 1-2-4 2-1-2 2-2-2 2-2-3 2-2-4 3-1-2 3-4-3"
+  expect forecasts(tab) == "- 3 - 4 3 5 2 4"
+}
+
+test "a hook that forecasts nothing can still be chosen, by a click on its forecast too" {
+  set_time_limit(120s)
+  tab = open_game()
+  hang(tab, 5)
+  tab.click(css("[aria-label^='Hook 3,'] .forecast", text: "0"))
+  expect text_of(tab, ".hook.seen") == "3|5"
 }
 
 test "Ranger's last doubts outlast all eight shadows, and are the player's to reason out" {
@@ -115,7 +140,7 @@ test "Ranger's last doubts outlast all eight shadows, and are the player's to re
 
   doubts = "2-4-2 2-4-3 3-3-2 3-3-3 3-4-2 3-4-3 4-3-2"
   expect text_of(tab, "#cubes") == "44 cubes" and tally(tab) == "37 sure|7 in doubt"
-  expect marked_as(tab, "in_doubt") == doubts
+  expect marked_as(tab, "in_doubt") == doubts and forecasts(tab) == "- - - - - - - -"
   for cube in ["3-4-2", "3-4-3"] { tab.click(plan_square(cube)) }
   expect text_of(tab, ".tag:not(.matched)") == "4|8" and text_of(tab, ".advice").starts_with("Blue")
   expect tally(tab) == "37 sure|7 in doubt" and marked_as(tab, "in_doubt") == doubts

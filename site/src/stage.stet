@@ -2,9 +2,11 @@
 import browser
 import extra/gestures
 import ./motion { glide }
+import ./notebook
 import ./pictures/cloth
 import ./pictures/drawing { Pen, density }
 import ./pictures/ring { Pose }
+import ./pictures/symbols { Symbol }
 import ./pictures/tent { Tent }
 import ./pictures/wall
 import ./play
@@ -140,8 +142,11 @@ view Invitation() {
   </div>
 }
 
-fn describe(hook: Hook) -> Str {
-  if hook.up > 0 { "high" } else if hook.up < 0 { "low" } else { "level" }
+fn describe(hook: Hook, forecast: Int?) -> Text {
+  height = if hook.up > 0 { "high" } else if hook.up < 0 { "low" } else { "level" }
+  name = "Hook {hook.number()}, {height}"
+  count = forecast else return name
+  "{name}, certain to settle {count.with_noun("cube", "cubes")} in doubt"
 }
 
 fn is_inside_circle(event: PointerEvent) -> Bool {
@@ -151,13 +156,14 @@ fn is_inside_circle(event: PointerEvent) -> Bool {
 
 view HookButton(hook: Hook) {
   live place = ring.footing_of(hook, @pose.yaw).at
+  live forecast = notebook.clues?.forecast(hook)?.count()
 
   <button
     class="hook plain"
     class.seen={play.game.seen.has(hook)}
     style.left="{@place.x / cloth.width * 100.0}%"
     style.top="{@place.y / cloth.height * 100.0}%"
-    aria-label="Hook {hook.number()}, {describe(hook)}"
+    aria-label={describe(hook, @forecast)}
     aria-pressed={play.game.lantern == hook}
     on.pointerdown={@landed_on = if is_inside_circle(event) { hook } else { none }}
     on.click={
@@ -166,5 +172,8 @@ view HookButton(hook: Hook) {
     }
   >
     "{hook.number()}"
+    if @forecast is some(count) {
+      <span class="forecast"><Symbol mark={:in_doubt}/>"{count}"</span>
+    }
   </button>
 }

@@ -1,7 +1,7 @@
 import test_tabs { BrowserTab, TestColor, css, open_tab, wait }
 import ./helpers {
-  carve_first_stack, square, first_stack, hang, is_blue, is_dark, is_lit, is_red, open_game,
-  point_in, press_and_release, tent_color, text_of,
+  carve_first_stack, square, first_stack, hang, hook_button, is_blue, is_dark, is_lit, is_red,
+  open_game, point_in, press_and_release, tent_color, text_of,
 }
 import ./rules/plane { Point }
 
@@ -53,7 +53,7 @@ test "no shadow shows while the lantern is on its way" {
   hang(tab, 1)
   wait(1500ms)
   expect is_dark(tent_color(tab, 320.0, 276.0))
-  tab.click("Hook 2, level")
+  hang(tab, 2)
   wait(300ms)
   expect tent_color(tab, 320.0, 276.0).r > 90
 }
@@ -64,7 +64,7 @@ test "a lantern that changes its mind on the way ends up at the last hook" {
   tab.set_frame_rate(10)
   tab.click("Hook 6, high")
   wait(200ms)
-  tab.press_in("Hook 2, level", "enter")
+  tab.press_in(hook_button(2), "enter")
   wait(1500ms)
   expect is_dark(color_behind(tab, "002")) and not is_dark(color_behind(tab, "022"))
 }
