@@ -298,6 +298,8 @@ main {
 
 .plan button[aria-pressed="true"] { background: hsl(var(--hue) 58% 60%) }
 .plan button.marked { box-shadow: inset 0 0 0 2px #fff }
+.plan button.marked:has(.symbol) { box-shadow: 0 0 0 2px #fff, inset 0 0 0 1px var(--ink) }
+.dimmed button:not(.marked) { opacity: 0.35 }
 
 /* A mark stays upright as its plan turns. */
 .plan .symbol {

@@ -97,6 +97,7 @@ test "a tap pays for the button that it lands on, and for none if it lands besid
       finger_down_at(tab, spot.x, spot.y)
       tab.finger_up()
       expect text_of(tab, ".hook[aria-pressed=true]") == "{lantern}"
+      expect tab.count(css(".marked")) == 0
       tab.press("2")
       wait(1s)
     }
@@ -126,4 +127,15 @@ test "Ranger's long forecasts have room on the smallest phone, wherever the lant
   tab.resize(320, 568)
   expect tab.count(css(".forecast")) == 7 and not tab.overflows_horizontally(css(".forecast"))
   expect_room_for_fingers(tab)
+}
+
+test "a finger that rests on a hook picks out its cubes, and pays nothing if it slides off" {
+  tab = open_touch_screen(390, 800)
+  tab.press("3")
+  box = place_of(tab, 1)
+  finger_down_at(tab, box.x + box.width / 2.0, box.y + box.height / 2.0)
+  expect tab.count(css(".marked")) == 6
+  tab.finger_move(css(".tent"), box.x + 90.0, box.y)
+  tab.finger_up()
+  expect tab.count(css(".marked")) == 0 and text_of(tab, ".hook.seen") == "3"
 }

@@ -35,7 +35,7 @@ fn move_focus(from: Cell, event: KeyEvent) {
 }
 
 pub view Layers() {
-  <div class="layers">
+  <div class="layers" class.dimmed={pointing.is_at_forecast}>
     for layer in 0..play.level.side { <Plan layer={layer}/> }
   </div>
 }

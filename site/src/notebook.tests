@@ -26,6 +26,8 @@ fn forecasts(tab: BrowserTab) -> Text {
   shown.join(" ")
 }
 
+fn picked_out(tab: BrowserTab) -> Text { squares(tab, ".marked") }
+
 fn switch_clues(tab: BrowserTab) { tab.click(role(:switch, "Clues")) }
 
 fn expect_no_clues(tab: BrowserTab) {
@@ -129,6 +131,43 @@ test "a hook that forecasts nothing can still be chosen, by a click on its forec
   expect text_of(tab, ".hook.seen") == "3|5"
 }
 
+test "pointing at a hook picks out its cubes, even a carved one, and costs nothing" {
+  set_time_limit(120s)
+  tab = open_game()
+  tab.click("Hint")
+  if each(false, true) { tab.click(plan_square("1-3-2")) }
+  tab.hover(hook_button(1))
+  expect picked_out(tab) == "1-3-2" and text_of(tab, "#shadows") == "1 par 2"
+  for target in [hook_button(3), hook_button(5), css("h1")] {
+    tab.hover(target)
+    expect tab.count(css(".marked, .dimmed")) == 0
+  }
+}
+
+test "focusing a hook picks out its cubes, and paying for it settles them" {
+  set_time_limit(120s)
+  tab = open_game()
+  tab.click("Scout 4×4×4")
+  tab.press("1")
+  expect tally(tab) == "14 sure|21 in doubt"
+  tab.press_in(hook_button(5), "tab")
+
+  // The focus stays on hook 6, and its cubes follow the new shadow and outlast a passing mouse.
+  tab.press("3")
+  expect picked_out(tab) == "1-2-3 1-2-4 2-1-2 2-2-4 3-4-3"
+  tab.hover(hook_button(7))
+  expect tab.count(css(".marked")) == 2
+  tab.hover(css("h1"))
+  expect tab.count(css(".marked")) == 5 and text_of(tab, "#shadows") == "2 par 3"
+  tab.press("enter")
+  expect tally(tab) == "25 sure|2 in doubt" and marked_as(tab, "in_doubt") == "2-2-3 3-1-2"
+  expect picked_out(tab) == ""
+  tab.focus(hook_button(4))
+  expect picked_out(tab) != ""
+  tab.focus("Hint")
+  expect picked_out(tab) == ""
+}
+
 test "Ranger's last doubts outlast all eight shadows, and are the player's to reason out" {
   set_time_limit(120s)
   tab = open_saved(Game(:ranger, 1))
@@ -155,7 +194,10 @@ test "the switch hides the clues on every level, outlasts a reload, and leaves U
   hang(tab, 3)
   tab.click(plan_square("1-1-1"))
   switch_clues(tab)
+  tab.hover(hook_button(1))
+  tab.focus(hook_button(2))
   expect_no_clues(tab)
+  expect tab.count(css(".marked, .dimmed")) == 0
   tab.click("Undo")
   expect text_of(tab, "#cubes") == "27 cubes" and tab.is_disabled("Undo")
   tab.click("Scout 4×4×4")

@@ -166,9 +166,16 @@ view HookButton(hook: Hook) {
     aria-label={describe(hook, @forecast)}
     aria-pressed={play.game.lantern == hook}
     on.pointerdown={@landed_on = if is_inside_circle(event) { hook } else { none }}
+    on.pointerenter={pointing.at_hook(hook)}
+    on.pointerleave={pointing.stop()}
+    on.focus={pointing.focus_hook(hook)}
+    on.blur={pointing.blur_hook()}
     on.click={
       // A browser also gives a button the taps that nearly hit it, or that it has slid under.
       if not event.touch or @landed_on == hook { play.hang_lantern(hook) }
+
+      // Such a tap gives it the focus too, which would leave its cubes picked out.
+      pointing.blur_hook()
     }
   >
     "{hook.number()}"

@@ -1,5 +1,5 @@
 import test_tabs { BrowserTab, TestColor, css }
-import ./helpers { hang, open_game, point_in, press_and_release, square, text_of }
+import ./helpers { hang, hook_button, open_game, point_in, press_and_release, square, text_of }
 import ./pictures/camera { Camera, Face }
 import ./rules/known_tents { name_of }
 import ./rules/shape { all_cells }
@@ -127,4 +127,34 @@ test "each cube of the model shows its mark by symbol and by shade, in its layer
       expect color_on(tab, face, x, y) == color_on(tab, face, -7.0, -7.0)
     }
   }
+}
+
+test "pointing at a hook dims all of the model but its cubes, unless clues are off" {
+  set_time_limit(120s)
+  tab = open_game()
+  hang(tab, 3)
+
+  // These two are on the near face, and only the first is in hook 1's forecast.
+  faces = ["202", "200"].flat_map(
+    name => faces_toward_hook_three().filter(it => name_of(it.cell) == name)
+  )
+  for is_on in [true, false] {
+    tab.hover(css("h1"))
+    before = faces.map(face => lightness(color_on(tab, face, 6.0, 7.0)))
+    tab.hover(hook_button(1))
+    after = faces.map(face => lightness(color_on(tab, face, 6.0, 7.0)))
+    expect if is_on { after[0] > before[0] and after[1] < before[1] - 15 } else { after == before }
+    tab.click("Clues")
+  }
+}
+
+test "a forecast's cube is outlined on the model once it has been carved" {
+  tab = open_game()
+  hang(tab, 3)
+  tab.click(square("202"))
+  face = faces_toward_hook_three().filter(it => name_of(it.cell) == "202")[0]
+  tab.hover(css("h1"))
+  expect lightness(color_on(tab, face, 0.0, 10.0)) < 230
+  tab.hover(hook_button(1))
+  expect lightness(color_on(tab, face, 0.0, 10.0)) > 240
 }

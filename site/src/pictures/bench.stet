@@ -5,7 +5,7 @@ import ../rules/plane { Point }
 import ../rules/shape { Cell, Shape, Side, all_cells, max_side }
 import ./camera { Camera, Cube, Orbit, beside }
 import ./cubes { draw_board, draw_cubes, mark_cells }
-import ./drawing { Pen, wipe }
+import ./drawing { Pen, fill, wipe }
 
 pub const width = 520.0
 pub const height = 340.0
@@ -17,6 +17,7 @@ pub data Bench {
   cubes: List<Cube>,
   clues: Clues?,
   marked: List<Cell>,
+  is_dimmed: Bool,
   real: Shape?,
 }
 
@@ -34,8 +35,24 @@ pub fn Bench.draw(self, pen: Pen) {
     camera = camera_for(@orbit)
     draw_board(pen, camera, @side)
     draw_cubes(pen, camera, @cubes, @side, clues: @clues)
+    if @is_dimmed {
+      // The cubes are painted again on top, or they'd seem to have the marks of those in front.
+      dim(pen)
+      draw_cubes(pen, camera, @cubes.filter(it => @marked.has(it.cell)), @side, clues: @clues)
+    }
+
     mark_cells(pen, camera, @marked, @side)
   }
+}
+
+// Darkens what has been painted so far, and leaves the rest of the canvas clear.
+fn dim(pen: Pen) {
+  pen.save()
+  pen.global_composite_operation = :source_atop
+  pen.begin_path()
+  pen.rect(0, 0, width, height)
+  fill(pen, "rgb(22 27 58 / 0.62)")
+  pen.restore()
 }
 
 // `across` is a share of the picture's width. The cubes that the other stack lacks are marked.
