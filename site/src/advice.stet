@@ -1,8 +1,10 @@
 // What the page says to the player. Advice draws only on shadows that the player has seen.
+import ./rules/clues { Clues }
 import ./rules/game { Game, Verdict }
 import ./rules/hooks { Hook }
 
-pub fn advice(game: Game) -> Text {
+// `clues` are the ones that the page is showing, if any.
+pub fn advice(game: Game, clues: Clues? = none) -> Text {
   hook = game.lantern else return "Pick any hook to begin. The fewer shadows you need, the better."
   shades = game.shades(hook)
   if shades.has(:spill) {
@@ -18,10 +20,10 @@ pub fn advice(game: Game) -> Text {
     return "This shadow matches, but the one from hook {other.number()} doesn't."
   }
 
-  advice_on_count(game)
+  advice_on_count(game, clues)
 }
 
-fn advice_on_count(game: Game) -> Text {
+fn advice_on_count(game: Game, clues: Clues?) -> Text {
   extra = surplus(game)
   if extra == 0 {
     return "The count is right, and your shadows match. Check your model!"
@@ -35,7 +37,14 @@ fn advice_on_count(game: Game) -> Text {
     "Find what can go without leaving any blue."
   }
 
-  "Your shadows match, but you have {miscount(game)}. {next_step}"
+  summary = "Your shadows match, but you have {miscount(game)}."
+  if extra > 0 and clues is some(shown) {
+    doubts = game.model.cubes().count(cell => shown.in_doubt.has(cell))
+    verb = if doubts == 1 { "is" } else { "are" }
+    return "{summary} {doubts} of your cubes {verb} in doubt. {next_step}"
+  }
+
+  "{summary} {next_step}"
 }
 
 fn surplus(game: Game) -> Int { game.model.count() - game.level().cube_count }

@@ -26,3 +26,21 @@ test "the advice says nothing about a hook until it has been seen" {
   expect advice(game_with(extra, [:four, :two]))
     == "This shadow matches, but the one from hook 4 doesn't."
 }
+
+test "the advice counts the model's doubts only when its shadows match and it has too many cubes" {
+  spare = game_with([Cell { x: 1, y: 0, z: 2 }], [:five])
+  expect advice(spare, clues: spare.clues())
+    == "Your shadows match, but you have 1 cube too many. 1 of your cubes is in doubt. "
+      + "Try another hook, or work out what can go."
+
+  // These have the right count, too few cubes, and too many with a shadow that doesn't match.
+  cases: List<(List<Cell>, List<Hook>, Str)> = [
+    ([], [:three], "The count is right"),
+    ([Cell { x: 1, y: 2, z: 1 }], [:two], "1 cube too few"),
+    ([Cell { x: 0, y: 1, z: 0 }], [:four, :two], "the one from hook 4 doesn't"),
+  ]
+  for (switched, hooks, words) in cases {
+    game = game_with(switched, hooks)
+    expect advice(game).contains(words) and advice(game, clues: game.clues()) == advice(game)
+  }
+}

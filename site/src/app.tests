@@ -28,6 +28,8 @@ test "a phone shows the whole model above the advice, and a small tablet shows C
   expect check.y + check.height <= F64(height)
 }
 
+const small_windows = [(390, 800), (412, 860), (768, 1024), (1024, 600), (1180, 740)]
+
 const needed_to_play: List<Text> = [
   "header", ".stage", ".album", ".tally", "#model", ".tools", ".coach",
 ]
@@ -63,7 +65,7 @@ test "all that's needed to play is in sight together, on every level and with an
   moves: List<List<Text>> = [[], ["2"], ["1", "3", "4", "5", "6", "7", "8"]]
   for keys in moves {
     for key in keys { tab.press(key) }
-    for (width, height) in [(390, 800), (412, 860), (768, 1024), (1024, 600), (1180, 740)] {
+    for (width, height) in small_windows {
       tab.resize(width, height)
       expect_all_in_sight(tab, width, height)
     }
@@ -75,6 +77,20 @@ test "all that's needed to play is in sight together, on every level and with an
       tab.click(button)
       expect_all_in_sight(tab, width, height)
     }
+  }
+}
+
+test "the longest advice, which counts the doubts, leaves all the rest in sight" {
+  set_time_limit(120s)
+  var game = Game(:ranger, 1000, earlier_stars: 2000)
+  game.hang_lantern(:one)
+  for index in 0..game.patches(:one).size { game.carve_along_beam(index) }
+  _ = open_saved(game)
+  tab = if each(true, false) { open_touch_screen(390, 800) } else { open_game() }
+  expect tab.has_text(css(".advice"), "of your cubes are in doubt")
+  for (width, height) in small_windows {
+    tab.resize(width, height)
+    expect_all_in_sight(tab, width, height)
   }
 }
 

@@ -2,6 +2,7 @@
 import icons { Icon }
 import widgets/dialog
 import ./advice
+import ./notebook
 import ./play
 
 live looks_right = play.game.model.count() == play.level.cube_count
@@ -21,7 +22,7 @@ action ask_to_give_up() {
 pub view Coach() {
   <div class="coach">
     <p class="advice" class.news={play.news is not none} role="status">
-      {play.news else advice.advice(play.game)}
+      {play.news else advice.advice(play.game, clues: notebook.clues)}
     </p>
     <div class="actions">
       <button class="ghost" on.click={ask_to_give_up()}>"Give up"</button>

@@ -168,6 +168,25 @@ test "focusing a hook picks out its cubes, and paying for it settles them" {
   expect picked_out(tab) == ""
 }
 
+test "the advice counts the doubts in the model, and the tally those in the block" {
+  set_time_limit(120s)
+  tab = open_saved(Game(:scout, 1))
+  var carved = Set<Cell>()
+  for hook in [Hook.one, :three] {
+    hang(tab, hook.number())
+    rub_wall_clean(tab, hook, :scout, edit carved)
+  }
+
+  expect tab.has_text(css(".advice"), "have 2 cubes too many. 8 of your cubes are in doubt.")
+  tab.click(plan_square("2-1-2"))
+  expect tab.has_text(css(".advice"), "have 1 cube too many. 7 of your cubes are in doubt.")
+  expect tally(tab) == "20 sure|8 in doubt"
+  expect squares(tab, "[aria-pressed=false]:has([data-mark=in_doubt])") == "2-1-2"
+  switch_clues(tab)
+  expect tab.has_text(css(".advice"), "have 1 cube too many. Try another hook")
+  expect_no_clues(tab)
+}
+
 test "Ranger's last doubts outlast all eight shadows, and are the player's to reason out" {
   set_time_limit(120s)
   tab = open_saved(Game(:ranger, 1))
