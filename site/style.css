@@ -251,8 +251,11 @@ main {
 
 .proved { display: grid; place-content: center; gap: 2px }
 .tally .proved dd { display: flex; align-items: center; gap: 5px; font: 0.85rem/1.2 var(--font-sans) }
-.proved .symbol { width: 15px; border-radius: 4px; background: var(--match); color: var(--ink) }
-.proved [data-mark="in_doubt"] { background: var(--doubt) }
+.proved .symbol { width: 15px }
+
+/* The legend in the instructions has the same tiles. */
+:is(.proved dd, .marks li) > .symbol { border-radius: 25%; background: var(--match); color: var(--ink) }
+:is(.proved dd, .marks li) > [data-mark="in_doubt"] { background: var(--doubt) }
 
 #model {
   max-width: max(340px, (100dvh - 470px) * 1.53);
@@ -361,6 +364,12 @@ main {
 .legend .matched { background: #33203f }
 .legend .spill { background: repeating-linear-gradient(135deg, #f79c80 0 4px, #e4553f 4px 6px) }
 .legend .gap { background: #3f7fe0 }
+
+.help h3 { margin: 0; color: var(--lamplight); font: 600 1.2rem var(--font-heading) }
+.marks { margin: 0 0 14px }
+.marks li > :first-child { flex: none; width: 30px }
+.marks li > [data-mark="ruled_out"].symbol { background: #3d4470; color: #fff; stroke-width: 1.6 }
+.marks .forecast { position: static; justify-content: center; font-size: 0.95rem; font-weight: 700 }
 
 /* The ending */
 

@@ -2,6 +2,7 @@
 import icons { Icon }
 import widgets/dialog
 import widgets/shortcuts { Command }
+import ./pictures/symbols { Forecast, Symbol }
 import ./play
 import ./rules/hooks { Hook }
 import ./viewpoint
@@ -58,6 +59,7 @@ pub view Help() {
       <p class="muted">
         "Finish within par and without a hint for three stars. Up to two shadows over par earns two."
       </p>
+      <CluesLegend/>
       <details>
         <summary>"Keys"</summary>
         <p>
@@ -91,4 +93,38 @@ view Steps() {
       "If yours is wrong from a hook that you haven't tried, you're shown that shadow, and it counts."
     </li>
   </ol>
+}
+
+view CluesLegend() {
+  <h3>"Clues"</h3>
+  <p>"After your first shadow, every cube gets a mark."</p>
+  <ul class="legend marks">
+    <li>
+      <Symbol mark={:ruled_out}/>
+      <span><strong>"Ruled out. "</strong>"Light shines through here, so carve it away."</span>
+    </li>
+    <li>
+      <Symbol mark={:sure}/>
+      <span>
+        <strong>"Sure. "</strong>"No other cube could make its bit of shadow, so keep it."
+      </span>
+    </li>
+    <li>
+      <Symbol mark={:in_doubt}/>
+      <span>
+        <strong>"In doubt. "</strong>"Your shadows can't tell yet. Think, or try another hook."
+      </span>
+    </li>
+    <li>
+      <Forecast count={4}/>
+      <span>
+        <strong>"Forecast. "</strong>
+        "A hook with this tag will clear up 4 question marks, or maybe more. Point at it to see which."
+      </span>
+    </li>
+  </ul>
+  <p class="muted">
+    "Marks don't count the cubes or check that they join up. That's your job! "
+    "Clues are free and never cost a star. The Clues switch at the top hides them."
+  </p>
 }

@@ -47,3 +47,15 @@ test "a key that's pressed over the instructions costs no shadow" {
   tab.click("Got it")
   expect text_of(tab, "#shadows") == "0 par 2" and not tab.is_visible(css("dialog"))
 }
+
+test "the instructions have a legend of the marks and the forecast, and fit a phone" {
+  tab = open_game()
+  tab.resize(320, 568)
+  tab.click("How to play")
+  for (mark, name) in [("ruled_out", "Ruled out."), ("sure", "Sure."), ("in_doubt", "In doubt.")] {
+    expect text_of(tab, ".marks li:has(> [data-mark={mark}]) strong") == name
+  }
+
+  expect tab.has_text(css(".marks li:has(.forecast)"), "4 question marks")
+  expect text_of(tab, ".marks .forecast") == "4" and not tab.overflows_horizontally(css("dialog"))
+}

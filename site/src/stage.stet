@@ -6,7 +6,7 @@ import ./notebook
 import ./pictures/cloth
 import ./pictures/drawing { Pen, density }
 import ./pictures/ring { Pose }
-import ./pictures/symbols { Symbol }
+import ./pictures/symbols { Forecast }
 import ./pictures/tent { Tent }
 import ./pictures/wall
 import ./play
@@ -179,8 +179,6 @@ view HookButton(hook: Hook) {
     }
   >
     "{hook.number()}"
-    if @forecast is some(count) {
-      <span class="forecast"><Symbol mark={:in_doubt}/>"{count}"</span>
-    }
+    if @forecast is some(count) { <Forecast count={count}/> }
   </button>
 }

@@ -13,3 +13,8 @@ pub view Symbol(mark: Mark) {
     <path d={path_of(mark)}/>
   </svg>
 }
+
+// Its question mark keeps it from being taken for a hook's own number.
+pub view Forecast(count: Int) {
+  <span class="forecast"><Symbol mark={:in_doubt}/>"{count}"</span>
+}
