@@ -7,6 +7,7 @@ import ./puzzle { Puzzle }
 import ./shadows { Patch, Shade, shade }
 import ./shape { Cell, Shape, all_cells }
 
+part clue_proofs
 part secrecy
 
 pub type Phase = playing | solved | given_up
@@ -95,6 +96,22 @@ pub fn Game.matches(self, hook: Hook) -> Bool {
 
 // There are clues from the first shadow until the game is over.
 pub fn Game.clues(self) -> Clues? {
+  claim (result is none) == (@phase != :playing or @seen.is_empty())
+  claim if result is some(shown) {
+    every cell in all_cells(@puzzle.level.side) {
+      (shown.mark_of(cell) == :ruled_out) == clues.is_ruled_out(cell, @puzzle, @seen)
+        and (shown.mark_of(cell) == :sure) == clues.is_sure(cell, @puzzle, @seen)
+    }
+  }
+
+  // A clue is never wrong.
+  claim if result is some(shown) {
+    every cell: Cell {
+      (if shown.mark_of(cell) == :sure { @puzzle.secret.shape.has(cell) })
+        and (if shown.mark_of(cell) == :ruled_out { not @puzzle.secret.shape.has(cell) })
+    }
+  }
+
   if @is_over() or @seen.is_empty() { none } else { Clues(@puzzle, @seen) }
 }
 

@@ -29,6 +29,8 @@ pub proof fn questions_tell_nothing(a: Game, b: Game, hook: Hook, stroke: Segmen
   claim a.shades(hook) == b.shades(hook)
   claim a.matches(hook) == b.matches(hook)
   claim identical(a.clues(), b.clues())
+
+  clues.follow_from_shadows(a.puzzle, b.puzzle, a.seen)
 }
 
 // Nothing calls the functions below. They're functions because a claim can't make a move.

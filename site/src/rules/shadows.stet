@@ -49,6 +49,11 @@ pub fn difference(patches: [Patch], a: Shape, b: Shape) -> Int {
 
 // The cells that light gets through, which therefore can't hold a cube of the shape.
 pub fn lit_cells(patches: [Patch], shape: Shape) -> Shape {
+  claim every cell: Cell {
+    result.has(cell)
+      == any patch in patches { patch.cells.has(cell) and not patch.is_shaded_by(shape) }
+  }
+
   var lit = Shape.empty()
   for patch in patches {
     if patch.is_shaded_by(shape) { continue }
