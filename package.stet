@@ -11,4 +11,7 @@ limits site
   only site/src/play, site/src/slots may use site/src/saves.stet
   only site/src/play may use site/src/slots.stet
 
+  // A new slot needs a key in keys.stet, and a place in the proofs in apart.stet.
+  only site/src/slots, site/src/sound, site/src/notebook may use storage.slot, storage.records, Storage
+
 ui site/

@@ -24,6 +24,7 @@ pub fn new_helper(edit game: Game) { game.give_up() }
 STET
 
 cat > site/src/peek.stet <<'STET'
+import storage
 import ./play
 import ./rules/game
 import ./saves
@@ -31,8 +32,9 @@ import ./slots
 
 pub view Peek() {
   live stored = slots.saved_games(on.outside_change: {})
+  live raw = storage.slot("shadows-on-the-tent-cub", "")
 
-  <p>"{by_a_proof()} {by_moves()} {by_additions()} {@stored.game_at(:cub) is none}"</p>
+  <p>"{by_a_proof()} {by_moves()} {by_additions()} {@stored.game_at(:cub) is none} {@raw.value}"</p>
 }
 
 fn by_moves() -> Bool {
@@ -68,7 +70,7 @@ STET
 stet check > said 2>&1 || true
 allowed=
 for name in resume hang_lantern take_hint check give_up hanging_tells_one_shadow \
-  new_question new_function new_helper saved_games
+  new_question new_function new_helper saved_games slot
 do
   grep -q "peek.stet.*error.*[.\`]$name\b" said || allowed="$allowed $name"
 done

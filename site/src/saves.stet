@@ -1,9 +1,12 @@
 // What's kept of a game between visits, and which save a level goes on from.
 import json { Json }
+import ./keys
 import ./rules/game { Game, Phase }
 import ./rules/hooks { Hook }
 import ./rules/levels { Level }
 import ./rules/shape { Cell, Shape }
+
+part apart
 
 // Nobody gets this far by playing, and it leaves room to go on counting.
 const last_tent = 1_000_000_000
@@ -68,6 +71,11 @@ pub fn pack(game: Game) -> SavedGame {
     has_had_hint: game.has_had_hint,
     phase: game.phase,
   }
+}
+
+// Once a level has its own key, the old save is out of date, even if that key gets damaged.
+pub fn earlier_game(save: OldSave, level: Level, has_own_key: Bool) -> SavedGame? {
+  if has_own_key { none } else { save.games.get(level.name) }
 }
 
 // The game that a level goes on from: its `own`, or else the `earlier` one from the old save. A

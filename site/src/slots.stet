@@ -1,18 +1,19 @@
 // The browser's storage. Each level has a key of its own, so no level's save can touch another's.
 import storage
+import ./keys
 import ./rules/levels { Level }
 import ./saves { OldSave, SavedGame }
 
 pub helper saved_games(on.outside_change) {
   // This is never written. A level moves out of it with its first move.
   live old_save = storage.slot(
-    "shadows-on-the-tent",
+    keys.old_save,
     OldSave {},
     from_text: saves.read_old_save,
     on.outside_change: on.outside_change(),
   )
 
-  live last_played = storage.slot("shadows-on-the-tent-level", "", shows_notice: false)
+  live last_played = storage.slot(keys.last_level, "", shows_notice: false)
   live cub = level_slot(:cub, @old_save.value, on.outside_change: on.outside_change())
   live scout = level_slot(:scout, @old_save.value, on.outside_change: on.outside_change())
   live ranger = level_slot(:ranger, @old_save.value, on.outside_change: on.outside_change())
@@ -37,9 +38,9 @@ pub helper saved_games(on.outside_change) {
   pub fn keep(level: Level, game: SavedGame, after: SavedGame?) -> Bool {
     turn_to(level)
     match level {
-      :cub => @cub.keep(game, after)
-      :scout => @scout.keep(game, after)
-      :ranger => @ranger.keep(game, after)
+      :cub => @cub.keep(level, game, after)
+      :scout => @scout.keep(level, game, after)
+      :ranger => @ranger.keep(level, game, after)
     }
   }
 
@@ -54,22 +55,17 @@ pub helper saved_games(on.outside_change) {
 }
 
 helper level_slot(level: Level, old_save: OldSave, on.outside_change) {
-  live own = storage.slot<SavedGame?>(
-    "shadows-on-the-tent-{level.name}",
-    none,
-    on.outside_change: on.outside_change(),
-  )
+  live own =
+    storage.slot<SavedGame?>(keys.game_at(level), none, on.outside_change: on.outside_change())
 
-  // Once a level has its own key, the old save is out of date, even if that key gets damaged.
-  live earlier: SavedGame? = if @own.found is none and not @own.is_unreadable {
-    old_save.games.get(level.name)
-  } else {
-    none
-  }
-
+  live has_own_key = @own.found is not none or @own.is_unreadable
+  live earlier = saves.earlier_game(old_save, level, @has_own_key)
   pub live newest = saves.newest(@own.value, @earlier)
 
-  pub fn keep(game: SavedGame, after: SavedGame?) -> Bool {
+  pub fn keep(played: Level, game: SavedGame, after: SavedGame?) -> Bool {
+    // The prover can't see which of the three slots this is, so it's checked on every save.
+    if played != level { panic("a game is saved only under its own level's key") }
+
     fallback = copy @earlier
     @own.change(it => saves.keep(edit it, fallback, game, after)) catch _ { return false }
     true

@@ -2,8 +2,9 @@
 import browser
 import icons { Icon }
 import storage
+import ./keys
 
-live is_on = storage.slot("shadows-on-the-tent-sound", true)
+live is_on = storage.slot(keys.sound, true)
 
 // A browser allows sound only after a click or a key press, so this is made for the first note.
 var audio: AudioContext? = none

@@ -250,3 +250,21 @@ test "a level's own save opens from the text that this version writes" {
   tab.reload()
   expect summary(tab) == "Tent 6|Scout: 11 stars|1 cube|1 par 3"
 }
+
+// The proofs in apart.stet take this for granted.
+test "a move writes only under its own level's key, and that of the level last played" {
+  set_time_limit(120s)
+  level = Level.all[each(0..3)]
+  tab = open_old_save(old_save)
+
+  // A slot that can't be read makes a spare copy when it's next saved.
+  for other in Level.all { tab.store(:local, "shadows-on-the-tent-{other.name}", "\{") }
+  tab.reload()
+  before = Map.of(tab.stored_keys(:local), key => (copy key, tab.stored(:local, key)))
+  choose(tab, level)
+  hang(tab, 8)
+  own = "shadows-on-the-tent-{level.name}"
+  written =
+    tab.stored_keys(:local).filter(key => (before.get(key) else none) != tab.stored(:local, key))
+  expect Set.of(written) == Set.of([own, "{own}.unread", "shadows-on-the-tent-level"])
+}
