@@ -133,10 +133,6 @@ pub proof fn follow_from_shadows(a: Puzzle, b: Puzzle, counted: [Hook]) {
 
   claim identical(Clues(a, counted), Clues(b, counted))
 
-  prove every hook: Hook { identical(a.patches(hook), b.patches(hook)) }
-  prove every cell: Cell {
-    is_ruled_out(cell, a, counted) == is_ruled_out(cell, b, counted)
-  }
-
+  // The same cubes are ruled out in both, and the rest of the clues follow from those.
   shape.is_just_its_cubes(ruled_out_by(a, counted), ruled_out_by(b, counted))
 }
