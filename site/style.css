@@ -408,11 +408,15 @@ main {
 
 /* Small windows */
 
+/* The switch's word goes under it, so that the header needs no extra row. */
+@media (max-width: 1140px) {
+  h1 { font-size: 1.5rem }
+  .clues-switch { flex-direction: column-reverse; justify-content: center; gap: 2px; font-size: 0.75rem; line-height: 1 }
+}
+
 /* A touch screen's controls would otherwise be 44px high. */
 @media (max-width: 820px), (max-height: 700px) {
   .camp { padding-block: 10px }
-  h1 { font-size: 1.5rem }
-  .clues-switch { flex-direction: column-reverse; justify-content: center; gap: 2px; font-size: 0.75rem; line-height: 1 }
   .bench { gap: 8px; padding: 12px }
   .advice { font-size: 0.9rem }
   :is(header, .tools, .actions) button { min-height: 40px; padding-inline: 10px; font-size: 0.9rem }
@@ -458,6 +462,11 @@ main {
   .tools button.icon { width: 34px }
   .tally dd { font-size: 1rem }
   .actions { gap: 4px }
+}
+
+/* There's no room for a fourth column in the tally. */
+@media (width < 360px) {
+  .tally .proved { display: flex; grid-area: 2 / 1 / auto / span 3; gap: 14px; margin-top: 6px; border: none }
 }
 
 @media (prefers-reduced-motion: reduce) {

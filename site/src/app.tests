@@ -123,6 +123,16 @@ test "nothing is cut off at the side of a touch screen, in play or at the end" {
   }
 }
 
+test "the Clues switch doesn't cost a tablet's header a second row" {
+  set_time_limit(120s)
+  tab = open_touch_screen(1024, 768)
+  tab.click("Ranger 5×5×5")
+  for (width, height) in [(960, 600), (1024, 768), (1133, 744), (1180, 820)] {
+    tab.resize(width, height)
+    expect (width, tab.bounding_box(css("header")).height < 50.0) == (width, true)
+  }
+}
+
 test "the whole game fits a laptop's window" {
   tab = open_game()
   tab.resize(1366, 720)
