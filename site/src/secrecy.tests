@@ -2,7 +2,7 @@
 // two pages have to look the same, apart from the tent's number.
 import random { Rng }
 import test_tabs { BrowserTab, css }
-import ./helpers { open_saved, point_in, press_and_release, square, text_of }
+import ./helpers { hook_button, open_saved, point_in, press_and_release, square, squares, text_of }
 import ./rules/game { Game }
 import ./rules/known_tents { name_of, stack_in }
 import ./rules/levels { Level }
@@ -104,4 +104,26 @@ test "the page can't tell two stacks apart until it pays for a shadow that does"
   }
 
   expect differing_pixels(a, b, edit rng) > 0
+}
+
+test "two tents that throw the same counted shadows show the same clues, and pick out the same cubes" {
+  set_time_limit(120s)
+  pair = twins[each(0, 1)]
+  tabs = [pair.numbers.0, pair.numbers.1].map(
+    number => open_saved(Game(pair.level, number), browser: "browser {number}")
+  )
+  for counted in pair.hooks_alike {
+    for tab in tabs { tab.press("{counted}") }
+
+    expect tabs[0].count(css(".plan .symbol")) == 27 and wording(tabs[0]) == wording(tabs[1])
+    var picked = ""
+    for number in 1..=8 {
+      for tab in tabs { tab.focus(hook_button(number)) }
+
+      expect squares(tabs[0], ".marked") == squares(tabs[1], ".marked")
+      picked += squares(tabs[0], ".marked")
+    }
+
+    expect picked != ""
+  }
 }
