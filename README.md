@@ -46,11 +46,13 @@ From the first shadow until the game is over, each cube of the block has a mark,
 
 Marks come from all the counted shadows together, including those from a hint or a check. They never depend on your model, never reason from the count or from the stack being one piece, and forbid no move. They show on the model and in every square of the plans, and the tally says how many cubes of the block are sure and in doubt.
 
-Each hook that isn't counted has a **forecast**, such as "?6", of how many cubes in doubt it's certain to settle. Those are the ones that some of its light would meet without meeting any other cube that isn't ruled out. It may settle more, so a hook that shows 0 can still be chosen. Pointing at the hook, focusing it or resting a finger on it picks out those cubes, even ones that you've carved. That's free, but a tap still pays.
+Each hook that isn't counted has a **forecast**, such as "?6", of how many cubes in doubt it's certain to settle. Those are the ones that some of its light would meet without meeting any other cube that isn't ruled out. It may settle more, so a hook that shows 0 can still be chosen. Pointing at the hook, focusing it or resting a finger on it picks out those cubes, even ones that you've carved. That's free, but a tap still pays, if it lands inside the button's circle.
 
 When every counted shadow matches and your model has too many cubes, the advice says how many of your model's cubes are in doubt. The answers to Hint and Check don't.
 
 The Clues switch in the header hides all of this. It's one setting for all levels and tabs, has a storage key of its own, and is on unless that key can be read and says off. Switching isn't a move. Clues are free, aren't a hint, and aren't saved, since they're worked out from a game's shadows.
+
+A clue must never be wrong, never tell what the counted shadows don't, and never change your model, shadows, stars or saved games.
 
 ## The rules that it keeps
 
@@ -70,24 +72,28 @@ Until the game is over, and apart from a hint or a check, the page tells nothing
 - A check never changes the model, and says "wrong count" just when the count is wrong. It costs a shadow only if the count is right and every counted shadow matches. It then costs one, which doesn't match and has the largest measured difference.
 - Rubbing a beam that reaches the wall removes all the cubes in it, and no others. So it never removes a cube of the hidden stack, and never adds one.
 - While a game is on, the hook that the lantern hangs from has been counted, and no hook is counted twice. Once it's over, no move changes its model or its score.
-- Take two games in progress that differ only in their tents, and whose stacks throw the same counted shadows. They give the page the same shades, matches and stars, and still do after the same carving, rubbing or free check, or after a new hook whose shadow is also the same (rules/secrecy.stet).
+- A game has clues just while it's on and has a counted shadow. Its marks and forecasts are the ones defined above, in terms of beams, and don't depend on the model.
+- A sure cube is in the hidden stack, and a ruled-out cube isn't. Once a hook is paid for, no cube that it forecast is in doubt.
+- Take two games in progress that differ only in their tents, and whose stacks throw the same counted shadows. They give the page the same shades, matches, clues and stars, and still do after the same carving, rubbing or free check, or after a new hook whose shadow is also the same (rules/secrecy.stet).
 - A tent's stars are as described above, and going on to the next tent adds them to the earlier ones. It starts with no shadows and no hint.
 - Whatever a save holds, the tent's number is at least 1, and the earlier stars are from none to three for each earlier tent. A game that was reached by playing, and then saved, is resumed with its tent and its earlier stars, up to tent one billion. Its trip through the browser's storage is only tested.
 - Saving a game replaces only the one that it went on from, or a missing or damaged one. A game from the old save is never chosen over one that was read from the level's own key.
+- No two levels or settings share a key in storage. So whatever is written under one level's key, and that of the level last played, the other levels read the same games as before. Whatever is written under the Clues or Sound key, all three do. This is proved of a Map that stands for the browser's storage (apart.stet), since the prover can't see which key a slot holds. That a game goes to its own level's slot is checked on every save. That a slot writes only under its key, and that the old save is never written, are only tested.
 
-These proofs stop at rules/ and saves.stet. None says what's drawn, which beams are under the pointer, or that play.stet and slots.stet pass the right values. The proof of secrecy covers only the methods that it lists.
+These proofs stop at rules/, saves.stet and its keys. None says what's drawn, which beams are under the pointer, or that play.stet and slots.stet pass the right values. The proof of secrecy covers only the methods that it lists.
 
-**Checked by the compiler:** code outside rules/ can't read a game's stack or make a puzzle. A view may call only the game's questions that package.stet lists, so it can't peek by making a move in a copy of the game, or by a function that's added to game.stet, saves.stet or slots.stet later. test/peeking.sh plants such views, and sees that they're refused. play.stet, saves.stet, slots.stet and rules/ are trusted not to pass the stack on, and whoever adds to that list has to add to the proof of secrecy.
+**Checked by the compiler:** code outside rules/ can't read a game's stack or make a puzzle. A view may call only the game's questions that package.stet lists, so it can't peek by making a move in a copy of the game, or by a function that's added to game.stet, saves.stet or slots.stet later. test/peeking.sh plants such views, and sees that they're refused. play.stet, saves.stet, slots.stet and rules/ are trusted not to pass the stack on, and whoever adds to that list has to add to the proof of secrecy. The Clues switch can't reach the code that finishes and saves a move, and only slots.stet and the two switches may use storage.
 
 **Only tested:**
 
 - That the beams are the true geometry, and that the measured difference is the area on the wall. Beams, areas and the hint's choice are compared with a separate ray caster, for every hook and level.
+- That the page shows the game's clues. They're read back from the plans, the model's pixels, the hooks, the tally and the advice, with the switch on, off and damaged. The clues themselves are also compared with the ray caster's, after each of eight shadows in nine tents.
 - That the search for a stack ends, that the stack suits its level's par, and that rubbing the whole wall carves all that it can.
 - That tents stay the same. Three stacks of each level are written out, the first 25 of each have a fingerprint, and a save is written out too.
-- That the page keeps the secret. Pairs of tents are played side by side, and their words, highlights and a sample of pixels are compared after each move. Cub's pairs share two shadows. Scout's and Ranger's are compared only before the first.
+- That the page keeps the secret. Pairs of tents are played side by side, and their words, highlights and a sample of pixels are compared after each move. Cub's pairs share two shadows, and the cubes that each hook picks out are compared too. Scout's and Ranger's are compared only before the first.
 - The advice, that the rest of a game comes back from its save as it was, and that tabs share it.
-- That the levels' saves are kept apart. Old saves are spoiled at drawn places, each key is damaged in turn, and three tabs play three levels in drawn orders, with full disks and reloads, and all at once.
-- That the hooks' buttons are at least 30 pixels across, 4 apart and off the wall, in nine windows and wherever the lantern rests, and which hook a touch pays for.
+- That the levels' saves are kept apart in a real browser. Old saves are spoiled at drawn places, each key is damaged in turn, and three tabs play three levels in drawn orders, with full disks and reloads, and all at once.
+- That the hooks' buttons are at least 30 pixels across, 4 apart and off the wall, in nine windows and wherever the lantern rests, that their forecasts cover no other button, and which hook a touch pays for.
 - That all that's needed to play is in sight together, in five small windows, on every level, by mouse and by touch.
 - What the page draws, and its controls. A sample of the wall's pixels, a tap and a rub along a drawn path are compared with the ray caster for every hook and level, and each level is played from the solid block to a win. Other page tests read back the figures, and try interrupted gestures, double clicks, reloads, two tabs, fingers from all round the wall's edge, a phone's screen, and that keys turn the model as a drag does.
 
@@ -97,10 +103,10 @@ No test listens to the sounds. A browser has no lock on its storage, so if two t
 
 | In site/src | What it has |
 |-|-|
-| rules/ | Shapes, hooks, beams, puzzles and the game, with most of the claims |
+| rules/ | Shapes, hooks, beams, puzzles, clues and the game, with most of the claims |
 | pictures/ | The camera, and what's painted on each canvas |
-| play, pointing, viewpoint | The page's state |
-| advice, saves, slots | What the page says, what it keeps, and where |
+| play, notebook, pointing, viewpoint | The page's state |
+| advice, saves, apart, slots, keys | What the page says, what it keeps, and where |
 | The rest | The views, from app.stet down, with their motion and sound |
 
-The page uses Stet's look, icons, dialog, tooltips, shortcuts, gestures and undo. It leaves out toasts, because the answer to a hint or a check has to stay in sight until the next move.
+The page uses Stet's look, icons, dialog, tooltips, shortcuts, gestures and undo. It leaves out toasts, because the answer to a hint or a check has to stay in sight until the next move. A forecast isn't a tooltip, because all seven have to show at once, and on a touch screen too.
