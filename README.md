@@ -16,7 +16,7 @@ It's a web page that draws on a 2D canvas, written in Stet. Stet's pages are exp
 2. **Carve.** Red stripes are where your model blocks light that should get through, and blue is shadow that it's missing. Rub the stripes off the wall, tap cubes on the model, or switch squares in the plans of its layers. Drag the model to turn it. Shift or the right button uses the other tool.
 3. **Check.** If your model is wrong only from hooks that you haven't tried, you're shown the worst of them, and that shadow counts. It isn't a hint, so three stars are still possible. Any other check is free.
 
-The keys 1 to 8 hang the lantern, A, D, W and S turn and tilt the model, and `?` lists the rest. A rub carves all along its path, and is one step to undo unless another move interrupts it. While the lantern hangs and the game is on, a finger on the wall rubs in any direction and never scrolls. The floor and the curtains still scroll, and a finger that comes down on the floor never carves.
+The keys 1 to 8 hang the lantern, A, D, W and S turn and tilt the model, and `?` lists the rest. A rub carves all along its path, and is one step to undo unless another step, Undo or Redo interrupts it. While the lantern hangs and the game is on, a finger on the wall rubs in any direction and never scrolls. The floor and the curtains still scroll, and a finger that comes down on the floor never carves.
 
 On a phone of 390×800 or a tablet of 1024×600, the wall, the hooks, their forecasts, the whole model, the tally, the Clues switch, the advice, Hint and Check are in sight together. The plans of the layers may need scrolling.
 
@@ -33,6 +33,16 @@ A level's tents come in the same order for everyone. A save holds only the tent'
 The browser keeps one game for each level, each under its own key, so nothing that happens to one touches another. A move that finds no room is saved with the next move or change of level that does. Tabs on the same level share its game. If a tab has missed another's progress, as a frozen one does, its next move is dropped and it takes up the newer game. If a tab couldn't save a level and another has saved that level since, it plays that level unsaved until it's reloaded. If a level's save can't be read, or has a tent below 1 or above a billion, or stars that the earlier tents couldn't have given, just that level starts again. If the level last played can't be read, the page opens on Cub.
 
 Earlier versions kept all three levels under one key. That old save is still read, a level at a time, and never written. Once a level has had a move saved under its own key, its part of the old save is ignored, even if a tab of the old version goes on writing there.
+
+## Undo and Redo
+
+A step is a change to the model or a move of the lantern, whether by a hook's button, its key, a shadow's card, Hint or Check. Undo takes back the steps in reverse order, and puts the model and the lantern where they were. If the lantern wasn't hanging, it takes it down. Redo does a step again, until a new step is taken. Both clear the answer to a hint or a check, and a reload gives the game as they left it. Once the game is over, they do nothing.
+
+Choosing the hook where the lantern already hangs isn't a step, and leaves Redo alone. The same goes for a hint or a check that doesn't move the lantern, turning the model and the switches.
+
+**Undo refunds nothing.** A shadow that has been seen stays counted, with its card and its clues, and a hint still costs its star. Otherwise a player could look from every hook for free. So the lantern can be down while shadows are counted, and the advice then says that going back to one is free, unless they all match. Redo costs nothing.
+
+The latest 1,000 steps are kept. They're forgotten on a reload, a change of level or a new tent, and when the tab takes up another tab's progress.
 
 ## Clues
 
