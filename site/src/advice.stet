@@ -5,7 +5,7 @@ import ./rules/hooks { Hook }
 
 // `clues` are the ones that the page is showing, if any.
 pub fn advice(game: Game, clues: Clues? = none) -> Text {
-  hook = game.lantern else return "Pick any hook to begin. The fewer shadows you need, the better."
+  hook = game.lantern else return advice_with_lantern_down(game, clues)
   shades = game.shades(hook)
   if shades.has(:spill) {
     return "Red stripes are where your model blocks light that should get through. "
@@ -21,6 +21,16 @@ pub fn advice(game: Game, clues: Clues? = none) -> Text {
   }
 
   advice_on_count(game, clues)
+}
+
+// Undo can take the lantern down after some shadows have been counted.
+fn advice_with_lantern_down(game: Game, clues: Clues?) -> Text {
+  if game.seen.is_empty() {
+    return "Pick any hook to begin. The fewer shadows you need, the better."
+  }
+
+  if game.seen.all(hook => game.matches(hook)) { return advice_on_count(game, clues) }
+  "Pick any hook. A shadow that you've seen still counts, so going back to it is free."
 }
 
 fn advice_on_count(game: Game, clues: Clues?) -> Text {

@@ -44,3 +44,15 @@ test "the advice counts the model's doubts only when its shadows match and it ha
     expect advice(game).contains(words) and advice(game, clues: game.clues()) == advice(game)
   }
 }
+
+test "with the lantern down, the advice still goes by the shadows that are counted" {
+  var unmatched = game_with([Cell { x: 0, y: 1, z: 0 }], [:four, :two])
+  unmatched.take_down_lantern()
+  expect advice(unmatched)
+    == "Pick any hook. A shadow that you've seen still counts, so going back to it is free."
+
+  var spare = game_with([Cell { x: 1, y: 0, z: 2 }], [:five])
+  spare.take_down_lantern()
+  expect advice(spare, clues: spare.clues())
+    .contains("1 cube too many. 1 of your cubes is in doubt.")
+}

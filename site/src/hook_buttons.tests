@@ -61,18 +61,19 @@ fn expect_room_for_forecasts(tab: BrowserTab) {
   }
 }
 
+// A window of 320 has only 305 pixels beside a scroll bar.
+const windows = [
+  (305, 568), (320, 568), (360, 740), (390, 800), (568, 320), (820, 1180), (821, 400),
+  (1024, 600), (1920, 1080),
+]
+
 test "in every window, wherever the lantern rests, the buttons are large, apart and off the wall" {
   set_time_limit(120s)
   has_touch_screen = each(true, false)
   tab = if has_touch_screen { open_touch_screen(320, 568) } else { open_game() }
   for number in 0..=8 {
     if number > 0 { tab.press("{number}") }
-
-    // A window of 320 has only 305 pixels beside a scroll bar.
-    for (width, height) in [
-      (305, 568), (320, 568), (360, 740), (390, 800), (568, 320), (820, 1180), (821, 400),
-      (1024, 600), (1920, 1080),
-    ] {
+    for (width, height) in windows {
       tab.resize(width, height)
       expect_room_for_fingers(tab)
     }
@@ -138,4 +139,18 @@ test "a finger that rests on a hook picks out its cubes, and pays nothing if it 
   tab.finger_move(css(".tent"), box.x + 90.0, box.y)
   tab.finger_up()
   expect tab.count(css(".marked")) == 0 and text_of(tab, ".hook.seen") == "3"
+}
+
+test "the forecasts have room in every window while the lantern is down" {
+  set_time_limit(120s)
+  var game = Game(:ranger, 1)
+  game.hang_lantern(each(Hook.one, Hook.six))
+  game.take_down_lantern()
+  _ = open_saved(game)
+  tab = if each(true, false) { open_touch_screen(320, 568) } else { open_game() }
+  expect tab.count(css(".forecast")) == 7 and tab.is_visible(css(".invitation"))
+  for (width, height) in windows {
+    tab.resize(width, height)
+    expect_room_for_fingers(tab)
+  }
 }

@@ -124,6 +124,6 @@ pub fn resume(level: Level, save: SavedGame?) -> Game {
     :given_up => game.give_up()
   }
 
-  if saved.lantern is some(hook) { game.hang_lantern(hook) }
+  if saved.lantern is some(hook) { game.hang_lantern(hook) } else { game.take_down_lantern() }
   game
 }

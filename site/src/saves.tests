@@ -1,12 +1,13 @@
 import ./rules/known_tents { stack_in }
 
-type Move = hang(Hook) | carve(Cell) | copy_secret | hint | check | give_up | go_on
+type Move = hang(Hook) | take_down | carve(Cell) | copy_secret | hint | check | give_up | go_on
 
 fn game_after(moves: [Move], level: Level) -> Game {
   var game = Game(level, 2, earlier_stars: 1)
   for move in moves {
     match move {
       :hang(hook) => game.hang_lantern(hook)
+      :take_down => game.take_down_lantern()
       :carve(cell) => game.rework(Shape.of(game.model.cubes().filter(other => other != cell)))
       :copy_secret => game.rework(stack_in(level, game.number()))
       :hint => _ = game.take_hint()
@@ -35,6 +36,13 @@ test "a game at each level comes back with its stars" {
   game = game_after(moves[..each(1, 4, 6)], Level.all[each(0..3)])
   expect read_back(game) == game
   expect game.total_stars() == if game.number() == 2 and not game.is_over() { 1 } else { 3 }
+}
+
+test "a lantern that was taken down stays down, and its shadows stay counted" {
+  ending = each<List<Move>>([], [:give_up], [:copy_secret, :check])
+  moves: List<Move> = [:hang(:three), :hang(:one), :take_down]
+  game = game_after(moves + ending, :cub)
+  expect read_back(game) == game and game.lantern is none and game.seen == [:three, :one]
 }
 
 test "a save that only says it's solved isn't" {

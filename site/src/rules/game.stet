@@ -126,6 +126,13 @@ pub fn Game.hang_lantern(edit self, hook: Hook) {
   @lantern = hook
 }
 
+// The shadows that have been seen stay counted.
+pub fn Game.take_down_lantern(edit self) {
+  claim identical(self, Game { ..old self, lantern: none })
+
+  @lantern = none
+}
+
 // Replaces the model with as much of this one as lies in the block.
 pub fn Game.rework(edit self, model: Shape) {
   claim if old @is_over() { identical(self, old self) }
