@@ -45,8 +45,9 @@ test "a wrong guess shows the shadow that refutes it, and the game goes on" {
   expect text_of(tab, ".advice").ends_with("Check your model!")
   tab.click("Check my model")
   expect text_of(tab, ".advice").starts_with("Not quite!") and text_of(tab, "#shadows") == "2 par 2"
-  tab.click("Undo")
-  tab.click("Undo")
+
+  // The check's move of the lantern is the first of the three steps to go.
+  for _ in 0..3 { tab.click("Undo") }
   tab.click("Hint")
   expect text_of(tab, ".advice") == "Your model matches from every hook. Check it!"
   tab.click("Check my model")

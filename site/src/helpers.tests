@@ -68,6 +68,13 @@ pub fn hook_button(number: Int) -> Text { css(".hook[aria-label^='Hook {number},
 
 pub fn hang(tab: BrowserTab, number: Int) { tab.click(hook_button(number)) }
 
+// Sees that hanging the lantern is the one step that's left to undo.
+pub fn undo_the_only_hook(tab: BrowserTab) {
+  expect tab.count(css(".hook[aria-pressed=true]")) == 1
+  tab.click("Undo")
+  expect tab.count(css(".hook[aria-pressed=true]")) == 0 and tab.is_disabled("Undo")
+}
+
 // The stack in the first Cub tent, as x, y and z.
 pub const first_stack: List<Text> =
   "000 001 101 201 002 202 111 112 220 121 221 122".words().list().map(word => Text(word))

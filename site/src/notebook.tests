@@ -2,7 +2,7 @@
 import test_tabs { BrowserTab, css, role }
 import ./helpers {
   carve_first_stack, hang, hook_button, open_game, open_saved, plan_square, rub_wall_clean, squares,
-  text_of,
+  text_of, undo_the_only_hook,
 }
 import ./rules/game { Game }
 import ./rules/hooks { Hook }
@@ -218,7 +218,8 @@ test "the switch hides the clues on every level, outlasts a reload, and leaves U
   expect_no_clues(tab)
   expect tab.count(css(".marked, .dimmed")) == 0
   tab.click("Undo")
-  expect text_of(tab, "#cubes") == "27 cubes" and tab.is_disabled("Undo")
+  expect text_of(tab, "#cubes") == "27 cubes"
+  undo_the_only_hook(tab)
   tab.click("Scout 4×4×4")
   hang(tab, 1)
   tab.reload()
@@ -239,6 +240,9 @@ test "switching isn't a move, so it saves no game and leaves the last answer and
   tab = open_game()
   switch_clues(tab)
   expect saved_games(tab).is_empty()
+
+  // The hint will choose this hook, so it won't be a step.
+  hang(tab, 5)
   for cube in ["1-1-1", "1-1-2"] { tab.click(plan_square(cube)) }
   for button in ["Undo", "Hint"] { tab.click(button) }
   (saved, answer) = (saved_games(tab), text_of(tab, ".news"))

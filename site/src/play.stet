@@ -1,6 +1,7 @@
 // The game in progress, and the moves that the player can make in it.
 import extra/undo
 import ./advice
+import ./rules/game { Position }
 import ./rules/hooks { Hook }
 import ./rules/levels { Level }
 import ./rules/shape { Cell, Shape }
@@ -14,9 +15,9 @@ live saved_games = slots.saved_games(on.outside_change: catch_up())
 var last_save = @saved_games.game_at(@saved_games.last_level())
 
 pub var game = saves.resume(@saved_games.last_level(), @last_save)
-var history = undo.History<Shape>.new()
+var history = undo.History<Position>.new()
 
-// A rub is one step to undo, for as long as no other move comes between its parts.
+// A rub is one step to undo, for as long as no other step, Undo or Redo comes between its parts.
 var is_rub_recorded = false
 
 // The answer to a hint or a check, which stands until the next move.
@@ -32,19 +33,25 @@ pub live can_redo = @history.can_redo() and not @game.is_over()
 
 pub fn hang_lantern(hook: Hook) {
   if @game.lantern != hook { sound.clink() }
+  before = @game.position()
   @game.hang_lantern(hook)
+  record_step(before)
   finish_move()
 }
 
 pub fn take_hint() {
   if @game.is_over() { return }
+  before = @game.position()
   hook = @game.take_hint()
+  record_step(before)
   finish_move(news: advice.about_hint(hook, @game))
 }
 
 pub fn check() {
   if @game.is_over() { return }
+  before = @game.position()
   verdict = @game.check()
+  record_step(before)
   if verdict == :accepted { sound.fanfare() }
   finish_move(news: advice.about_verdict(verdict, @game))
 }
@@ -64,8 +71,9 @@ pub fn refill() { change_model(Shape.solid(@level.side)) }
 
 fn change_model(model: Shape) {
   if model == @game.model { return }
-  @history.record(@game.model)
+  before = @game.position()
   @game.rework(model)
+  record_step(before)
   sound.knock(model.count())
   finish_move()
 }
@@ -73,23 +81,38 @@ fn change_model(model: Shape) {
 pub fn begin_rub() { @is_rub_recorded = false }
 
 pub fn carve_along_beams(patch_indexes: [Int]) {
-  before = copy @game.model
+  before = @game.position()
   for index in patch_indexes { @game.carve_along_beam(index) }
-  if @game.model == before { return }
-  if not @is_rub_recorded { @history.record(before) }
+  if @game.model == before.model { return }
+  if not @is_rub_recorded { record_step(before) }
+  @is_rub_recorded = true
   sound.knock(@game.model.count())
-  finish_move(is_rub: true)
+  finish_move()
+}
+
+// A move is a step only if it has changed the model or moved the lantern.
+fn record_step(take before: Position) {
+  if @game.position() == before { return }
+  @history.record(before)
+  @is_rub_recorded = false
+}
+
+fn forget_steps() {
+  @history.clear()
+  @is_rub_recorded = false
 }
 
 pub fn undo() {
-  var model = copy @game.model
-  if @history.undo(edit model) { @game.rework(model) }
+  if @game.is_over() { return }
+  @game.undo(edit @history)
+  @is_rub_recorded = false
   finish_move()
 }
 
 pub fn redo() {
-  var model = copy @game.model
-  if @history.redo(edit model) { @game.rework(model) }
+  if @game.is_over() { return }
+  @game.redo(edit @history)
+  @is_rub_recorded = false
   finish_move()
 }
 
@@ -102,13 +125,12 @@ pub fn choose_level(level: Level) {
 pub fn next_tent() {
   if not @game.is_over() { return }
   @game.go_to_next_tent()
-  @history.clear()
+  forget_steps()
   finish_move()
 }
 
-fn finish_move(take news: Text? = none, is_rub: Bool = false) {
+fn finish_move(take news: Text? = none) {
   @news = news
-  @is_rub_recorded = is_rub
   (played, before, saved) = (@level, copy @last_save, pack(@game))
   is_kept = @saved_games.keep(played, saved, before)
 
@@ -125,7 +147,6 @@ fn catch_up() {
 fn resume(level: Level) {
   @last_save = @saved_games.game_at(level)
   @game = saves.resume(level, @last_save)
-  @history.clear()
-  @is_rub_recorded = false
+  forget_steps()
   @news = none
 }

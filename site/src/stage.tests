@@ -1,7 +1,7 @@
 import test_tabs { BrowserTab, TestColor, css, open_tab, wait }
 import ./helpers {
   carve_first_stack, square, first_stack, hang, hook_button, is_blue, is_dark, is_lit, is_red,
-  open_game, point_in, press_and_release, tent_color, text_of,
+  open_game, point_in, press_and_release, tent_color, text_of, undo_the_only_hook,
 }
 import ./rules/plane { Point }
 
@@ -87,7 +87,8 @@ test "a tap carves nothing in the dark, or before the lantern is hung" {
   hang(tab, 2)
   point_behind(tab, "111")
   press_and_release(tab)
-  expect text_of(tab, "#cubes") == "27 cubes" and tab.is_disabled("Undo")
+  expect text_of(tab, "#cubes") == "27 cubes"
+  undo_the_only_hook(tab)
 }
 
 test "one rub is one step to undo" {
@@ -99,7 +100,8 @@ test "one rub is one step to undo" {
   tab.pointer_up()
   expect not is_red(color_behind(tab, "012")) and not is_red(color_behind(tab, "022"))
   tab.click("Undo")
-  expect text_of(tab, "#cubes") == "27 cubes" and tab.is_disabled("Undo")
+  expect text_of(tab, "#cubes") == "27 cubes"
+  undo_the_only_hook(tab)
 }
 
 test "two rubs are two steps to undo" {

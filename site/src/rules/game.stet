@@ -9,6 +9,7 @@ import ./shape { Cell, Shape, all_cells }
 
 part clue_proofs
 part secrecy
+part steps
 
 pub type Phase = playing | solved | given_up
 
