@@ -1,10 +1,16 @@
 // Undo and Redo on the page. A cube is layer-row-column, as in its square's name.
+import json
+import random { Rng }
 import test_tabs { BrowserTab, TestColor, css }
 import ./helpers {
-  carve_first_stack, hang, open_game, plan_square, rub_wall_clean, squares, tent_color, text_of,
+  carve_first_stack, hang, hook_button, open_game, open_saved, plan_square, point_in,
+  rub_wall_clean, squares, tent_color, text_of,
 }
+import ./rules/game { Game }
 import ./rules/hooks { Hook }
+import ./rules/known_tents { known_stack }
 import ./rules/shape { Cell }
+import ./saves { pack }
 
 with test_tabs
 
@@ -150,4 +156,152 @@ test "a check is a step just when it moves the lantern, and Undo clears its answ
   expect text_of(tab, ".news") == "Not yet. Your model has 1 cube too few."
   expect after_clicks(tab, "Redo", 1) == ["hook 5, 12 cubes"] and tab.count(css(".news")) == 0
   expect after_clicks(tab, "Redo", 1) == ["hook 3, 12 cubes"]
+}
+
+test "Undo takes down the first lantern and refunds nothing, even after a reload" {
+  set_time_limit(120s)
+  (button, stars) = each(("Hook 5, level", 3), ("Hint", 2))
+  tab = open_game()
+  bare_wall = wall_colors(tab)
+  tab.click(button)
+  expect after_clicks(tab, "Undo", 1) == ["down, 27 cubes"] and tab.count(css(".news")) == 0
+  expect after_clicks(tab, "Redo", 1) == ["hook 5, 27 cubes"] and wall_colors(tab) != bare_wall
+  tab.click("Undo")
+  for is_reloaded in [false, true] {
+    if is_reloaded { tab.reload() }
+    expect whereabouts(tab) == "down, 27 cubes" and wall_colors(tab) == bare_wall
+    expect text_of(tab, "#shadows, .proved dd") == "1 par 2|12 sure|1 in doubt"
+    expect text_of(tab, ".album .tag") == "5" and tab.is_disabled("Lantern's view")
+    expect tab.has_text(css(".advice"), "still counts")
+  }
+
+  carve_first_stack(tab)
+  tab.click("Check my model")
+  expect text_of(tab, "#stars, h2") == "Cub: {stars} stars|Solved in 1 shadow!"
+}
+
+test "looking from every hook and undoing each look still costs eight shadows" {
+  set_time_limit(120s)
+  tab = open_game()
+  for number in 1..=8 {
+    for key in ["{number}", "ctrl+z"] { tab.press(key) }
+  }
+
+  expect whereabouts(tab) == "down, 27 cubes" and text_of(tab, "#shadows") == "8 par 2"
+}
+
+test "a rub stays one step through a move that isn't a step" {
+  set_time_limit(120s)
+  tab = open_scout()
+  point_in(tab, "#tent", 640.0, 100.0, 200.0)
+  tab.pointer_down()
+  point_in(tab, "#tent", 640.0, 540.0, 200.0)
+  halfway = text_of(tab, "#cubes")
+  tab.press_in(each(hook_button(3), "Check my model"), "enter")
+  point_in(tab, "#tent", 640.0, 100.0, 380.0)
+  tab.pointer_up()
+  expect halfway != "64 cubes" and text_of(tab, "#cubes") != halfway
+  expect after_clicks(tab, "Undo", 1) == ["hook 3, 64 cubes"] and tab.is_disabled("Undo")
+}
+
+test "another tab follows an Undo, and forgets its own steps" {
+  set_time_limit(120s)
+  (first, second) = (open_game(), open_game())
+  first.click(plan_square("1-1-1"))
+  hang(second, 3)
+  expect whereabouts(first) == "hook 3, 26 cubes" and has_no_steps(first)
+  second.click("Undo")
+  expect whereabouts(first) == "down, 26 cubes" and has_no_steps(first)
+  expect after_clicks(second, "Redo", 1) == ["hook 3, 26 cubes"]
+  expect whereabouts(first) == "hook 3, 26 cubes" and has_no_steps(first)
+}
+
+test "an Undo in a tab that slept through another's progress doesn't save over it" {
+  set_time_limit(120s)
+  tab = open_game()
+  hang(tab, 3)
+  var newer = Game(:cub, 1)
+  for hook in [Hook.three, :five] { newer.hang_lantern(hook) }
+  tab.store(:local, "shadows-on-the-tent-cub", json.encode(pack(newer)), is_heard: false)
+  expect after_clicks(tab, "Undo", 1) == ["hook 5, 27 cubes"] and has_no_steps(tab)
+}
+
+test "the lantern's steps don't reach into another level or the next tent" {
+  set_time_limit(120s)
+  tab = open_game()
+  for key in ["1", "2", "ctrl+z"] { tab.press(key) }
+  for button in ["Scout 4×4×4", "Cub 3×3×3"] { tab.click(button) }
+  expect whereabouts(tab) == "hook 1, 27 cubes" and has_no_steps(tab)
+  hang(tab, 2)
+  for button in ["Give up", "Show me", "Hook 4, high", "Next tent"] { tab.click(button) }
+  expect after_keys(tab, "ctrl+z", 1) == ["down, 27 cubes"] and has_no_steps(tab)
+}
+
+type Move = hang | switch_square | hint | check | undo | redo | no_step | reload
+
+const deck: List<Move> = [
+  :hang, :hang, :hang, :switch_square, :switch_square, :hint, :check, :check, :undo, :undo, :undo,
+  :undo, :undo, :undo, :redo, :redo, :redo, :redo, :no_step,
+]
+
+fn make_move(tab: BrowserTab, move: Move, edit rng: Rng) {
+  match move {
+    :hang => tab.press("{1 + rng.below(3)}")
+    :switch_square => tab.click(plan_square("{1 + rng.below(2)}-1-1"))
+    :hint => tab.click("Hint")
+    :check => tab.click("Check my model")
+    :undo => tab.press("ctrl+z")
+    :redo => tab.press("ctrl+shift+z")
+    :no_step => {
+      tab.press("a")
+      for switch in ["Clues", "Sound"] { tab.click(switch) }
+    }
+    :reload => tab.reload()
+  }
+}
+
+// The lantern, and the model cube by cube.
+fn place(tab: BrowserTab) -> Text { "{whereabouts(tab)}: {squares(tab, "[aria-pressed=true]")}" }
+
+// The slow model lists every place that the player has been, and keeps a finger on one of them.
+test "in drawn orders of moves, Undo and Redo walk a plain list of places" {
+  set_time_limit(240s)
+  var rng = random.new(each<u64>(1, 2, 3, 4))
+
+  // One cube stays out of place, so a check may move the lantern but never ends the game.
+  var game = Game(:cub, 1), model = known_stack(:cub, 1)
+  model.set(Cell { x: 2, y: 2, z: 0 }, false)
+  model.set(Cell { x: 0, y: 2, z: 0 }, true)
+  game.rework(model)
+  tab = open_saved(game)
+  var moves = deck + deck + [:reload]
+  rng.shuffle(edit moves)
+
+  // A shuffle seldom goes far back, so each session ends with a long way there and back.
+  moves += [:hang, :switch_square, :check, :hang, :hint]
+  moves += List.filled(8, Move.undo) + List.filled(8, Move.redo)
+  var places: List<Text> = [place(tab)], finger = 0
+  for move in moves {
+    shadows = text_of(tab, "#shadows")
+    make_move(tab, move, edit rng)
+    reached = place(tab)
+    match move {
+      :undo => finger = max(finger - 1, 0)
+      :redo => finger = min(finger + 1, places.size - 1)
+      :no_step => {}
+      :reload => {
+        places = [places[finger]]
+        finger = 0
+      }
+      else => if reached != places[finger] {
+        places = places[..finger + 1] + [reached]
+        finger += 1
+      }
+    }
+
+    expect reached == places[finger]
+    expect tab.is_enabled("Undo") == (finger > 0)
+    expect tab.is_enabled("Redo") == (finger < places.size - 1)
+    if move is not :hang | :hint | :check { expect text_of(tab, "#shadows") == shadows }
+  }
 }
