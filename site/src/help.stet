@@ -56,6 +56,9 @@ pub view Help() {
         "The hidden stack is one piece, with its cubes joined face to face. Rebuild it from as few shadows as you can."
       </p>
       <Steps/>
+      <p>
+        "Undo takes back your last change to the model or move of the lantern, but shadows and hints still count."
+      </p>
       <p class="muted">
         "Finish within par and without a hint for three stars. Up to two shadows over par earns two."
       </p>

@@ -59,3 +59,12 @@ test "the instructions have a legend of the marks and the forecast, and fit a ph
   expect tab.has_text(css(".marks li:has(.forecast)"), "4 question marks")
   expect text_of(tab, ".marks .forecast") == "4" and not tab.overflows_horizontally(css("dialog"))
 }
+
+test "the instructions say what Undo takes back" {
+  tab = open_game()
+  tab.click("How to play")
+  expect tab.has_text(
+    css("dialog"),
+    "Undo takes back your last change to the model or move of the lantern, but shadows and hints still count.",
+  )
+}
