@@ -61,6 +61,8 @@ pub fn pack(game: Game) -> SavedGame {
   // A player's own progress is never taken for damage.
   claim game.number() > last_tent or result.is_possible()
   claim result.number == game.number() and result.earlier_stars == game.earlier_stars
+  claim result.lantern == game.lantern
+  claim every cell: Cell { result.cubes.has(cell) == game.model.has(cell) }
 
   SavedGame {
     number: game.number(),
@@ -110,6 +112,18 @@ pub fn resume(level: Level, save: SavedGame?) -> Game {
   claim (result.number(), result.earlier_stars) == match save {
     some(saved) if saved.is_possible() => (saved.number, saved.earlier_stars)
     else => (1, 0)
+  }
+
+  // The lantern and the model are where they were left, even if Undo took the lantern down.
+  claim if save is some(saved) and saved.is_possible() {
+    result.lantern == saved.lantern and every cell: Cell {
+      result.model.has(cell) == (saved.cubes.has(cell) and cell.is_inside(level.side))
+    }
+  }
+
+  // No counted shadow is forgotten, wherever the lantern is.
+  claim if save is some(saved) and saved.is_possible() {
+    every hook in saved.seen { result.seen.has(hook) }
   }
 
   saved = save else return Game(level, 1)

@@ -67,6 +67,16 @@ pub fn hanging_tells_one_shadow(edit a: Game, edit b: Game, hook: Hook) -> Proof
   proof_only(look_alike(a, b) == throw_same_shadow(a, b, hook))
 }
 
+// Undo and Redo change a game only in this way.
+pub fn returning_tells_nothing(edit a: Game, edit b: Game, position: Position) -> ProofOnly<Bool> {
+  proved require look_alike(a, b)
+  claim result
+
+  a.return_to(position)
+  b.return_to(position)
+  proof_only(look_alike(a, b))
+}
+
 // A check that costs nothing and doesn't end the game can't be used to probe the other hooks.
 pub fn free_check_tells_nothing(edit a: Game, edit b: Game) -> ProofOnly<Bool> {
   proved require look_alike(a, b)
