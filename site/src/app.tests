@@ -62,7 +62,7 @@ test "all that's needed to play is in sight together, on every level and with an
   // A touch screen has larger controls, and a long run of tents has a longer header.
   _ = open_saved(Game(level, 1000, earlier_stars: 2000))
   tab = if each(true, false) { open_touch_screen(390, 800) } else { open_game() }
-  moves: List<List<Text>> = [[], ["2"], ["1", "3", "4", "5", "6", "7", "8"]]
+  moves: List<List<Text>> = [[], ["2"], ["ctrl+z"], ["2", "1", "3", "4", "5", "6", "7", "8"]]
   for keys in moves {
     for key in keys { tab.press(key) }
     for (width, height) in small_windows {
