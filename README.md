@@ -82,11 +82,13 @@ Until the game is over, and apart from a hint or a check, the page tells nothing
 - A check never changes the model, and says "wrong count" just when the count is wrong. It costs a shadow only if the count is right and every counted shadow matches. It then costs one, which doesn't match and has the largest measured difference.
 - Rubbing a beam that reaches the wall removes all the cubes in it, and no others. So it never removes a cube of the hidden stack, and never adds one.
 - While a game is on, the hook that the lantern hangs from has been counted, and no hook is counted twice. Once it's over, no move changes its model or its score.
+- Undo and Redo change nothing but the model and the lantern, so they never refund or charge for a shadow or a hint. Once the game is over, they change nothing. That the hook they return to has been counted is checked on every call.
+- Once two steps have been recorded, whatever came before them, two Undos put the model and the lantern where they were before each, in reverse order. If there's a step to undo, Undo and then Redo leave the game just as it was. Which moves are recorded as steps, and longer runs of Undos, are only tested.
 - A game has clues just while it's on and has a counted shadow. Its marks and forecasts are the ones defined above, in terms of beams, and don't depend on the model.
 - A sure cube is in the hidden stack, and a ruled-out cube isn't. Once a hook is paid for, no cube that it forecast is in doubt.
-- Take two games in progress that differ only in their tents, and whose stacks throw the same counted shadows. They give the page the same shades, matches, clues and stars, and still do after the same carving, rubbing or free check, or after a new hook whose shadow is also the same (rules/secrecy.stet).
+- Take two games in progress that differ only in their tents, and whose stacks throw the same counted shadows. They give the page the same shades, matches, clues and stars, and still do after the same carving, rubbing or free check, after Undo or Redo returns both to the same model and lantern, or after a new hook whose shadow is also the same (rules/secrecy.stet).
 - A tent's stars are as described above, and going on to the next tent adds them to the earlier ones. It starts with no shadows and no hint.
-- Whatever a save holds, the tent's number is at least 1, and the earlier stars are from none to three for each earlier tent. A game that was reached by playing, and then saved, is resumed with its tent and its earlier stars, up to tent one billion. Its trip through the browser's storage is only tested.
+- Whatever a save holds, the tent's number is at least 1, and the earlier stars are from none to three for each earlier tent. A game that was reached by playing, and then saved, is resumed with its tent, its earlier stars, its model and its lantern, even one that's down, up to tent one billion. No shadow that the save lists is forgotten. Its trip through the browser's storage is only tested.
 - Saving a game replaces only the one that it went on from, or a missing or damaged one. A game from the old save is never chosen over one that was read from the level's own key.
 - No two levels or settings share a key in storage. So whatever is written under one level's key, and that of the level last played, the other levels read the same games as before. Whatever is written under the Clues or Sound key, all three do. This is proved of a Map that stands for the browser's storage (apart.stet), since the prover can't see which key a slot holds. That a game goes to its own level's slot is checked on every save. That a slot writes only under its key, and that the old save is never written, are only tested.
 
@@ -101,6 +103,7 @@ These proofs stop at rules/, saves.stet and its keys. None says what's drawn, wh
 - That the search for a stack ends, that the stack suits its level's par, and that rubbing the whole wall carves all that it can.
 - That tents stay the same. Three stacks of each level are written out, the first 25 of each have a fingerprint, and a save is written out too.
 - That the page keeps the secret. Pairs of tents are played side by side, and their words, highlights and a sample of pixels are compared after each move. Cub's pairs share two shadows, and the cubes that each hook picks out are compared too. Scout's and Ranger's are compared only before the first.
+- Which moves are steps, what ends Redo, when the steps are forgotten, and that Undo and Redo are saved. Drawn orders of moves are compared with a plain list of the places that the player has been.
 - The advice, that the rest of a game comes back from its save as it was, and that tabs share it.
 - That the levels' saves are kept apart in a real browser. Old saves are spoiled at drawn places, each key is damaged in turn, and three tabs play three levels in drawn orders, with full disks and reloads, and all at once.
 - That the hooks' buttons are at least 30 pixels across, 4 apart and off the wall, in nine windows and wherever the lantern rests, that their forecasts cover no other button, and which hook a touch pays for.
@@ -113,7 +116,7 @@ No test listens to the sounds. A browser has no lock on its storage, so if two t
 
 | In site/src | What it has |
 |-|-|
-| rules/ | Shapes, hooks, beams, puzzles, clues and the game, with most of the claims |
+| rules/ | Shapes, hooks, beams, puzzles, clues, the game and its steps, with most of the claims |
 | pictures/ | The camera, and what's painted on each canvas |
 | play, notebook, pointing, viewpoint | The page's state |
 | advice, saves, apart, slots, keys | What the page says, what it keeps, and where |
