@@ -79,20 +79,21 @@ Until the game is over, and apart from a hint or a check, the page tells nothing
 - Each beam of a counted shadow is marked by whether the model stops it and whether the hidden stack does.
 - A model is accepted if, and only if, it has that count and stops the same beams as the hidden stack from all eight hooks. The real stack is always accepted, and a solved game always has an accepted model.
 - The hint picks a hook whose measured difference is the largest, and never one that already matches. It picks none only when all eight match. It costs one shadow if its hook is new, and otherwise none.
-- A check never changes the model, and says "wrong count" just when the count is wrong. It costs a shadow only if the count is right and every counted shadow matches. It then costs one, which doesn't match and has the largest measured difference.
+- A check never changes the model, and says "wrong count" just when the count is wrong. It costs a shadow only if the count is right, every counted shadow matches and the model is still wrong. It then shows the hook with the largest measured difference.
 - Rubbing a beam that reaches the wall removes all the cubes in it, and no others. So it never removes a cube of the hidden stack, and never adds one.
 - While a game is on, the hook that the lantern hangs from has been counted, and no hook is counted twice. Once it's over, no move changes its model or its score.
 - Undo and Redo change nothing but the model and the lantern, so they never refund or charge for a shadow or a hint. Once the game is over, they change nothing. That the hook they return to has been counted is checked on every call.
-- Once two steps have been recorded, whatever came before them, two Undos put the model and the lantern where they were before each, in reverse order. If there's a step to undo, Undo and then Redo leave the game just as it was. Which moves are recorded as steps, and longer runs of Undos, are only tested.
+- Two Undos take back the last two steps in reverse order, and put the model and the lantern where they were before each. If there's a step to undo, Undo and then Redo leave the game just as it was. Which moves count as steps, more than two Undos in a row, and more than one Redo are only tested.
 - A game has clues just while it's on and has a counted shadow. Its marks and forecasts are the ones defined above, in terms of beams, and don't depend on the model.
 - A sure cube is in the hidden stack, and a ruled-out cube isn't. Once a hook is paid for, no cube that it forecast is in doubt.
-- Take two games in progress that differ only in their tents, and whose stacks throw the same counted shadows. They give the page the same shades, matches, clues and stars, and still do after the same carving, rubbing or free check, after Undo or Redo returns both to the same model and lantern, or after a new hook whose shadow is also the same (rules/secrecy.stet).
+- A game in progress tells nothing about the stack but its count and the counted shadows. If two stacks of a level throw the same ones, the same play gets the same shadows, matches, clues and stars from both. That covers carving, rubbing, a free check, going back to an earlier model and lantern, and a new hook whose shadow is the same for both (rules/secrecy.stet). It doesn't cover a hint, a check that costs a shadow or wins, or any question that isn't listed in that file.
 - A tent's stars are as described above, and going on to the next tent adds them to the earlier ones. It starts with no shadows and no hint.
-- Whatever a save holds, the tent's number is at least 1, and the earlier stars are from none to three for each earlier tent. A game that was reached by playing, and then saved, is resumed with its tent, its earlier stars, its model and its lantern, even one that's down, up to tent one billion. No shadow that the save lists is forgotten. Its trip through the browser's storage is only tested.
+- Whatever a save holds, the tent's number is at least 1, and the earlier stars are from none to three for each earlier tent.
+- A saved game comes back with its tent, its earlier stars, its model and its lantern, even one that's down, up to tent one billion. That it keeps just the shadows that were counted, its hint, and whether it was solved or given up is only tested, though this tent's stars depend on those. So is its trip through the browser's storage.
 - Saving a game replaces only the one that it went on from, or a missing or damaged one. A game from the old save is never chosen over one that was read from the level's own key.
-- No two levels or settings share a key in storage. So whatever is written under one level's key, and that of the level last played, the other levels read the same games as before. Whatever is written under the Clues or Sound key, all three do. This is proved of a Map that stands for the browser's storage (apart.stet), since the prover can't see which key a slot holds. That a game goes to its own level's slot is checked on every save. That a slot writes only under its key, and that the old save is never written, are only tested.
+- Saving a level never changes another level's game. Saving a setting, such as Clues, Sound or the level last played, changes none. This is proved of a stand-in for the browser's storage (apart.stet), and doesn't say that the settings leave each other alone. That a game goes to its own level's key is checked on every save. That nothing else is written, such as the old save, is only tested.
 
-These proofs stop at rules/, saves.stet and its keys. None says what's drawn, which beams are under the pointer, or that play.stet and slots.stet pass the right values. The proof of secrecy covers only the methods that it lists.
+These proofs cover the rules and the saves (rules/, saves.stet and keys.stet). None says what's drawn, which beams are under the pointer, or that the page hands the rules the right values (play.stet and slots.stet).
 
 **Checked by the compiler:** code outside rules/ can't read a game's stack or make a puzzle. A view may call only the game's questions that package.stet lists, so it can't peek by making a move in a copy of the game, or by a function that's added to game.stet, saves.stet or slots.stet later. test/peeking.sh plants such views, and sees that they're refused. play.stet, saves.stet, slots.stet and rules/ are trusted not to pass the stack on, and whoever adds to that list has to add to the proof of secrecy. The Clues switch can't reach the code that finishes and saves a move, and only slots.stet and the two switches may use storage.
 
