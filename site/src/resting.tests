@@ -1,13 +1,18 @@
 // A finger that rests on a hook to see its forecast. A cube is layer-row-column.
+import random
 import test_tabs { BrowserTab, css, wait }
 import ./helpers { hook_button, open_touch_screen, plan_square, squares, text_of }
 
 with test_tabs
 
-// Keeps a finger on the middle of a hook, lifts it, and returns the cubes that it picked out.
-fn touch(tab: BrowserTab, number: Int, time: Duration) -> Text {
+fn finger_down_on(tab: BrowserTab, number: Int) {
   box = tab.bounding_box(hook_button(number))
   tab.finger_down(hook_button(number), box.width / 2.0, box.height / 2.0)
+}
+
+// Keeps a finger on the middle of a hook, lifts it, and returns the cubes that it picked out.
+fn touch(tab: BrowserTab, number: Int, time: Duration) -> Text {
+  finger_down_on(tab, number)
   wait(time)
   picked_out = squares(tab, ".marked")
   tab.finger_up()
@@ -42,4 +47,101 @@ test "a hook without a forecast takes a touch of any length" {
     _ = touch(tab, number, 3s)
     expect score(tab) == "{number}|2 par 2"
   }
+}
+
+test "a touch is a rest from half a second on" {
+  (time, after) = each((499ms, "3|2 par 2"), (500ms, "1|1 par 2"))
+  tab = open_touch_screen(390, 800)
+  tab.press("1")
+  _ = touch(tab, 3, time)
+  expect score(tab) == after
+}
+
+// Any move would change one of these, if only by clearing the answer to a check.
+fn all_of_game(tab: BrowserTab) -> List<Text> {
+  [
+    tab.stored(:local, "shadows-on-the-tent-scout") else "",
+    score(tab),
+    text_of(tab, ".news"),
+    "{tab.is_enabled("Undo")} {tab.is_enabled("Redo")}",
+  ]
+}
+
+type Use = hover | focus | touch(Duration) | canceled_touch | slow_click | slow_key
+
+const uses: List<Use> = [
+  :hover, :focus, :canceled_touch, :slow_click, :slow_key, :touch(0ms), :touch(499ms),
+  :touch(500ms), :touch(500ms), :touch(501ms), :touch(2s), :touch(10s),
+]
+
+fn use_hook(tab: BrowserTab, number: Int, use: Use) {
+  match use {
+    :hover => tab.hover(hook_button(number))
+    :focus => tab.focus(hook_button(number))
+    :touch(time) => {
+      finger_down_on(tab, number)
+      wait(time)
+      tab.finger_up()
+    }
+    :canceled_touch => {
+      finger_down_on(tab, number)
+      tab.cancel_touch()
+    }
+    :slow_click => {
+      tab.hover(hook_button(number))
+      tab.pointer_down()
+      wait(1s)
+      tab.pointer_up()
+    }
+    :slow_key => {
+      tab.focus(hook_button(number))
+      tab.key_down("space")
+      wait(1s)
+      tab.key_up("space")
+    }
+  }
+}
+
+test "in drawn orders, each way of choosing a hook hangs the lantern, and no way of looking is a move" {
+  set_time_limit(240s)
+  var rng = random.new(each<u64>(1, 2, 3))
+  tab = open_touch_screen(390, 800)
+  tab.tap("Scout")
+  var order = uses + uses
+  rng.shuffle(edit order)
+  for use in order {
+    tab.hover(css("h1"))
+    if rng.below(5) == 0 { tab.tap("Clues") }
+    for target in [plan_square("1-1-1"), "Undo", "Check my model"] { tab.tap(target) }
+    number = 1 + rng.below(8)
+    has_forecast = tab.count(css("[aria-label^='Hook {number},'] .forecast")) == 1
+    is_looking = match use {
+      :hover | :focus | :canceled_touch => true
+      :touch(time) => has_forecast and time >= 500ms
+      :slow_click | :slow_key => false
+    }
+
+    before = all_of_game(tab)
+    use_hook(tab, number, use)
+    if is_looking {
+      expect (use, all_of_game(tab)) == (use, before)
+    } else {
+      expect (use, text_of(tab, ".hook[aria-pressed=true], .news")) == (use, "{number}")
+    }
+
+    if use is :touch(_) | :canceled_touch { expect tab.count(css(".marked, .dimmed")) == 0 }
+    wait(1s)
+  }
+}
+
+test "a rest is free if the forecast comes or goes while the finger is down" {
+  set_time_limit(120s)
+  tab = open_touch_screen(390, 800)
+  tab.press("1")
+  if each(false, true) { tab.tap("Clues") }
+  finger_down_on(tab, 3)
+  tab.press_in("Clues", "space")
+  wait(1s)
+  tab.finger_up()
+  expect score(tab) == "1|1 par 2"
 }
