@@ -4,11 +4,11 @@ A stack of cubes is hidden in a tent. Hang a lantern on one of eight hooks, stud
 
 It's a web page that draws on a 2D canvas, written in Stet. Stet's pages are experimental, and this one has been tried only in Chromium.
 
-    stet run --watch    # serves it at http://127.0.0.1:8080, and needs Node 22.15 or later
-    stet test           # runs the tests, most of the page's in Chromium
-    test/peeking.sh     # sees that the compiler refuses a view that peeks
-    stet prove          # proves the claims
-    stet release        # writes the site to site/dist
+    stet run --watch       # serves it at http://127.0.0.1:8080, and needs Node 22.15 or later
+    stet test              # runs the tests, most of the page's in Chromium
+    stet test --scripts    # also runs the scripts in test/
+    stet prove             # proves the claims
+    stet release           # writes the site to site/dist
 
 ## Playing
 
@@ -56,7 +56,9 @@ From the first shadow until the game is over, each cube of the block has a mark,
 
 Marks come from all the counted shadows together, including those from a hint or a check. They never depend on your model, never reason from the count or from the stack being one piece, and forbid no move. They show on the model and in every square of the plans, and the tally says how many cubes of the block are sure and in doubt.
 
-Each hook that isn't counted has a **forecast**, such as "?6", of how many cubes in doubt it's certain to settle. Those are the ones that some of its light would meet without meeting any other cube that isn't ruled out. It may settle more, so a hook that shows 0 can still be chosen. Pointing at the hook, focusing it or resting a finger on it picks out those cubes, even ones that you've carved. That's free, but a tap still pays, if it lands inside the button's circle.
+Each hook that isn't counted has a **forecast**, such as "?6", of how many cubes in doubt it's certain to settle. Those are the ones that some of its light would meet without meeting any other cube that isn't ruled out. It may settle more, so a hook that shows 0 can still be chosen. Pointing at the hook, focusing it or resting a finger on it picks out those cubes, even ones that you've carved. That's free.
+
+A finger is resting if it stays down for half a second or more, on a hook that shows a forecast when it comes down or when it's lifted. Lifting it ends the picking out, and isn't a move. A shorter touch is a tap, and pays if it lands inside the button's circle. A hook without a forecast takes a touch of any length. A mouse, a pen or a key may be held for any time, and still pays.
 
 When every counted shadow matches and your model has too many cubes, the advice says how many of your model's cubes are in doubt. The answers to Hint and Check don't.
 
@@ -108,6 +110,7 @@ These proofs cover the rules and the saves (rules/, saves.stet and keys.stet). N
 - The advice, that the rest of a game comes back from its save as it was, and that tabs share it.
 - That the levels' saves are kept apart in a real browser. Old saves are spoiled at drawn places, each key is damaged in turn, and three tabs play three levels in drawn orders, with full disks and reloads, and all at once.
 - That the hooks' buttons are at least 30 pixels across, 4 apart and off the wall, in nine windows and wherever the lantern rests, that their forecasts cover no other button, and which hook a touch pays for.
+- That looking at a forecast isn't a move. Hovers, the focus, touches on both sides of the limit, slow clicks and slow keys are tried in drawn orders, and test/long_press.mjs tries a phone's long press, as Chromium emulates it.
 - That all that's needed to play is in sight together, in five small windows, on every level, by mouse and by touch.
 - What the page draws, and its controls. A sample of the wall's pixels, a tap and a rub along a drawn path are compared with the ray caster for every hook and level, and each level is played from the solid block to a win. Other page tests read back the figures, and try interrupted gestures, double clicks, reloads, two tabs, fingers from all round the wall's edge, a phone's screen, and that keys turn the model as a drag does.
 

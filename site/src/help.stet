@@ -122,7 +122,8 @@ view CluesLegend() {
       <Forecast count={4}/>
       <span>
         <strong>"Forecast. "</strong>
-        "A hook with this tag will clear up 4 question marks, or maybe more. Point at it to see which."
+        "A hook with this tag will clear up 4 question marks, or maybe more. Point at it to see which. "
+        "Resting a finger on it for half a second or more is free, but a quick tap costs a shadow."
       </span>
     </li>
   </ul>

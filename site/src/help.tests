@@ -68,3 +68,12 @@ test "the instructions say what Undo takes back" {
     "Undo takes back your last change to the model or move of the lantern, but shadows and hints still count.",
   )
 }
+
+test "the instructions say that a resting finger is free" {
+  tab = open_game()
+  tab.click("How to play")
+  expect tab.has_text(
+    css(".marks li:has(.forecast)"),
+    "Resting a finger on it for half a second or more is free, but a quick tap costs a shadow.",
+  )
+}

@@ -17,8 +17,13 @@ import ./rules/plane { Point, Segment }
 var pose = Pose {}
 var glow = 0.0
 
-// The hook whose button the latest press came down on.
-var landed_on: Hook? = none
+// A finger that stays on a forecast for this long is only looking at it.
+const rest_ms = 500.0
+
+data Touch { hook: Hook, began: F64, had_forecast: Bool, is_long_press: Bool = false }
+
+// The latest touch, if it came down on a hook's button.
+var touch: Touch? = none
 
 live shadow =
   play.game.lantern.map(hook => { wall.shadow_from(hook, play.game, tent.frame_of(hook)) })
@@ -103,7 +108,7 @@ pub view Stage() {
       on.pointerdown={
         if event.button == 0 and not is_scrolling_floor(event) { @pointers.press(event) }
         play.begin_rub()
-        @landed_on = none
+        @touch = none
       }
       on.pointermove={
         if @pointers.move(event) is some(drag) {
@@ -158,6 +163,23 @@ view HookButton(hook: Hook) {
   live place = ring.footing_of(hook, @pose.yaw).at
   live forecast = notebook.clues?.forecast(hook)?.count()
 
+  fn begin_touch(event: PointerEvent) {
+    @touch = if is_inside_circle(event) {
+      Touch { hook, began: event.time_stamp, had_forecast: @forecast is not none }
+    } else {
+      none
+    }
+  }
+
+  fn end_touch(event: PointerEvent) {
+    ended = @touch.take() else return
+    is_rest = (ended.had_forecast or @forecast is not none)
+      and event.time_stamp - ended.began >= rest_ms
+
+    // A browser also gives a button the taps that nearly hit it, or that it has slid under.
+    if ended.hook == hook and not is_rest { play.hang_lantern(hook) }
+  }
+
   <button
     class="hook plain"
     class.seen={play.game.seen.has(hook)}
@@ -165,16 +187,30 @@ view HookButton(hook: Hook) {
     style.top="{@place.y / cloth.height * 100.0}%"
     aria-label={describe(hook, @forecast)}
     aria-pressed={play.game.lantern == hook}
-    on.pointerdown={@landed_on = if is_inside_circle(event) { hook } else { none }}
+    on.pointerdown={if event.touch { begin_touch(event) }}
     on.pointerenter={pointing.at_hook(hook)}
-    on.pointerleave={pointing.stop()}
+    on.pointerleave={
+      pointing.stop()
+      if event.touch { pointing.blur_hook() }
+    }
     on.focus={pointing.focus_hook(hook)}
     on.blur={pointing.blur_hook()}
+    on.contextmenu={
+      // On a phone, a long press gives the button the focus and this event, and no click follows.
+      if event.touch and edit @touch is some(held) {
+        held.is_long_press = true
+        event.prevent_default()
+      }
+    }
+    on.pointerup={
+      if event.touch and @touch?.is_long_press == true and is_inside_circle(event) {
+        end_touch(event)
+      }
+    }
     on.click={
-      // A browser also gives a button the taps that nearly hit it, or that it has slid under.
-      if not event.touch or @landed_on == hook { play.hang_lantern(hook) }
+      if event.touch { end_touch(event) } else { play.hang_lantern(hook) }
 
-      // Such a tap gives it the focus too, which would leave its cubes picked out.
+      // A touch gives it the focus too, which would leave its cubes picked out.
       pointing.blur_hook()
     }
   >
