@@ -1,5 +1,6 @@
-import test_tabs { css }
-import ./helpers { hang, open_game, text_of }
+import test_tabs { BrowserTab, css }
+import ./helpers { carved_by, hang, open_game, open_saved, plan_square, text_of }
+import ./rules/hooks { Hook }
 
 with test_tabs
 
@@ -34,4 +35,44 @@ test "giving up takes a yes, and then the model can't be carved" {
   tab.click(css("#model"))
   hang(tab, 4)
   expect text_of(tab, "#cubes") == "27 cubes" and text_of(tab, "#shadows") == "0 par 2"
+}
+
+fn advice_shown(tab: BrowserTab) -> Text { text_of(tab, ".advice") }
+
+fn switch_squares(tab: BrowserTab, cubes: [Str]) {
+  for cube in cubes { tab.click(plan_square(cube)) }
+}
+
+test "in Ranger's tent 392, the advice says when no cube can go, and leads on to a win" {
+  set_time_limit(120s)
+  tab = open_saved(carved_by(:ranger, 392, Hook.all))
+  expect text_of(tab, "#cubes") == "44 cubes"
+  expect advice_shown(tab).ends_with("Find what can go without leaving any blue.")
+  switch_squares(tab, ["2-3-2"])
+  expect advice_shown(tab)
+    == "Your shadows match, but you have 1 cube too many. 3 of your cubes are in doubt. "
+      + "None can go yet. Put one back, and try others."
+  tab.click("Check my model")
+  expect advice_shown(tab) == "Not yet. Your model has 1 cube too many."
+  tab.click("Hint")
+  expect advice_shown(tab) == "Your model matches from every hook, but it has 1 cube too many."
+  switch_squares(tab, ["2-3-2", "2-2-2"])
+  expect advice_shown(tab).ends_with("Find what can go without leaving any blue.")
+  switch_squares(tab, ["2-4-2"])
+  tab.click("Check my model")
+  expect text_of(tab, "h2") == "Solved in 8 shadows!"
+}
+
+test "in Cub's tent 25, the advice says so after two shadows, and without clues" {
+  set_time_limit(120s)
+  tab = open_saved(carved_by(:cub, 25, [:one, :four]))
+  expect text_of(tab, "#cubes") == "14 cubes"
+  expect advice_shown(tab).ends_with("Try another hook, or work out what can go.")
+  switch_squares(tab, ["2-2-2"])
+  tab.click("Clues")
+  expect advice_shown(tab)
+    == "Your shadows match, but you have 1 cube too many. None can go yet. Put one back, and try others."
+  switch_squares(tab, ["2-2-2", "2-1-2", "2-2-1"])
+  tab.click("Check my model")
+  expect text_of(tab, "#stars") == "Cub: 3 stars"
 }

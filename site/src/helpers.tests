@@ -39,6 +39,17 @@ pub fn open_saved(game: Game, browser: Str = "tab") -> BrowserTab {
   tab
 }
 
+// A game that has counted these hooks, and carved every cube that they rule out.
+pub fn carved_by(level: Level, number: Int, hooks: [Hook]) -> Game {
+  var game = Game(level, number)
+  for hook in hooks {
+    game.hang_lantern(hook)
+    for index in 0..game.patches(hook).size { game.carve_along_beam(index) }
+  }
+
+  game
+}
+
 pub fn text_of(tab: BrowserTab, selector: Str) -> Text { tab.texts(css(selector)).join("|") }
 
 // Moves the pointer to a place in a canvas's picture, which is `width` units wide.
