@@ -2,9 +2,37 @@
 import ./rules/clues { Clues }
 import ./rules/game { Game, Verdict }
 import ./rules/hooks { Hook }
+import ./rules/shadows { Patch }
+import ./rules/shape { Cell, Shape }
+
+// Wherever this cube shades the wall, another of the model's cubes does too.
+spec fn is_covered(cube: Cell, model: Shape, patches: [Patch]) -> Bool {
+  every patch in patches {
+    if patch.cells.has(cube) {
+      any other in patch.cells { other != cube and model.has(other) }
+    }
+  }
+}
+
+spec fn can_go(cube: Cell, game: Game) -> Bool {
+  game.model.has(cube)
+    and every hook in game.seen { is_covered(cube, game.model, game.patches(hook)) }
+}
+
+spec fn is_dead_end(game: Game) -> Bool {
+  game.model.count() > game.level().cube_count
+    and (every hook in game.seen { game.matches(hook) })
+    and every cube: Cell { not can_go(cube, game) }
+}
+
+spec fn says_none_can_go(words: Str) -> Bool {
+  words.ends_with("None can go yet. Put one back, and try others.")
+}
 
 // `clues` are the ones that the page is showing, if any.
 pub fn advice(game: Game, clues: Clues? = none) -> Text {
+  claim game.is_over() or says_none_can_go(result) == is_dead_end(game)
+
   hook = game.lantern else return advice_with_lantern_down(game, clues)
   shades = game.shades(hook)
   if shades.has(:spill) {

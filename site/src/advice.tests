@@ -1,5 +1,7 @@
+import random
+import ./helpers { carved_by }
 import ./rules/known_tents { known_stack }
-import ./rules/shape { Cell }
+import ./rules/levels { Level }
 
 // The first Cub game, with a model that's the secret but with these cells switched.
 fn game_with(switched: [Cell], hooks: [Hook]) -> Game {
@@ -55,4 +57,70 @@ test "with the lantern down, the advice still goes by the shadows that are count
   spare.take_down_lantern()
   expect advice(spare, clues: spare.clues())
     .contains("1 cube too many. 1 of your cubes is in doubt.")
+}
+
+// The slow model carves each cube in turn, and looks at the shadows.
+fn cubes_that_can_go(game: Game) -> List<Cell> {
+  game.model.cubes().filter(cube => {
+    var trial = copy game
+    carve(edit trial, cube)
+    trial.seen.all(hook => trial.matches(hook))
+  })
+}
+
+fn carve(edit game: Game, cube: Cell) {
+  var model = copy game.model
+  model.set(cube, false)
+  game.rework(model)
+}
+
+// Sees that the advice ends as it should on every way of carving on from here, down to the right
+// count. Returns how many dead ends there were.
+fn explore(game: Game, edit visited: Set<List<Cell>>) -> Int {
+  if game.model.count() == game.level().cube_count or visited.has(game.model.cubes()) { return 0 }
+  visited.add(game.model.cubes())
+  spares = cubes_that_can_go(game)
+  ending = if spares.is_empty() {
+    "None can go yet. Put one back, and try others."
+  } else if game.seen.size < 8 {
+    "Try another hook, or work out what can go."
+  } else {
+    "Find what can go without leaving any blue."
+  }
+
+  expect advice(game).ends_with(ending) and advice(game, clues: game.clues()).ends_with(ending)
+  var dead_ends = Int(spares.is_empty())
+  for cube in spares {
+    var next = copy game
+    carve(edit next, cube)
+    dead_ends += explore(next, edit visited)
+  }
+
+  dead_ends
+}
+
+test "however a player carves, the advice asks for a cube to go just when one can" {
+  set_time_limit(120s)
+  pairs = Hook.all.flat_map(a => Hook.all.filter(b => Int(b) > Int(a)).map(b => [a, b].list()))
+  (level, numbers, looks) = each<(Level, List<Int>, List<List<Hook>>)>(
+    (:cub, List.filled_by(40, i => i + 1), pairs),
+    (:ranger, [391, 392, 393], [Hook.all.list()]),
+  )
+  var rng = random.new(1), dead_ends = 0
+  for number in numbers {
+    for hooks in looks {
+      var game = carved_by(level, number, hooks)
+      if rng.below(2) == 0 { game.take_down_lantern() }
+
+      // There are too many ways from further off.
+      while game.model.count() > level.cube_count + 3 {
+        carve(edit game, rng.choice(cubes_that_can_go(game)) else break)
+      }
+
+      var visited = Set<List<Cell>>()
+      dead_ends += explore(game, edit visited)
+    }
+  }
+
+  expect dead_ends > 0
 }
