@@ -18,6 +18,8 @@ It's a web page that draws on a 2D canvas, written in Stet. Stet's pages are exp
 
 The keys 1 to 8 hang the lantern, A, D, W and S turn and tilt the model, and `?` lists the rest. A rub carves all along its path, and is one step to undo unless another step, Undo or Redo interrupts it. While the lantern hangs and the game is on, a finger on the wall rubs in any direction and never scrolls. The floor and the curtains still scroll, and a finger that comes down on the floor never carves.
 
+When every counted shadow matches, the model has too many cubes, and carving any one would spoil a counted shadow, the advice ends "None can go yet. Put one back, and try others." That holds for any number of shadows, and with Clues on or off.
+
 On a phone of 390×800 or a tablet of 1024×600, the wall, the hooks, their forecasts, the whole model, the tally, the Clues switch, the advice, Hint and Check are in sight together. The plans of the layers may need scrolling.
 
 | Level | Block | Cubes | Par |
@@ -89,13 +91,14 @@ Until the game is over, and apart from a hint or a check, the page tells nothing
 - A game has clues just while it's on and has a counted shadow. Its marks and forecasts are the ones defined above, in terms of beams, and don't depend on the model.
 - A sure cube is in the hidden stack, and a ruled-out cube isn't. Once a hook is paid for, no cube that it forecast is in doubt.
 - A game in progress tells nothing about the stack but its count and the counted shadows. If two stacks of a level throw the same ones, the same play gets the same shadows, matches, clues and stars from both. That covers carving, rubbing, a free check, going back to an earlier model and lantern, and a new hook whose shadow is the same for both (rules/secrecy.stet). It doesn't cover a hint, a check that costs a shadow or wins, or any question that isn't listed in that file.
+- While a game is on, the advice ends "None can go yet. Put one back, and try others." just when every counted shadow matches, the model has too many cubes, and each of them is the only one in some counted beam.
 - A tent's stars are as described above, and going on to the next tent adds them to the earlier ones. It starts with no shadows and no hint.
 - Whatever a save holds, the tent's number is at least 1, and the earlier stars are from none to three for each earlier tent.
 - A saved game comes back with its tent, its earlier stars, its model and its lantern, even one that's down, up to tent one billion. That it keeps just the shadows that were counted, its hint, and whether it was solved or given up is only tested, though this tent's stars depend on those. So is its trip through the browser's storage.
 - Saving a game replaces only the one that it went on from, or a missing or damaged one. A game from the old save is never chosen over one that was read from the level's own key.
 - Saving a level never changes another level's game. Saving a setting, such as Clues, Sound or the level last played, changes none. This is proved of a stand-in for the browser's storage (apart.stet), and doesn't say that the settings leave each other alone. That a game goes to its own level's key is checked on every save. That nothing else is written, such as the old save, is only tested.
 
-These proofs cover the rules and the saves (rules/, saves.stet and keys.stet). None says what's drawn, which beams are under the pointer, or that the page hands the rules the right values (play.stet and slots.stet).
+These proofs cover the rules, the saves and that one piece of advice (rules/, saves.stet, keys.stet and advice.stet). None says what's drawn, which beams are under the pointer, or that the page hands the rules the right values (play.stet and slots.stet).
 
 **Checked by the compiler:** code outside rules/ can't read a game's stack or make a puzzle. A view may call only the game's questions that package.stet lists, so it can't peek by making a move in a copy of the game, or by a function that's added to game.stet, saves.stet or slots.stet later. test/peeking.sh plants such views, and sees that they're refused. play.stet, saves.stet, slots.stet and rules/ are trusted not to pass the stack on, and whoever adds to that list has to add to the proof of secrecy. The Clues switch can't reach the code that finishes and saves a move, and only slots.stet and the two switches may use storage.
 
@@ -107,7 +110,7 @@ These proofs cover the rules and the saves (rules/, saves.stet and keys.stet). N
 - That tents stay the same. Three stacks of each level are written out, the first 25 of each have a fingerprint, and a save is written out too.
 - That the page keeps the secret. Pairs of tents are played side by side, and their words, highlights and a sample of pixels are compared after each move. Cub's pairs share two shadows, and the cubes that each hook picks out are compared too. Scout's and Ranger's are compared only before the first.
 - Which moves are steps, what ends Redo, when the steps are forgotten, and that Undo and Redo are saved. Drawn orders of moves are compared with a plain list of the places that the player has been.
-- The advice, that the rest of a game comes back from its save as it was, and that tabs share it.
+- All other advice, that the rest of a game comes back from its save as it was, and that tabs share it.
 - That the levels' saves are kept apart in a real browser. Old saves are spoiled at drawn places, each key is damaged in turn, and three tabs play three levels in drawn orders, with full disks and reloads, and all at once.
 - That the hooks' buttons are at least 30 pixels across, 4 apart and off the wall, in nine windows and wherever the lantern rests, that their forecasts cover no other button, and which hook a touch pays for.
 - That looking at a forecast isn't a move. Hovers, the focus, touches on both sides of the limit, slow clicks and slow keys are tried in drawn orders, and test/long_press.mjs tries a phone's long press, as Chromium emulates it.

@@ -1,9 +1,9 @@
 // What the page says to the player. Advice draws only on shadows that the player has seen.
-import ./rules/clues { Clues }
+import ./rules/clues { Clues, lone_cells }
 import ./rules/game { Game, Verdict }
 import ./rules/hooks { Hook }
 import ./rules/shadows { Patch }
-import ./rules/shape { Cell, Shape }
+import ./rules/shape { Cell, Shape, all_cells }
 
 // Wherever this cube shades the wall, another of the model's cubes does too.
 spec fn is_covered(cube: Cell, model: Shape, patches: [Patch]) -> Bool {
@@ -53,7 +53,10 @@ pub fn advice(game: Game, clues: Clues? = none) -> Text {
 
 // Undo can take the lantern down after some shadows have been counted.
 fn advice_with_lantern_down(game: Game, clues: Clues?) -> Text {
+  claim says_none_can_go(result) == is_dead_end(game)
+
   if game.seen.is_empty() {
+    proof shape.counts_only_its_cubes(game.model)
     return "Pick any hook to begin. The fewer shadows you need, the better."
   }
 
@@ -62,6 +65,9 @@ fn advice_with_lantern_down(game: Game, clues: Clues?) -> Text {
 }
 
 fn advice_on_count(game: Game, clues: Clues?) -> Text {
+  proved require every hook in game.seen { game.matches(hook) }
+  claim says_none_can_go(result) == is_dead_end(game)
+
   extra = surplus(game)
   if extra == 0 {
     return "The count is right, and your shadows match. Check your model!"
@@ -69,6 +75,8 @@ fn advice_on_count(game: Game, clues: Clues?) -> Text {
 
   next_step = if extra < 0 {
     "Put some back where they'd stay inside the shadows."
+  } else if not has_spare_cube(game) {
+    "None can go yet. Put one back, and try others."
   } else if game.seen.size < Hook.all.size {
     "Try another hook, or work out what can go."
   } else {
@@ -83,6 +91,22 @@ fn advice_on_count(game: Game, clues: Clues?) -> Text {
   }
 
   "{summary} {next_step}"
+}
+
+fn has_spare_cube(game: Game) -> Bool {
+  claim result == any cube: Cell { can_go(cube, game) }
+
+  needed = game.seen.map(hook => needed_cubes(game.model, game.patches(hook)))
+  game.model.cubes().any(cube => not needed.any(cubes => cubes.has(cube)))
+}
+
+// The cubes of the model that have a beam to themselves.
+fn needed_cubes(model: Shape, patches: [Patch]) -> Shape {
+  claim every cube: Cell {
+    result.has(cube) == (model.has(cube) and not is_covered(cube, model, patches))
+  }
+
+  lone_cells(patches, Shape.of(all_cells(shape.max_side).filter(cell => not model.has(cell))))
 }
 
 fn surplus(game: Game) -> Int { game.model.count() - game.level().cube_count }

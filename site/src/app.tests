@@ -1,6 +1,9 @@
 import test_tabs { BrowserTab, css }
-import ./helpers { hang, hook_button, open_game, open_saved, open_touch_screen }
+import ./helpers {
+  carved_by, hang, hook_button, open_game, open_saved, open_touch_screen, plan_square,
+}
 import ./rules/game { Game }
+import ./rules/hooks { Hook }
 import ./rules/levels { Level }
 
 with test_tabs
@@ -80,7 +83,7 @@ test "all that's needed to play is in sight together, on every level and with an
   }
 }
 
-test "the longest advice, which counts the doubts, leaves all the rest in sight" {
+test "the advice that counts the doubts leaves all the rest in sight" {
   set_time_limit(120s)
   var game = Game(:ranger, 1000, earlier_stars: 2000)
   game.hang_lantern(:one)
@@ -88,6 +91,17 @@ test "the longest advice, which counts the doubts, leaves all the rest in sight"
   _ = open_saved(game)
   tab = if each(true, false) { open_touch_screen(390, 800) } else { open_game() }
   expect tab.has_text(css(".advice"), "of your cubes are in doubt")
+  for (width, height) in small_windows {
+    tab.resize(width, height)
+    expect_all_in_sight(tab, width, height)
+  }
+}
+
+test "the advice at a dead end leaves all the rest in sight, with eight cards showing" {
+  set_time_limit(120s)
+  open_saved(carved_by(:ranger, 392, Hook.all)).click(plan_square("2-3-2"))
+  tab = if each(true, false) { open_touch_screen(390, 800) } else { open_game() }
+  expect tab.has_text(css(".advice"), "in doubt. None can go yet.")
   for (width, height) in small_windows {
     tab.resize(width, height)
     expect_all_in_sight(tab, width, height)

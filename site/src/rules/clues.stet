@@ -94,20 +94,19 @@ fn ruled_out_by(puzzle: Puzzle, counted: [Hook]) -> Shape {
   Shape.of(all_cells(shape.max_side).filter(cell => lit.any(cells => cells.has(cell))))
 }
 
-// The cells that have a beam to themselves, once those that are ruled out have gone.
-fn lone_cells(patches: [Patch], ruled_out: Shape) -> Shape {
+// The cells that have a beam to themselves, among those that haven't `gone`.
+pub fn lone_cells(patches: [Patch], gone: Shape) -> Shape {
   claim every cell: Cell {
     result.has(cell)
-      == (not ruled_out.has(cell) and any patch in patches {
-        patch.cells.has(cell)
-          and every other in patch.cells { other == cell or ruled_out.has(other) }
+      == (not gone.has(cell) and any patch in patches {
+        patch.cells.has(cell) and every other in patch.cells { other == cell or gone.has(other) }
       })
   }
 
   var lone = Shape.empty()
   for patch in patches {
-    first = patch.cells.first_where(cell => not ruled_out.has(cell)) else continue
-    if patch.cells.all(cell => cell == first or ruled_out.has(cell)) { lone.set(first, true) }
+    first = patch.cells.first_where(cell => not gone.has(cell)) else continue
+    if patch.cells.all(cell => cell == first or gone.has(cell)) { lone.set(first, true) }
   }
 
   lone

@@ -95,3 +95,9 @@ pub proof fn is_just_its_cubes(a: Shape, b: Shape) {
     prove cell.index() == i and a.has(cell) == b.has(cell)
   }
 }
+
+pub proof fn counts_only_its_cubes(shape: Shape) {
+  claim shape.count() == 0 or any cell: Cell { shape.has(cell) }
+
+  if every cell: Cell { not shape.has(cell) } { is_just_its_cubes(shape, Shape.empty()) }
+}
