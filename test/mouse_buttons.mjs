@@ -4,16 +4,24 @@ import assert from "node:assert/strict";
 import { withTab } from "./chromium.mjs";
 
 const bits = { left: 1, right: 2, middle: 4, back: 8, forward: 16 };
+const shift = 8;
+const browsersButtons = ["middle", "back", "forward"];
+
+// From hook 2, the wall is red at this place, and at the next.
+const wall = ["#tent", 0.31, 0.22];
+const moreWall = ["#tent", 0.31, 0.38];
+const model = ["#model", 0.5, 0.5];
 
 class Mouse {
   held = [];
+  modifiers = 0;
 
   constructor(tab) { this.tab = tab; }
 
   async report(type, button) {
     const buttons = this.held.reduce((sum, it) => sum + bits[it], 0);
     const clickCount = type === "mouseMoved" ? 0 : 1;
-    const event = { type, button, buttons, clickCount, ...this.place };
+    const event = { type, button, buttons, clickCount, modifiers: this.modifiers, ...this.place };
     await this.tab.send("Input.dispatchMouseEvent", event);
   }
 
@@ -43,7 +51,7 @@ async function openOnHookTwo(tab) {
   await tab.click(".hook[aria-label^='Hook 2,']");
 }
 
-async function backAndForwardLeaveTheModelAlone(tab, mouse) {
+async function onlyTheLeftButtonCarves(tab, mouse) {
   for (const [button, leadsTo, cubes] of [
     ["middle", "/", "27 cubes"],
     ["forward", "/later", "27 cubes"],
@@ -63,6 +71,75 @@ async function backAndForwardLeaveTheModelAlone(tab, mouse) {
   }
 }
 
+// A cube is missing from the middle, so either tool has work there, and so have Undo and Redo.
+// Back and Forward have nowhere to go.
+async function openInMidGame(tab, mouse, tool) {
+  await openOnHookTwo(tab);
+  await mouse.moveTo(...model);
+  await mouse.click("left");
+  for (const control of ["#cell-100", "[aria-label=Undo]", `[aria-label=Tool] :nth-child(${tool})`]) {
+    await tab.click(control);
+  }
+  await tab.send("Page.resetNavigationHistory");
+}
+
+async function savedGames(tab) {
+  await tab.settle();
+  return tab.run(() => ({ ...localStorage }));
+}
+
+async function theyChangeNothingAnywhere(tab, mouse, tool) {
+  await openInMidGame(tab, mouse, tool);
+  const controls = await tab.run(() => {
+    return [...document.querySelectorAll("button:not(.plan > :not(:first-child)), input")]
+      .map((control, i) => `[data-nth="${control.dataset.nth = i}"]`);
+  });
+  assert.ok(controls.length > 20);
+  const before = await savedGames(tab);
+  for (const place of [wall, model, ...controls.map(it => [it])]) {
+    await mouse.moveTo(...place);
+    for (mouse.modifiers of [shift, 0]) {
+      for (const button of browsersButtons) await mouse.click(button);
+    }
+    assert.deepEqual(await savedGames(tab), before, `after clicks on ${place} with tool ${tool}`);
+  }
+
+  for (const button of browsersButtons) {
+    for (const [from, to] of [[wall, moreWall], [model, wall]]) {
+      await mouse.moveTo(...from);
+      await mouse.press(button);
+      await mouse.moveTo(...to);
+      await mouse.release(button);
+      assert.deepEqual(await savedGames(tab), before, `after a drag from ${from} by ${button}`);
+    }
+  }
+}
+
+// A browser reports two buttons that overlap as one press, which lasts until both are up.
+async function theyAddNothingToAClick(tab, mouse, place, button) {
+  await openInMidGame(tab, mouse, 1);
+  const before = await savedGames(tab);
+  await mouse.moveTo(...place);
+  await mouse.click(button);
+  const clicked = await savedGames(tab);
+  assert.notDeepEqual(clicked, before);
+  for (const other of browsersButtons) {
+    for (const isHeldOn of [false, true]) {
+      await tab.click("[aria-label=Undo]");
+      await mouse.moveTo(...place);
+      for (const it of [button, other]) await mouse.press(it);
+      await mouse.release(isHeldOn ? button : other);
+      if (isHeldOn && place === wall) await mouse.moveTo(...moreWall);
+      await mouse.release(isHeldOn ? other : button);
+      assert.deepEqual(await savedGames(tab), clicked, `after ${button} and ${other} on ${place}`);
+    }
+  }
+}
+
 await withTab(async tab => {
-  await backAndForwardLeaveTheModelAlone(tab, new Mouse(tab));
+  const mouse = new Mouse(tab);
+  await theyAddNothingToAClick(tab, mouse, wall, "left");
+  for (const button of ["left", "right"]) await theyAddNothingToAClick(tab, mouse, model, button);
+  for (const tool of [1, 2]) await theyChangeNothingAnywhere(tab, mouse, tool);
+  await onlyTheLeftButtonCarves(tab, mouse);
 });
