@@ -13,7 +13,7 @@ It's a web page that draws on a 2D canvas, written in Stet. Stet's pages are exp
 ## Playing
 
 1. **Hang the lantern.** Each new hook costs one shadow. Going back to one is free. A touch pays only for the button that it came down on, so a near miss costs nothing.
-2. **Carve.** Red stripes are where your model blocks light that should get through, and blue is shadow that it's missing. Rub the stripes off the wall, tap cubes on the model, or switch squares in the plans of its layers. Drag the model to turn it. Shift or the right button uses the other tool.
+2. **Carve.** Red stripes are where your model blocks light that should get through, and blue is shadow that it's missing. Rub the stripes off the wall, tap cubes on the model, or switch squares in the plans of its layers. Drag the model to turn it. Shift or the right button uses the other tool. The middle, Back and Forward buttons never change the game.
 3. **Check.** If your model is wrong only from hooks that you haven't tried, you're shown the worst of them, and that shadow counts. It isn't a hint, so three stars are still possible. Any other check is free.
 
 The keys 1 to 8 hang the lantern, A, D, W and S turn and tilt the model, and `?` lists the rest. A rub carves all along its path, and is one step to undo unless another step, Undo or Redo interrupts it. While the lantern hangs and the game is on, a finger on the wall rubs in any direction and never scrolls. The floor and the curtains still scroll, and a finger that comes down on the floor never carves.
@@ -114,6 +114,7 @@ These proofs cover the rules, the saves and that one piece of advice (rules/, sa
 - That the levels' saves are kept apart in a real browser. Old saves are spoiled at drawn places, each key is damaged in turn, and three tabs play three levels in drawn orders, with full disks and reloads, and all at once.
 - That the hooks' buttons are at least 30 pixels across, 4 apart and off the wall, in nine windows and wherever the lantern rests, that their forecasts cover no other button, and which hook a touch pays for.
 - That looking at a forecast isn't a move. Hovers, the focus, touches on both sides of the limit, slow clicks and slow keys are tried in drawn orders, and test/long_press.mjs tries a phone's long press, as Chromium emulates it.
+- That the middle, Back and Forward buttons change no save, on any control or together with another button, and that Back and Forward still leave the page (test/mouse_buttons.mjs).
 - That all that's needed to play is in sight together, in five small windows, on every level, by mouse and by touch.
 - What the page draws, and its controls. A sample of the wall's pixels, a tap and a rub along a drawn path are compared with the ray caster for every hook and level, and each level is played from the solid block to a win. Other page tests read back the figures, and try interrupted gestures, double clicks, reloads, two tabs, fingers from all round the wall's edge, a phone's screen, and that keys turn the model as a drag does.
 

@@ -2,6 +2,7 @@
 import browser
 import extra/gestures
 import ./motion { glide }
+import ./mouse
 import ./notebook
 import ./pictures/cloth
 import ./pictures/drawing { Pen, density }
@@ -95,6 +96,10 @@ pub view Stage() {
     point_along_beam(event)
   }
 
+  fn lift(event: PointerEvent) {
+    if @pointers.lift(event) { rub(event) }
+  }
+
   task paint {
     restart on @pen is none, @picture, @shadow
 
@@ -111,14 +116,16 @@ pub view Stage() {
         @touch = none
       }
       on.pointermove={
-        if @pointers.move(event) is some(drag) {
+        if mouse.is_letting_go(event) {
+          lift(event)
+        } else if @pointers.move(event) is some(drag) {
           // A drag is measured at the middle of all the fingers, and only this one has moved.
           rub(event, moved: Point { x: drag.dx, y: drag.dy } * F64(drag.pointer_count))
         } else {
           point_along_beam(event)
         }
       }
-      on.pointerup={if @pointers.lift(event) { rub(event) }}
+      on.pointerup={lift(event)}
       on.pointercancel={@pointers.cancel(event)}
       on.pointerleave={if not event.touch { pointing.stop() }}
     >
@@ -173,8 +180,8 @@ view HookButton(hook: Hook) {
 
   fn end_touch(event: PointerEvent) {
     ended = @touch.take() else return
-    is_rest = (ended.had_forecast or @forecast is not none)
-      and event.time_stamp - ended.began >= rest_ms
+    is_rest =
+      (ended.had_forecast or @forecast is not none) and event.time_stamp - ended.began >= rest_ms
 
     // A browser also gives a button the taps that nearly hit it, or that it has slid under.
     if ended.hook == hook and not is_rest { play.hang_lantern(hook) }

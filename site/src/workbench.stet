@@ -3,6 +3,7 @@ import browser
 import icons { Icon }
 import extra/gestures
 import ./motion { glide }
+import ./mouse
 import ./notebook
 import ./pictures/bench { Bench, cubes_on_the_way }
 import ./pictures/camera { Cube }
@@ -65,6 +66,10 @@ pub view Model() {
   var pen: Pen? = none
   var pointers = gestures.Pointers.new()
 
+  fn lift(event: PointerEvent) {
+    if @pointers.lift(event) and not mouse.is_browsers_button(event) { tap(event) }
+  }
+
   task paint {
     restart on @pen is none, @picture
 
@@ -80,7 +85,9 @@ pub view Model() {
     on.mount={@pen = element.get_context("2d")}
     on.pointerdown={@pointers.press(event)}
     on.pointermove={
-      if @pointers.move(event) is some(drag) {
+      if mouse.is_letting_go(event) {
+        lift(event)
+      } else if @pointers.move(event) is some(drag) {
         viewpoint.turn_by(drag.dx, drag.dy)
         pointing.stop()
       } else if not event.touch {
@@ -88,7 +95,7 @@ pub view Model() {
       }
     }
     on.pointerleave={pointing.stop()}
-    on.pointerup={if @pointers.lift(event) { tap(event) }}
+    on.pointerup={lift(event)}
     on.pointercancel={@pointers.cancel(event)}
     on.contextmenu.prevent={}
   ></canvas>
