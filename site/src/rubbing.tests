@@ -1,6 +1,7 @@
 // Several fingers on the tent at once. Places are in the units of its picture, which is 640 wide.
+import random { Rng }
 import test_tabs { BrowserTab, css }
-import ./helpers { hang, open_touch_screen, text_of }
+import ./helpers { hang, open_touch_screen, plan_square, text_of }
 import ./rules/plane { Point }
 
 with test_tabs
@@ -67,4 +68,119 @@ test "strokes that follow one another are separate steps, while another finger r
 
   tab.finger_up(finger: 2)
   expect cubes(tab) == 99 and cubes_after(tab, "Undo") == 104 and cubes_after(tab, "Undo") == 125
+}
+
+// How many cubes each Undo gives, back to the solid block.
+fn undo_all(tab: BrowserTab) -> List<Int> {
+  var counts = List<Int>()
+  while not tab.is_disabled("Undo") { counts.push(cubes_after(tab, "Undo")) }
+
+  // The last Undo took the lantern down.
+  counts[..counts.size - 1]
+}
+
+test "a finger that slid without carving only rests, unless it goes on to carve" {
+  set_time_limit(120s)
+  tab = open_ranger()
+  put_down(tab, 2, Point { x: 300.0, y: 300.0 })
+  slide(tab, 2, Point { x: 300.0, y: 340.0 })
+  for (from, to) in [(left, middle), (middle, right)] {
+    put_down(tab, 1, from)
+    slide(tab, 1, to)
+    tab.finger_up()
+  }
+
+  goes_on = each(false, true)
+  if goes_on { slide(tab, 2, Point { x: 220.0, y: 430.0 }) }
+  tab.finger_up(finger: 2)
+  expect (cubes(tab) < 99) == goes_on
+  expect undo_all(tab) == if goes_on { [125].list() } else { [104, 125] }
+}
+
+// `since` is the first change to the model that could have come during this finger's stroke.
+data Finger { place: Point, can_rub: Bool, since: Int? = none, has_carved: Bool = false }
+
+// The slow model lists every change to the model, and marks those that don't begin a step.
+data Change { cubes_before: Int, is_joined: Bool = false }
+
+fn join_changes_during(finger: Finger, edit changes: List<Change>) {
+  if finger.has_carved and finger.since is some(first) {
+    for i in first + 1..changes.size { changes[i].is_joined = true }
+  }
+}
+
+// Most of these are on the red.
+fn draw_place(edit rng: Rng) -> Point {
+  (x, y) = if rng.below(3) == 0 { (170.0, 340.0) } else { (320.0, 110.0) }
+  Point { x: x + 150.0 * rng.float(), y: y + 110.0 * rng.float() }
+}
+
+type Deed = put_down | slide | tremble | lift | other_step
+
+const deeds: List<Deed> = [:slide, :slide, :slide, :tremble, :tremble, :lift, :lift, :lift]
+
+test "whatever three fingers do, each stroke that carves is one step, with all that's carved meanwhile" {
+  set_time_limit(240s)
+  var rng = random.new(each<u64>(1, 2, 3, 4, 5, 6))
+  tab = open_ranger()
+  var fingers = Map<Int, Finger>(), changes = List<Change>()
+  for turn in 0..48 {
+    is_ending = turn >= 45
+    number = 1 + if is_ending { turn % 3 } else { rng.below(3) }
+    if is_ending and not fingers.has(number) { continue }
+    deed = if is_ending {
+      Deed.lift
+    } else if rng.below(20) == 0 {
+      :other_step
+    } else if fingers.has(number) {
+      deeds[rng.below(deeds.size)]
+    } else {
+      :put_down
+    }
+
+    before = cubes(tab)
+    match deed {
+      :put_down => {
+        can_rub = rng.below(4) > 0
+        place = if can_rub { draw_place(edit rng) } else { [on_floor, on_curtain][rng.below(2)] }
+        fingers[number] = Finger { place, can_rub }
+        put_down(tab, number, place)
+      }
+      :slide | :tremble => {
+        edit finger = fingers[number]
+        if deed == :slide and finger.can_rub {
+          finger.place.x += if finger.place.x < 320.0 { 30.0 } else { -30.0 }
+          finger.since = finger.since else changes.size
+        }
+
+        slide(tab, number, finger.place + Point { y: 6.0 * rng.float() })
+
+        // Even a finger on the red carves nothing for as long as it only rests.
+        expect finger.since is not none or cubes(tab) == before
+      }
+      :lift => tab.finger_up(finger: number)
+      :other_step => {
+        for _, finger in fingers { join_changes_during(finger, edit changes) }
+        for _, edit finger in fingers {
+          finger.since = finger.since.map(_ => changes.size + 1)
+          finger.has_carved = false
+        }
+
+        tab.press_in(plan_square("1-1-1"), "enter")
+      }
+    }
+
+    if cubes(tab) != before {
+      changes.push(Change { cubes_before: before })
+      if deed != :other_step { fingers[number].has_carved = true }
+    }
+
+    if deed == :lift and fingers.swap_remove(number) is some(finger) {
+      join_changes_during(finger, edit changes)
+    }
+  }
+
+  expect changes.size >= 3
+  expect undo_all(tab)
+    == changes.filter(it => not it.is_joined).map(it => it.cubes_before).reversed()
 }
