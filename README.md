@@ -40,6 +40,8 @@ Earlier versions kept all three levels under one key. That old save is still rea
 
 A step is a change to the model or a move of the lantern, whether by a hook's button, its key, a shadow's card, Hint or Check. Undo takes back the steps in reverse order, and puts the model and the lantern where they were. If the lantern wasn't hanging, it takes it down. Redo does a step again, until a new step is taken. Both clear the answer to a hint or a check, and a reload gives the game as they left it. Once the game is over, they do nothing.
 
+A stroke on the wall lasts from when a finger starts to slide until it's lifted. If it carves, it's one step, along with anything that other fingers carve meanwhile. A finger that only trembles carves nothing, and one that carves nothing is only resting, so strokes that follow one another are separate steps.
+
 Choosing the hook where the lantern already hangs isn't a step, and leaves Redo alone. The same goes for a hint or a check that doesn't move the lantern, turning the model and the switches.
 
 **Undo refunds nothing.** A shadow that has been seen stays counted, with its card and its clues, and a hint still costs its star. Otherwise a player could look from every hook for free. So the lantern can be down while shadows are counted, and the advice then says that going back to one is free, unless they all match. Redo costs nothing.
@@ -109,7 +111,7 @@ These proofs cover the rules, the saves and that one piece of advice (rules/, sa
 - That the search for a stack ends, that the stack suits its level's par, and that rubbing the whole wall carves all that it can.
 - That tents stay the same. Three stacks of each level are written out, the first 25 of each have a fingerprint, and a save is written out too.
 - That the page keeps the secret. Pairs of tents are played side by side, and their words, highlights and a sample of pixels are compared after each move. Cub's pairs share two shadows, and the cubes that each hook picks out are compared too. Scout's and Ranger's are compared only before the first.
-- Which moves are steps, what ends Redo, when the steps are forgotten, and that Undo and Redo are saved. Drawn orders of moves are compared with a plain list of the places that the player has been.
+- Which moves are steps, what ends Redo, when the steps are forgotten, and that Undo and Redo are saved. Drawn orders of moves are compared with a plain list of the places that the player has been, and drawn orders of three fingers with a plain list of what they carved.
 - All other advice, that the rest of a game comes back from its save as it was, and that tabs share it.
 - That the levels' saves are kept apart in a real browser. Old saves are spoiled at drawn places, each key is damaged in turn, and three tabs play three levels in drawn orders, with full disks and reloads, and all at once.
 - That the hooks' buttons are at least 30 pixels across, 4 apart and off the wall, in nine windows and wherever the lantern rests, that their forecasts cover no other button, and which hook a touch pays for.
@@ -124,9 +126,10 @@ No test listens to the sounds. A browser has no lock on its storage, so if two t
 
 | In site/src | What it has |
 |-|-|
-| rules/ | Shapes, hooks, beams, puzzles, clues, the game and its steps, with most of the claims |
+| rules/ | Shapes, hooks, beams, puzzles, clues, the game, its steps and strokes, with most of the claims |
 | pictures/ | The camera, and what's painted on each canvas |
 | play, notebook, pointing, viewpoint | The page's state |
+| mouse | Which of the mouse's buttons play |
 | advice, saves, apart, slots, keys | What the page says, what it keeps, and where |
 | The rest | The views, from app.stet down, with their motion and sound |
 

@@ -5,6 +5,7 @@ import ./rules/game { Position }
 import ./rules/hooks { Hook }
 import ./rules/levels { Level }
 import ./rules/shape { Cell, Shape }
+import ./rules/strokes { Strokes }
 import ./saves { pack }
 import ./slots
 import ./sound
@@ -16,9 +17,7 @@ var last_save = @saved_games.game_at(@saved_games.last_level())
 
 pub var game = saves.resume(@saved_games.last_level(), @last_save)
 var history = undo.History<Position>.new()
-
-// A rub is one step to undo, for as long as no other step, Undo or Redo comes between its parts.
-var is_rub_recorded = false
+var strokes = Strokes()
 
 // The answer to a hint or a check, which stands until the next move.
 pub var news: Text? = none
@@ -78,14 +77,17 @@ fn change_model(model: Shape) {
   finish_move()
 }
 
-pub fn begin_rub() { @is_rub_recorded = false }
+pub fn end_stroke(pointer: Int) { @strokes.end(pointer) }
 
-pub fn carve_along_beams(patch_indexes: [Int]) {
-  before = @game.position()
+pub fn carve_along_beams(pointer: Int, patch_indexes: [Int]) {
+  @strokes.rub(pointer)
+  var before = @game.position()
   for index in patch_indexes { @game.carve_along_beam(index) }
   if @game.model == before.model { return }
-  if not @is_rub_recorded { record_step(before) }
-  @is_rub_recorded = true
+
+  // One step takes the place of those that this carving joins, and goes back to before them all.
+  for _ in 0..@strokes.carve(pointer) { @history.undo(edit before) }
+  @history.record(before)
   sound.knock(@game.model.count())
   finish_move()
 }
@@ -94,25 +96,25 @@ pub fn carve_along_beams(patch_indexes: [Int]) {
 fn record_step(take before: Position) {
   if @game.position() == before { return }
   @history.record(before)
-  @is_rub_recorded = false
+  @strokes.interrupt()
 }
 
 fn forget_steps() {
   @history.clear()
-  @is_rub_recorded = false
+  @strokes.interrupt()
 }
 
 pub fn undo() {
   if @game.is_over() { return }
   @game.undo(edit @history)
-  @is_rub_recorded = false
+  @strokes.interrupt()
   finish_move()
 }
 
 pub fn redo() {
   if @game.is_over() { return }
   @game.redo(edit @history)
-  @is_rub_recorded = false
+  @strokes.interrupt()
   finish_move()
 }
 

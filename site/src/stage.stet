@@ -89,15 +89,35 @@ fn point_along_beam(event: PointerEvent) {
 
 pub view Stage() {
   var pen: Pen? = none
-  var pointers = gestures.Pointers.new()
+
+  // These are followed one by one, or a resting finger's least tremble would count as a pinch.
+  var pointers = Map<Int, gestures.Pointers>()
+
+  // Only a pointer that has had the wall to itself can tap.
+  var is_alone = true
+
+  fn press(event: PointerEvent) {
+    forget(event)
+    @pointers.get_or_insert(event.id, gestures.Pointers.new()).press(event)
+    @is_alone = @pointers.size == 1
+  }
 
   fn rub(event: PointerEvent, moved: Point = Point {}) {
-    play.carve_along_beams(patches_under(event, reach_of(event), moved: moved))
+    play.carve_along_beams(event.id, patches_under(event, reach_of(event), moved: moved))
     point_along_beam(event)
   }
 
   fn lift(event: PointerEvent) {
-    if @pointers.lift(event) { rub(event) }
+    if edit @pointers.get(event.id) is some(pointer) and pointer.lift(event) and @is_alone {
+      rub(event)
+    }
+
+    forget(event)
+  }
+
+  fn forget(event: PointerEvent) {
+    _ = @pointers.swap_remove(event.id)
+    play.end_stroke(event.id)
   }
 
   task paint {
@@ -111,22 +131,21 @@ pub view Stage() {
       class="scene"
       class.rubbable={play.game.lantern is not none and not play.game.is_over()}
       on.pointerdown={
-        if event.button == 0 and not is_scrolling_floor(event) { @pointers.press(event) }
-        play.begin_rub()
+        if event.button == 0 and not is_scrolling_floor(event) { press(event) }
         @touch = none
       }
       on.pointermove={
         if mouse.is_letting_go(event) {
           lift(event)
-        } else if @pointers.move(event) is some(drag) {
-          // A drag is measured at the middle of all the fingers, and only this one has moved.
-          rub(event, moved: Point { x: drag.dx, y: drag.dy } * F64(drag.pointer_count))
+        } else if edit @pointers.get(event.id) is some(pointer)
+            and pointer.move(event) is some(drag) {
+          rub(event, moved: Point { x: drag.dx, y: drag.dy })
         } else {
           point_along_beam(event)
         }
       }
       on.pointerup={lift(event)}
-      on.pointercancel={@pointers.cancel(event)}
+      on.pointercancel={forget(event)}
       on.pointerleave={if not event.touch { pointing.stop() }}
     >
       <canvas
