@@ -68,11 +68,86 @@ async function headerIconsShow(tab, theme) {
   judge(`${theme}, on against off`, await contrasts(tab, "[aria-label=Sound]", ...pictures));
 }
 
+const controls = ":is(button, input, summary)";
+
+// Turns every control that's on to off, and the other way round, for its looks alone.
+function flipAll() {
+  for (const it of document.querySelectorAll("[aria-pressed]")) it.ariaPressed = it.ariaPressed !== "true";
+  for (const it of document.querySelectorAll("input")) it.checked = !it.checked;
+}
+
+// Forced colors override a transparent color, so words need an element of their own to be hidden.
+function wrapWords() {
+  for (const element of document.querySelectorAll("button, button *, summary")) {
+    for (const node of [...element.childNodes].filter(it => it.data?.trim() && it instanceof Text)) {
+      element.insertBefore(document.createElement("x-words"), node).append(node);
+    }
+  }
+}
+
+function unwrapWords() {
+  for (const wrapper of document.querySelectorAll("x-words")) wrapper.replaceWith(wrapper.firstChild);
+}
+
+async function everyControlShows(tab, scene, within = "") {
+  const shown = await screenshot(tab);
+  const compare = async (what, selector, picture) => {
+    judge(`${scene}, ${what}`, await contrasts(tab, `${within} ${selector}`, shown, picture));
+  };
+
+  await compare("whole", controls, await screenshotWith(tab, `${controls} { visibility: hidden }`));
+  await tab.run(wrapWords);
+  await compare("words", "x-words", await screenshotWith(tab, "x-words { visibility: hidden }"));
+  await tab.run(unwrapWords);
+  if (within) return;
+  await compare("symbol", "button svg", await screenshotWith(tab, "svg { visibility: hidden }"));
+  await tab.run(flipAll);
+  await compare("on against off", ":is([aria-pressed], input)", await screenshot(tab));
+  await tab.run(flipAll);
+}
+
+async function setHovered(tab, isHovered) {
+  for (const domain of ["DOM", "CSS"]) await tab.send(`${domain}.enable`);
+  const { root } = await tab.send("DOM.getDocument");
+  const { nodeIds } = await tab.send("DOM.querySelectorAll", { nodeId: root.nodeId, selector: controls });
+  for (const nodeId of nodeIds) {
+    await tab.send("CSS.forcePseudoState", { nodeId, forcedPseudoClasses: isHovered ? ["hover"] : [] });
+  }
+}
+
+async function playThrough(tab, theme) {
+  await everyControlShows(tab, `${theme}, at the start`);
+
+  // That leaves squares of all three marks, both in the model and out of it.
+  for (const number of [3, 7]) await tab.click(`.hook[aria-label^='Hook ${number},']`);
+  for (const mark of ["ruled_out", "sure", "in_doubt"]) {
+    await tab.click(`.plan button:has([data-mark=${mark}])`);
+  }
+  await everyControlShows(tab, `${theme}, with clues`);
+  await setHovered(tab, true);
+  await everyControlShows(tab, `${theme}, hovered`);
+  await setHovered(tab, false);
+  for (const it of ["[role=switch]", "[aria-label=Sound]", "[aria-label=Tool] :last-child:is(button)"]) {
+    await tab.click(it);
+  }
+  await everyControlShows(tab, `${theme}, switched over`);
+
+  await tab.click("[aria-label='How to play']");
+  await tab.run(() => document.querySelector("dialog .primary").scrollIntoView());
+  await everyControlShows(tab, `${theme}, How to play`, "dialog");
+  for (const it of ["dialog .primary", ".actions .ghost"]) await tab.click(it);
+  await everyControlShows(tab, `${theme}, Give up`, "dialog");
+  await tab.click("dialog .primary");
+  await tab.until(() => !!document.querySelector(".ending"));
+  await everyControlShows(tab, `${theme}, at the end`);
+}
+
 await withTab(async tab => {
   for (const theme of ["light", "dark"]) {
     await tab.openNewGame({ "forced-colors": "active", "prefers-color-scheme": theme });
     await headerIconsShow(tab, theme);
+    await playThrough(tab, theme);
   }
 });
 
-assert.deepEqual(faults, []);
+assert.equal(faults.length, 0, faults.join("\n"));
