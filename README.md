@@ -22,6 +22,8 @@ When every counted shadow matches, the model has too many cubes, and carving any
 
 On a phone of 390×800 or a tablet of 1024×600, the wall, the hooks, their forecasts, the whole model, the tally, the Clues switch, the advice, Hint and Check are in sight together. The plans of the layers may need scrolling.
 
+With forced colors, as in Windows' contrast themes, the night sky goes and the controls take the theme's colors. A counted hook has a double rim, and the pictures keep their own colors.
+
 | Level | Block | Cubes | Par |
 |-|-|-|-|
 | Cub | 3×3×3 | 12 | 2 |
@@ -117,6 +119,7 @@ These proofs cover the rules, the saves and that one piece of advice (rules/, sa
 - That the hooks' buttons are at least 30 pixels across, 4 apart and off the wall, in nine windows and wherever the lantern rests, that their forecasts cover no other button, and which hook a touch pays for.
 - That looking at a forecast isn't a move. Hovers, the focus, touches on both sides of the limit, slow clicks and slow keys are tried in drawn orders, and test/long_press.mjs tries a phone's long press, as Chromium emulates it.
 - That the middle, Back and Forward buttons change no save, on any control or together with another button, and that Back and Forward still leave the page (test/mouse_buttons.mjs).
+- That with forced colors each control, its words and its symbol have a contrast of 3 to 1, and that on can be told from off, in Chromium's light and dark themes (test/forced_colors.mjs). That leaves out the squares that are dimmed while a forecast's cubes are picked out.
 - That all that's needed to play is in sight together, in five small windows, on every level, by mouse and by touch.
 - What the page draws, and its controls. A sample of the wall's pixels, a tap and a rub along a drawn path are compared with the ray caster for every hook and level, and each level is played from the solid block to a win. Other page tests read back the figures, and try interrupted gestures, double clicks, reloads, two tabs, fingers from all round the wall's edge, a phone's screen, and that keys turn the model as a drag does.
 

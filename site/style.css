@@ -469,6 +469,38 @@ main {
   .tally .proved { display: flex; grid-area: 2 / 1 / auto / span 3; gap: 14px; margin-top: 6px; border: none }
 }
 
+/* A contrast theme's colors only show on its own background, so the night goes, and the controls
+   take all their colors from the theme. */
+@media (forced-colors: active) {
+  body { background: Canvas }
+  .tools button:disabled { opacity: 1 }
+
+  .camp :is(.hook, .plan button) {
+    forced-color-adjust: none;
+    border-color: currentColor;
+    background: ButtonFace;
+    color: ButtonText;
+  }
+
+  /* Highlight may be see-through, so it's laid over the theme's background. */
+  .camp main [aria-pressed="true"]:is(.hook, .plan button, .album button),
+  .camp .extras button[aria-pressed="true"] {
+    background: linear-gradient(Highlight, Highlight) Canvas;
+    color: HighlightText;
+  }
+
+  .hook.seen { border: 5px double }
+  .hook .forecast { background: CanvasText; color: Canvas }
+  .album [aria-pressed="true"] { padding: 4px }
+  .camp .plan button .symbol { color: inherit }
+  .camp .plan button.marked { box-shadow: 0 0 0 2px CanvasText }
+  .camp :not(.hook):focus-visible { outline-color: CanvasText }
+
+  /* These keep their colors, as pictures do. The model's white outlines need the dark. */
+  #model, .tag, .legend i { forced-color-adjust: none }
+  #model { border-radius: var(--radius); background: var(--panel) }
+}
+
 @media (prefers-reduced-motion: reduce) {
   * { animation: none !important; transition: none !important }
 }
