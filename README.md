@@ -136,4 +136,6 @@ No test listens to the sounds. A browser has no lock on its storage, so if two t
 | advice, saves, apart, slots, keys | What the page says, what it keeps, and where |
 | The rest | The views, from app.stet down, with their motion and sound |
 
+The scripts in test/ that end in .mjs drive the built page through chromium.mjs, since a page test has no long press, no other mouse buttons and no forced colors.
+
 The page uses Stet's look, icons, dialog, tooltips, shortcuts, gestures and undo. It leaves out toasts, because the answer to a hint or a check has to stay in sight until the next move. A forecast isn't a tooltip, because all seven have to show at once, and on a touch screen too.

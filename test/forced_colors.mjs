@@ -25,7 +25,8 @@ async function screenshotWith(tab, rule) {
 function contrasts(tab, selector, ...pictures) {
   return tab.run(async (selector, pictures) => {
     const pens = await Promise.all(pictures.map(async picture => {
-      const image = await createImageBitmap(new Blob([Uint8Array.from(atob(picture), it => it.charCodeAt())]));
+      const file = Uint8Array.from(atob(picture), it => it.charCodeAt());
+      const image = await createImageBitmap(new Blob([file]));
       const pen = new OffscreenCanvas(image.width, image.height).getContext("2d");
       pen.drawImage(image, 0, 0);
       return pen;
@@ -34,7 +35,8 @@ function contrasts(tab, selector, ...pictures) {
     const luminance = (bytes, at) =>
       0.2126 * linear(bytes[at]) + 0.7152 * linear(bytes[at + 1]) + 0.0722 * linear(bytes[at + 2]);
 
-    return [...document.querySelectorAll(selector)].filter(it => it.checkVisibility()).map(element => {
+    const elements = [...document.querySelectorAll(selector)].filter(it => it.checkVisibility());
+    return elements.map(element => {
       const { x, y, width, height } = element.getBoundingClientRect();
       const [a, b] = pens.map(pen => pen.getImageData(x, y, width, height).data);
       const ratios = Array.from({ length: a.length / 4 }, (_, i) => {
@@ -72,21 +74,24 @@ const controls = ":is(button, input, summary)";
 
 // Turns every control that's on to off, and the other way round, for its looks alone.
 function flipAll() {
-  for (const it of document.querySelectorAll("[aria-pressed]")) it.ariaPressed = it.ariaPressed !== "true";
+  for (const it of document.querySelectorAll("[aria-pressed]")) {
+    it.ariaPressed = it.ariaPressed !== "true";
+  }
   for (const it of document.querySelectorAll("input")) it.checked = !it.checked;
 }
 
 // Forced colors override a transparent color, so words need an element of their own to be hidden.
 function wrapWords() {
   for (const element of document.querySelectorAll("button, button *, summary")) {
-    for (const node of [...element.childNodes].filter(it => it.data?.trim() && it instanceof Text)) {
+    const words = [...element.childNodes].filter(it => it instanceof Text && it.data.trim());
+    for (const node of words) {
       element.insertBefore(document.createElement("x-words"), node).append(node);
     }
   }
 }
 
 function unwrapWords() {
-  for (const wrapper of document.querySelectorAll("x-words")) wrapper.replaceWith(wrapper.firstChild);
+  for (const it of document.querySelectorAll("x-words")) it.replaceWith(it.firstChild);
 }
 
 async function everyControlShows(tab, scene, within = "") {
@@ -109,9 +114,10 @@ async function everyControlShows(tab, scene, within = "") {
 async function setHovered(tab, isHovered) {
   for (const domain of ["DOM", "CSS"]) await tab.send(`${domain}.enable`);
   const { root } = await tab.send("DOM.getDocument");
-  const { nodeIds } = await tab.send("DOM.querySelectorAll", { nodeId: root.nodeId, selector: controls });
-  for (const nodeId of nodeIds) {
-    await tab.send("CSS.forcePseudoState", { nodeId, forcedPseudoClasses: isHovered ? ["hover"] : [] });
+  const query = { nodeId: root.nodeId, selector: controls };
+  const forcedPseudoClasses = isHovered ? ["hover"] : [];
+  for (const nodeId of (await tab.send("DOM.querySelectorAll", query)).nodeIds) {
+    await tab.send("CSS.forcePseudoState", { nodeId, forcedPseudoClasses });
   }
 }
 
@@ -127,7 +133,7 @@ async function playThrough(tab, theme) {
   await setHovered(tab, true);
   await everyControlShows(tab, `${theme}, hovered`);
   await setHovered(tab, false);
-  for (const it of ["[role=switch]", "[aria-label=Sound]", "[aria-label=Tool] :last-child:is(button)"]) {
+  for (const it of ["[role=switch]", "[aria-label=Sound]", "[aria-label=Tool] > :last-child"]) {
     await tab.click(it);
   }
   await everyControlShows(tab, `${theme}, switched over`);

@@ -60,7 +60,9 @@ for (const { hasForecast, slide, expected } of cases) {
     });
     await tab.openNewGame();
     if (hasForecast) await tab.click(hook(1));
-    await tab.send("Emulation.setEmitTouchEventsForMouse", { enabled: true, configuration: "mobile" });
+    await tab.send("Emulation.setEmitTouchEventsForMouse", {
+      enabled: true, configuration: "mobile",
+    });
     assert.deepEqual(await pressLong(tab, 3, slide), expected);
   });
 }
