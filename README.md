@@ -34,7 +34,7 @@ Par is the fewest shadows that carve away as much as all eight would. Reasoning 
 
 A level's tents come in the same order for everyone. A save holds only the tent's number, so a tent's stack must never change. Two tents may hide the same stack, as Cub's 168 and 212 do.
 
-The browser keeps one game for each level, each under its own key, so nothing that happens to one touches another. A move that finds no room is saved with the next move or change of level that does. Tabs on the same level share its game. If a tab has missed another's progress, as a frozen one does, its next move is dropped and it takes up the newer game. If a tab couldn't save a level and another has saved that level since, it plays that level unsaved until it's reloaded. If a level's save can't be read, or has a tent below 1 or above a billion, or stars that the earlier tents couldn't have given, just that level starts again. If the level last played can't be read, the page opens on Cub.
+The browser keeps one game for each level, each under its own key, so nothing that happens to one touches another. A move that finds no room is saved with the next move or change of level that does. Tabs on the same level share its game. If a tab has missed another's progress, as a frozen one does, its next move is dropped and it takes up the newer game. If a tab couldn't save a level and another has saved that level since, it plays that level unsaved until it's reloaded, even once there's room. If a level's save can't be read, or has a tent below 1 or above a billion, or stars that the earlier tents couldn't have given, just that level starts again, without a word. If the level last played can't be read, the page opens on Cub.
 
 Earlier versions kept all three levels under one key. That old save is still read, a level at a time, and never written. Once a level has had a move saved under its own key, its part of the old save is ignored, even if a tab of the old version goes on writing there.
 
