@@ -1,18 +1,24 @@
 import test_tabs { BrowserTab, css }
-import ./helpers {
-  carved_by, hang, hook_button, open_game, open_saved, open_touch_screen, plan_square,
-}
+import ./helpers { carved_by, go_to_level, hang, hook_button, level_button, open_game, plan_square }
 import ./rules/game { Game }
 import ./rules/hooks { Hook }
 import ./rules/levels { Level }
 
 with test_tabs
 
+test "a level's button gives the size of its block, except on a phone" {
+  tab = open_game()
+  expect Level.all.map(level => tab.name_of(level_button(level)))
+    == ["Cub 3×3×3", "Scout 4×4×4", "Ranger 5×5×5"]
+  tab.resize(390, 800)
+  expect Level.all.map(level => tab.name_of(level_button(level))) == ["Cub", "Scout", "Ranger"]
+}
+
 test "the largest game fits a phone, with the advice in sight" {
   set_time_limit(120s)
   tab = open_game()
   tab.resize(360, 740)
-  tab.click("Ranger")
+  go_to_level(tab, :ranger)
   for number in 1..=8 { hang(tab, number) }
   expect not tab.overflows_horizontally(css("html"))
   advice = tab.bounding_box(css(".advice"))
@@ -23,7 +29,7 @@ test "a phone shows the whole model above the advice, and a small tablet shows C
   set_time_limit(120s)
   (width, height) = each((390, 800), (1024, 600))
   tab = open_game()
-  tab.click("Ranger 5×5×5")
+  go_to_level(tab, :ranger)
   for number in 1..=8 { tab.press("{number}") }
   tab.resize(width, height)
   (model, check) = (tab.bounding_box(css("#model")), tab.bounding_box("Check my model"))
@@ -63,8 +69,8 @@ test "all that's needed to play is in sight together, on every level and with an
   level = Level.all[each(0..3)]
 
   // A touch screen has larger controls, and a long run of tents has a longer header.
-  _ = open_saved(Game(level, 1000, earlier_stars: 2000))
-  tab = if each(true, false) { open_touch_screen(390, 800) } else { open_game() }
+  game = Game(level, 1000, earlier_stars: 2000)
+  tab = open_game(saved: game, touch_screen: each(some((390, 800)), none))
   moves: List<List<Text>> = [[], ["2"], ["ctrl+z"], ["2", "1", "3", "4", "5", "6", "7", "8"]]
   for keys in moves {
     for key in keys { tab.press(key) }
@@ -85,11 +91,8 @@ test "all that's needed to play is in sight together, on every level and with an
 
 test "the advice that counts the doubts leaves all the rest in sight" {
   set_time_limit(120s)
-  var game = Game(:ranger, 1000, earlier_stars: 2000)
-  game.hang_lantern(:one)
-  for index in 0..game.patches(:one).size { game.carve_along_beam(index) }
-  _ = open_saved(game)
-  tab = if each(true, false) { open_touch_screen(390, 800) } else { open_game() }
+  game = carved_by(:ranger, 1000, [:one], earlier_stars: 2000)
+  tab = open_game(saved: game, touch_screen: each(some((390, 800)), none))
   expect tab.has_text(css(".advice"), "of your cubes are in doubt")
   for (width, height) in small_windows {
     tab.resize(width, height)
@@ -99,8 +102,10 @@ test "the advice that counts the doubts leaves all the rest in sight" {
 
 test "the advice at a dead end leaves all the rest in sight, with eight cards showing" {
   set_time_limit(120s)
-  open_saved(carved_by(:ranger, 392, Hook.all)).click(plan_square("2-3-2"))
-  tab = if each(true, false) { open_touch_screen(390, 800) } else { open_game() }
+
+  // A click on the plans may scroll the page, so it's made in another tab.
+  open_game(saved: carved_by(:ranger, 392, Hook.all)).click(plan_square("2-3-2"))
+  tab = open_game(touch_screen: each(some((390, 800)), none))
   expect tab.has_text(css(".advice"), "in doubt. None can go yet.")
   for (width, height) in small_windows {
     tab.resize(width, height)
@@ -111,8 +116,8 @@ test "the advice at a dead end leaves all the rest in sight, with eight cards sh
 test "Ranger's first clues are all in sight on a phone and on a small tablet" {
   set_time_limit(120s)
   (width, height) = each((390, 800), (1024, 600))
-  tab = open_touch_screen(width, height)
-  tab.click(css("[aria-label=Level] button", showing: "Ranger"))
+  tab = open_game(touch_screen: (width, height))
+  go_to_level(tab, :ranger)
   hang(tab, 1)
   expect tab.texts(css(".proved dd")) == ["16 sure", "55 in doubt"]
   expect tab.texts(css(".forecast")) == ["11", "14", "13", "10", "14", "12", "9"]
@@ -124,8 +129,7 @@ test "Ranger's first clues are all in sight on a phone and on a small tablet" {
 
 test "nothing is cut off at the side of a touch screen, in play or at the end" {
   set_time_limit(120s)
-  _ = open_saved(Game(:ranger, 1000, earlier_stars: 2000))
-  tab = open_touch_screen(320, 568)
+  tab = open_game(saved: Game(:ranger, 1000, earlier_stars: 2000), touch_screen: (320, 568))
   for number in 1..=8 { tab.press("{number}") }
   if each(false, true) {
     for button in ["Give up", "Show me"] { tab.click(button) }
@@ -139,8 +143,8 @@ test "nothing is cut off at the side of a touch screen, in play or at the end" {
 
 test "the Clues switch doesn't cost a tablet's header a second row" {
   set_time_limit(120s)
-  tab = open_touch_screen(1024, 768)
-  tab.click("Ranger 5×5×5")
+  tab = open_game(touch_screen: (1024, 768))
+  go_to_level(tab, :ranger)
   for (width, height) in [(960, 600), (1024, 768), (1133, 744), (1180, 820)] {
     tab.resize(width, height)
     expect (width, tab.bounding_box(css("header")).height < 50.0) == (width, true)
@@ -162,7 +166,7 @@ test "in a narrow window, the advice doesn't hide the square that has the focus"
   set_time_limit(120s)
   tab = open_game()
   tab.resize(683, 500)
-  tab.click("Ranger")
+  go_to_level(tab, :ranger)
   tab.focus("Refill the block")
   for _ in 0..5 { tab.press("tab") }
   expect not tab.bounding_box(css(".plan :focus")).overlaps(tab.bounding_box(css(".coach")))
@@ -180,7 +184,7 @@ test "the focus stays clear of the advice all the way down the page, however the
   (width, height, hook) =
     each((320, 568, "1"), (360, 740, "3"), (683, 360, "5"), (820, 900, "7"), (1280, 500, "1"))
   tab = open_game()
-  tab.click("Ranger 5×5×5")
+  go_to_level(tab, :ranger)
   tab.resize(width, height)
   tab.press(hook)
   tab.focus(hook_button(8))

@@ -1,5 +1,5 @@
 import test_tabs { BrowserTab, css }
-import ./helpers { carved_by, hang, open_game, open_saved, plan_square, text_of }
+import ./helpers { carved_by, hang, open_game, plan_square, text_of }
 import ./rules/hooks { Hook }
 
 with test_tabs
@@ -45,7 +45,7 @@ fn switch_squares(tab: BrowserTab, cubes: [Str]) {
 
 test "in Ranger's tent 392, the advice says when no cube can go, and leads on to a win" {
   set_time_limit(120s)
-  tab = open_saved(carved_by(:ranger, 392, Hook.all))
+  tab = open_game(saved: carved_by(:ranger, 392, Hook.all))
   expect text_of(tab, "#cubes") == "44 cubes"
   expect advice_shown(tab).ends_with("Find what can go without leaving any blue.")
   switch_squares(tab, ["2-3-2"])
@@ -65,7 +65,7 @@ test "in Ranger's tent 392, the advice says when no cube can go, and leads on to
 
 test "in Cub's tent 25, the advice says so after two shadows, and without clues" {
   set_time_limit(120s)
-  tab = open_saved(carved_by(:cub, 25, [:one, :four]))
+  tab = open_game(saved: carved_by(:cub, 25, [:one, :four]))
   expect text_of(tab, "#cubes") == "14 cubes"
   expect advice_shown(tab).ends_with("Try another hook, or work out what can go.")
   switch_squares(tab, ["2-2-2"])

@@ -1,5 +1,5 @@
 import test_tabs { BrowserTab, css, wait }
-import ./helpers { carve_first_stack, hang, open_game, open_saved, square, tent_color, text_of }
+import ./helpers { carve_first_stack, hang, open_game, square, tent_color, text_of }
 import ./rules/game { Game }
 import ./rules/known_tents { known_stack }
 
@@ -90,7 +90,7 @@ test "pressing Enter twice on Check doesn't skip the ending" {
 fn open_nearly_solved() -> BrowserTab {
   var game = Game(:ranger, 1)
   game.rework(known_stack(:ranger, 1))
-  open_saved(game)
+  open_game(saved: game)
 }
 
 test "a different stack that throws the same shadows wins too" {

@@ -1,5 +1,5 @@
 import test_tabs { BrowserTab, TestColor, css }
-import ./helpers { open_game, open_saved, square, text_of }
+import ./helpers { open_game, square, text_of }
 import ./rules/game { Game }
 
 with test_tabs
@@ -28,7 +28,8 @@ test "each way that a drag turns the model has a key that does the same, in play
   set_time_limit(120s)
   var game = Game(:cub, 1)
   if each(false, true) { game.give_up() }
-  (by_mouse, by_keys) = (open_saved(game, browser: "mouse"), open_saved(game, browser: "keys"))
+  (by_mouse, by_keys) =
+    (open_game(saved: game, browser: "mouse"), open_game(saved: game, browser: "keys"))
   for (key, dx, dy) in [("a", -24.0, 0.0), ("w", 0.0, -24.0), ("d", 24.0, 0.0), ("s", 0.0, 24.0)] {
     by_mouse.point_at(css("#model"), 100.0, 100.0)
     by_mouse.pointer_down()

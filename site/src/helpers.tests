@@ -11,37 +11,34 @@ import ./rules/shadows { patches_from }
 import ./rules/shape { Cell }
 import ./saves { pack }
 
-// Opens the page without its animations, which are slow to run in a test.
-pub fn open_game() -> BrowserTab {
-  tab = open_blank_tab()
-  tab.set_reduced_motion(true)
-  tab.visit("/")
-  tab
-}
-
-// The same on a touch screen of this size.
-pub fn open_touch_screen(width: Int, height: Int) -> BrowserTab {
-  tab = open_blank_tab()
-  tab.add_touch_screen()
-  tab.set_reduced_motion(true)
-  tab.resize(width, height)
-  tab.visit("/")
-  tab
-}
-
-// Opens the page in a browser that has saved this game.
-pub fn open_saved(game: Game, browser: Str = "tab") -> BrowserTab {
+// Opens the page without its animations, which are slow to run in a test. The browser may already
+// have a `saved` game, or the text of an `old_save`. A `touch_screen` has a width and a height.
+pub fn open_game(
+  saved: Game? = none,
+  old_save: Str? = none,
+  touch_screen: (Int, Int)? = none,
+  browser: Str = "tab",
+) -> BrowserTab {
   tab = open_blank_tab(browser: browser)
   tab.set_reduced_motion(true)
-  tab.store(:local, "shadows-on-the-tent-level", json.quote(game.level().name))
-  tab.store(:local, "shadows-on-the-tent-{game.level().name}", json.encode(pack(game)))
+  if touch_screen is some((width, height)) {
+    tab.add_touch_screen()
+    tab.resize(width, height)
+  }
+
+  if saved is some(game) {
+    tab.store(:local, "shadows-on-the-tent-level", json.quote(game.level().name))
+    tab.store(:local, "shadows-on-the-tent-{game.level().name}", json.encode(pack(game)))
+  }
+
+  if old_save is some(text) { tab.store(:local, "shadows-on-the-tent", text) }
   tab.visit("/")
   tab
 }
 
 // A game that has counted these hooks, and carved every cube that they rule out.
-pub fn carved_by(level: Level, number: Int, hooks: [Hook]) -> Game {
-  var game = Game(level, number)
+pub fn carved_by(level: Level, number: Int, hooks: [Hook], earlier_stars: Int = 0) -> Game {
+  var game = Game(level, number, earlier_stars: earlier_stars)
   for hook in hooks {
     game.hang_lantern(hook)
     for index in 0..game.patches(hook).size { game.carve_along_beam(index) }
@@ -73,6 +70,11 @@ pub fn is_dark(color: TestColor) -> Bool { color.r < 60 and color.g < 40 and col
 pub fn is_red(color: TestColor) -> Bool { color.r > 220 and color.g < 160 }
 pub fn is_blue(color: TestColor) -> Bool { color.r < 70 and color.b > 210 }
 pub fn is_lit(color: TestColor) -> Bool { color.r > 220 and color.g > 180 }
+
+// A level's name may go on to give the size of its block.
+pub fn level_button(level: Level) -> Text { css("[aria-label=Level] button", showing: level.title) }
+
+pub fn go_to_level(tab: BrowserTab, level: Level) { tab.click(level_button(level)) }
 
 // A hook's text and its name may go on to give its forecast.
 pub fn hook_button(number: Int) -> Text { css(".hook[aria-label^='Hook {number},']") }

@@ -1,7 +1,7 @@
 // Where the hooks' buttons are, and which hook a touch pays for.
 import math { tau }
 import test_tabs { BoundingBox, BrowserTab, css, wait }
-import ./helpers { hang, hook_button, open_game, open_saved, open_touch_screen, text_of }
+import ./helpers { hang, hook_button, open_game, text_of }
 import ./pictures/cloth
 import ./rules/game { Game }
 import ./rules/hooks { Hook }
@@ -18,7 +18,7 @@ fn place_of(tab: BrowserTab, number: Int) -> BoundingBox {
 fn finger_down_at(tab: BrowserTab, x: F64, y: F64) { tab.finger_down(css(".tent"), x, y) }
 
 test "a tap just inside the top of hook 3's button pays for hook 3" {
-  tab = open_touch_screen(360, 740)
+  tab = open_game(touch_screen: (360, 740))
   hang(tab, 2)
   box = place_of(tab, 3)
   finger_down_at(tab, box.x + box.width / 2.0, box.y + 3.0)
@@ -69,8 +69,7 @@ const windows = [
 
 test "in every window, wherever the lantern rests, the buttons are large, apart and off the wall" {
   set_time_limit(120s)
-  has_touch_screen = each(true, false)
-  tab = if has_touch_screen { open_touch_screen(320, 568) } else { open_game() }
+  tab = open_game(touch_screen: each(some((320, 568)), none))
   for number in 0..=8 {
     if number > 0 { tab.press("{number}") }
     for (width, height) in windows {
@@ -88,7 +87,7 @@ test "in every window, wherever the lantern rests, the buttons are large, apart 
 test "a tap pays for the button that it lands on, and for none if it lands beside one" {
   set_time_limit(120s)
   number = each(1..=8)
-  tab = open_touch_screen(320, 568)
+  tab = open_game(touch_screen: (320, 568))
   hang(tab, 2)
   box = place_of(tab, number)
   middle = Point { x: box.x + box.width / 2.0, y: box.y + box.height / 2.0 }
@@ -107,7 +106,7 @@ test "a tap pays for the button that it lands on, and for none if it lands besid
 
 test "a finger doesn't pay for a hook that slides under it as the ring turns" {
   set_time_limit(120s)
-  tab = open_touch_screen(390, 800)
+  tab = open_game(touch_screen: (390, 800))
   tab.press("2")
   box = place_of(tab, each(1, 3, 5, 7))
 
@@ -124,14 +123,14 @@ test "Ranger's long forecasts have room on the smallest phone, wherever the lant
   set_time_limit(120s)
   var game = Game(:ranger, 1)
   game.hang_lantern(Hook.all[each(0..8)])
-  tab = open_saved(game)
+  tab = open_game(saved: game)
   tab.resize(320, 568)
   expect tab.count(css(".forecast")) == 7 and not tab.overflows_horizontally(css(".forecast"))
   expect_room_for_fingers(tab)
 }
 
 test "a finger that rests on a hook picks out its cubes, and pays nothing if it slides off" {
-  tab = open_touch_screen(390, 800)
+  tab = open_game(touch_screen: (390, 800))
   tab.press("3")
   box = place_of(tab, 1)
   finger_down_at(tab, box.x + box.width / 2.0, box.y + box.height / 2.0)
@@ -146,8 +145,7 @@ test "the forecasts have room in every window while the lantern is down" {
   var game = Game(:ranger, 1)
   game.hang_lantern(each(Hook.one, Hook.six))
   game.take_down_lantern()
-  _ = open_saved(game)
-  tab = if each(true, false) { open_touch_screen(320, 568) } else { open_game() }
+  tab = open_game(saved: game, touch_screen: each(some((320, 568)), none))
   expect tab.count(css(".forecast")) == 7 and tab.is_visible(css(".invitation"))
   for (width, height) in windows {
     tab.resize(width, height)

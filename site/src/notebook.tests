@@ -1,8 +1,8 @@
 // Reads the clues back from the page. A cube is layer-row-column, as in its square's name.
 import test_tabs { BrowserTab, css, role }
 import ./helpers {
-  carve_first_stack, hang, hook_button, open_game, open_saved, plan_square, rub_wall_clean, squares,
-  text_of, undo_the_only_hook,
+  carve_first_stack, go_to_level, hang, hook_button, open_game, plan_square, rub_wall_clean,
+  squares, text_of, undo_the_only_hook,
 }
 import ./rules/game { Game }
 import ./rules/hooks { Hook }
@@ -117,7 +117,7 @@ test "a saved game opens with the clues that its shadows give" {
   set_time_limit(120s)
   var game = Game(:scout, 1)
   for hook in each([Hook.one, :three], [Hook.three, :one]) { game.hang_lantern(hook) }
-  tab = open_saved(game)
+  tab = open_game(saved: game)
   expect tally(tab) == "20 sure|8 in doubt" and tab.count(css(".plan [data-mark=ruled_out]")) == 36
   expect marked_as(tab, "in_doubt") == "1-2-3 1-2-4 2-1-2 2-2-2 2-2-3 2-2-4 3-1-2 3-4-3"
   expect forecasts(tab) == "- 3 - 4 3 5 2 4"
@@ -147,7 +147,7 @@ test "pointing at a hook picks out its cubes, even a carved one, and costs nothi
 test "focusing a hook picks out its cubes, and paying for it settles them" {
   set_time_limit(120s)
   tab = open_game()
-  tab.click("Scout 4×4×4")
+  go_to_level(tab, :scout)
   tab.press("1")
   expect tally(tab) == "14 sure|21 in doubt"
   tab.press_in(hook_button(5), "tab")
@@ -170,7 +170,7 @@ test "focusing a hook picks out its cubes, and paying for it settles them" {
 
 test "the advice counts the doubts in the model, and the tally those in the block" {
   set_time_limit(120s)
-  tab = open_saved(Game(:scout, 1))
+  tab = open_game(saved: Game(:scout, 1))
   var carved = Set<Cell>()
   for hook in [Hook.one, :three] {
     hang(tab, hook.number())
@@ -189,7 +189,7 @@ test "the advice counts the doubts in the model, and the tally those in the bloc
 
 test "Ranger's last doubts outlast all eight shadows, and are the player's to reason out" {
   set_time_limit(120s)
-  tab = open_saved(Game(:ranger, 1))
+  tab = open_game(saved: Game(:ranger, 1))
   var carved = Set<Cell>()
   for hook in Hook.all {
     hang(tab, hook.number())
@@ -220,12 +220,12 @@ test "the switch hides the clues on every level, outlasts a reload, and leaves U
   tab.click("Undo")
   expect text_of(tab, "#cubes") == "27 cubes"
   undo_the_only_hook(tab)
-  tab.click("Scout 4×4×4")
+  go_to_level(tab, :scout)
   hang(tab, 1)
   tab.reload()
   expect not tab.is_checked("Clues")
   expect_no_clues(tab)
-  tab.click("Cub 3×3×3")
+  go_to_level(tab, :cub)
   switch_clues(tab)
   expect_clues_of_hook_three(tab)
 }

@@ -1,6 +1,6 @@
 import json
 import test_tabs { BrowserTab, css, open_tab }
-import ./helpers { carve_first_stack, hang, open_game, square, text_of }
+import ./helpers { carve_first_stack, go_to_level, hang, level_button, open_game, square, text_of }
 import ./rules/game { Game }
 import ./saves { SavedGame }
 
@@ -21,14 +21,14 @@ test "each level keeps its own game, and Undo doesn't reach across them" {
   set_time_limit(120s)
   tab = open_game()
   tab.click(square("000"))
-  tab.click("Ranger 5×5×5")
+  go_to_level(tab, :ranger)
   expect summary(tab) == "Tent 1|Ranger: 0 stars|42 cubes|125 cubes|0 par 4"
     and tab.is_disabled("Undo")
-  tab.click("Scout 4×4×4")
+  go_to_level(tab, :scout)
   hang(tab, 1)
   tab.reload()
   expect summary(tab) == "Tent 1|Scout: 0 stars|26 cubes|64 cubes|1 par 3"
-  tab.click("Cub 3×3×3")
+  go_to_level(tab, :cub)
   expect summary(tab) == "Tent 1|Cub: 0 stars|12 cubes|26 cubes|0 par 2"
 }
 
@@ -59,7 +59,7 @@ test "a check that shows a new hook isn't a hint, and the header says whose the 
   for cube in ["010", "000"] { tab.click(square(cube)) }
   tab.click("Check my model")
   expect text_of(tab, "#stars, h2") == "Cub: 3 stars|Solved in 1 shadow!"
-  tab.click("Scout 4×4×4")
+  go_to_level(tab, :scout)
   expect text_of(tab, "#stars") == "Scout: 0 stars"
 }
 
@@ -84,12 +84,12 @@ test "a new tent starts with the carving tool in hand and nothing marked" {
   set_time_limit(120s)
   tab = open_game()
   hang(tab, 1)
-  tab.click("Scout 4×4×4")
+  go_to_level(tab, :scout)
   hang(tab, 1)
   tab.click("Put back")
   tab.tap(css("#tent"))
   expect tab.count(css(".plan .marked")) > 0
-  tab.tap("Cub 3×3×3")
+  tab.tap(level_button(:cub))
   expect tab.count(css(".plan .marked")) == 0 and tab.attribute("Carve", "aria-pressed") == "true"
 }
 
@@ -131,7 +131,7 @@ test "a save from an earlier version opens on the same tents, with the same stac
   expect summary(tab) == "Tent 2|Scout: 1 star|26 cubes|1 cube|2 par 3"
   expect text_of(tab, ".album .tag") == "7|2" and text_of(tab, ".hook[aria-pressed=true]") == "7"
   expect tab.attribute(square("312"), "aria-pressed") == "true"
-  tab.click("Cub 3×3×3")
+  go_to_level(tab, :cub)
   expect summary(tab) == "Tent 100|Cub: 252 stars|12 cubes|12 cubes|3 par 2"
   expect tab.has_text(css(".ending"), "the very same stack")
 }
@@ -164,23 +164,23 @@ test "a tab that slept through another's progress takes it up, and doesn't save 
 test "a tab that slept through a game at another level keeps its own move, and that game" {
   set_time_limit(120s)
   tab = open_game()
-  tab.click("Scout 4×4×4")
+  go_to_level(tab, :scout)
   tab.store(:local, "shadows-on-the-tent-cub", cub_save(7, 9), is_heard: false)
   tab.click(square("000"))
   expect summary(tab) == "Tent 1|Scout: 0 stars|26 cubes|63 cubes|0 par 3"
     and tab.is_enabled("Undo")
   tab.reload()
   expect summary(tab) == "Tent 1|Scout: 0 stars|26 cubes|63 cubes|0 par 3"
-  tab.click("Cub 3×3×3")
+  go_to_level(tab, :cub)
   expect summary(tab) == "Tent 7|Cub: 9 stars|12 cubes|27 cubes|0 par 2"
 }
 
 test "a tab that slept doesn't save over a level by switching to it" {
   set_time_limit(120s)
   tab = open_game()
-  tab.click("Scout 4×4×4")
+  go_to_level(tab, :scout)
   tab.store(:local, "shadows-on-the-tent-cub", cub_save(7, 9), is_heard: false)
-  tab.click("Cub 3×3×3")
+  go_to_level(tab, :cub)
   expect summary(tab) == "Tent 7|Cub: 9 stars|12 cubes|27 cubes|0 par 2"
   tab.reload()
   expect summary(tab) == "Tent 7|Cub: 9 stars|12 cubes|27 cubes|0 par 2"

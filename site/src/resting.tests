@@ -1,7 +1,7 @@
 // A finger that rests on a hook to see its forecast. A cube is layer-row-column.
 import random
 import test_tabs { BrowserTab, css, wait }
-import ./helpers { hook_button, open_touch_screen, plan_square, squares, text_of }
+import ./helpers { hook_button, level_button, open_game, plan_square, squares, text_of }
 
 with test_tabs
 
@@ -26,7 +26,7 @@ fn score(tab: BrowserTab) -> Text {
 
 test "lifting a finger that has rested on a forecast isn't a move, and a tap still pays" {
   set_time_limit(120s)
-  tab = open_touch_screen(390, 800)
+  tab = open_game(touch_screen: (390, 800))
   for target in [hook_button(1), plan_square("1-1-1"), "Undo"] { tab.tap(target) }
   expect touch(tab, 3, 3s) == "1-1-3 2-1-3"
   _ = touch(tab, 5, 600ms)
@@ -39,7 +39,7 @@ test "lifting a finger that has rested on a forecast isn't a move, and a tap sti
 
 test "a hook without a forecast takes a touch of any length" {
   set_time_limit(120s)
-  tab = open_touch_screen(390, 800)
+  tab = open_game(touch_screen: (390, 800))
   _ = touch(tab, 3, 3s)
   expect score(tab) == "3|1 par 2"
   for number in [5, 3] {
@@ -51,7 +51,7 @@ test "a hook without a forecast takes a touch of any length" {
 
 test "a touch is a rest from half a second on" {
   (time, after) = each((499ms, "3|2 par 2"), (500ms, "1|1 par 2"))
-  tab = open_touch_screen(390, 800)
+  tab = open_game(touch_screen: (390, 800))
   tab.press("1")
   _ = touch(tab, 3, time)
   expect score(tab) == after
@@ -105,8 +105,8 @@ fn use_hook(tab: BrowserTab, number: Int, use: Use) {
 test "in drawn orders, each way of choosing a hook hangs the lantern, and no way of looking is a move" {
   set_time_limit(240s)
   var rng = random.new(each<u64>(1, 2, 3))
-  tab = open_touch_screen(390, 800)
-  tab.tap("Scout")
+  tab = open_game(touch_screen: (390, 800))
+  tab.tap(level_button(:scout))
   var order = uses + uses
   rng.shuffle(edit order)
   for use in order {
@@ -136,7 +136,7 @@ test "in drawn orders, each way of choosing a hook hangs the lantern, and no way
 
 test "a rest is free if the forecast comes or goes while the finger is down" {
   set_time_limit(120s)
-  tab = open_touch_screen(390, 800)
+  tab = open_game(touch_screen: (390, 800))
   tab.press("1")
   if each(false, true) { tab.tap("Clues") }
   finger_down_on(tab, 3)

@@ -1,14 +1,14 @@
 // Several fingers on the tent at once. Places are in the units of its picture, which is 640 wide.
 import random { Rng }
 import test_tabs { BrowserTab, css }
-import ./helpers { hang, open_touch_screen, plan_square, text_of }
+import ./helpers { go_to_level, hang, open_game, plan_square, text_of }
 import ./rules/plane { Point }
 
 with test_tabs
 
 fn open_ranger() -> BrowserTab {
-  tab = open_touch_screen(390, 800)
-  tab.click("Ranger")
+  tab = open_game(touch_screen: (390, 800))
+  go_to_level(tab, :ranger)
   hang(tab, 1)
   tab
 }

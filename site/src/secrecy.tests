@@ -2,7 +2,7 @@
 // two pages have to look the same, apart from the tent's number.
 import random { Rng }
 import test_tabs { BrowserTab, css }
-import ./helpers { hook_button, open_saved, point_in, press_and_release, square, squares, text_of }
+import ./helpers { hook_button, open_game, point_in, press_and_release, square, squares, text_of }
 import ./rules/game { Game }
 import ./rules/known_tents { name_of, stack_in }
 import ./rules/levels { Level }
@@ -85,7 +85,7 @@ test "the page can't tell two stacks apart until it pays for a shadow that does"
   [a, b] = [pair.numbers.0, pair.numbers.1].map(number => {
     var game = Game(pair.level, number)
     game.rework(model)
-    open_saved(game, browser: "browser {number}")
+    open_game(saved: game, browser: "browser {number}")
   }) else panic("there are two")
 
   var rng = random.new(pair.numbers.0)
@@ -110,7 +110,7 @@ test "two tents that throw the same counted shadows show the same clues, and pic
   set_time_limit(120s)
   pair = twins[each(0, 1)]
   tabs = [pair.numbers.0, pair.numbers.1].map(
-    number => open_saved(Game(pair.level, number), browser: "browser {number}")
+    number => open_game(saved: Game(pair.level, number), browser: "browser {number}")
   )
   for counted in pair.hooks_alike {
     for tab in tabs { tab.press("{counted}") }

@@ -1,7 +1,7 @@
 import test_tabs { BrowserTab, TestColor, css, open_tab, wait }
 import ./helpers {
-  carve_first_stack, square, first_stack, hang, hook_button, is_blue, is_dark, is_lit, is_red,
-  open_game, point_in, press_and_release, tent_color, text_of, undo_the_only_hook,
+  carve_first_stack, first_stack, go_to_level, hang, hook_button, is_blue, is_dark, is_lit, is_red,
+  open_game, point_in, press_and_release, square, tent_color, text_of, undo_the_only_hook,
 }
 import ./rules/plane { Point }
 
@@ -178,7 +178,7 @@ test "a finger's quick rub carves as much while another finger rests on the tent
   set_time_limit(120s)
   tab = open_game()
   tab.resize(7600, 800)
-  tab.click("Ranger 5×5×5")
+  go_to_level(tab, :ranger)
   hang(tab, 1)
 
   // A slide is eight moves, so the first of these crosses the whole shadow.

@@ -1,7 +1,7 @@
 // Damages the browser's storage, fills it and shares it between tabs, and sees what's kept.
 import random
 import test_tabs { BrowserTab, css, open_blank_tab }
-import ./helpers { hang, open_game, square, text_of }
+import ./helpers { go_to_level, hang, open_game, square, text_of }
 import ./rules/known_tents { name_of }
 import ./rules/levels { Level }
 import ./rules/shape { all_cells }
@@ -31,23 +31,11 @@ const new_games: List<Text> = [
   "Tent 1|Ranger: 0 stars|125 cubes|0 par 4",
 ]
 
-fn open_old_save(text: Str, browser: Str = "tab") -> BrowserTab {
-  tab = open_blank_tab(browser: browser)
-  tab.set_reduced_motion(true)
-  tab.store(:local, "shadows-on-the-tent", text)
-  tab.visit("/")
-  tab
-}
-
 fn summary(tab: BrowserTab) -> Text { text_of(tab, "#number, #stars, #cubes, #shadows") }
-
-fn choose(tab: BrowserTab, level: Level) {
-  tab.click(css("[aria-label=Level] button", showing: level.title))
-}
 
 fn all_games(tab: BrowserTab) -> List<Text> {
   Level.all.map(level => {
-    choose(tab, level)
+    go_to_level(tab, level)
     summary(tab)
   })
 }
@@ -55,15 +43,15 @@ fn all_games(tab: BrowserTab) -> List<Text> {
 test "a value that can't be read in Cub's old save starts only Cub again" {
   set_time_limit(120s)
   (good, bad) = each((`"lantern":"one"`, `"lantern":"nine"`), (`"x":2`, `"x":7`))
-  tab = open_old_save(old_save.replace(good, bad))
+  tab = open_game(old_save: old_save.replace(good, bad))
   expect all_games(tab) == [new_games[0], old_games[1], old_games[2]]
 }
 
 test "an old save that names an unknown level opens on Cub, and keeps all three games" {
   set_time_limit(120s)
-  tab = open_old_save(old_save.replace(`"level":"cub"`, `"level":"giant"`))
+  tab = open_game(old_save: old_save.replace(`"level":"cub"`, `"level":"giant"`))
   expect summary(tab) == old_games[0] and all_games(tab) == old_games
-  choose(tab, :cub)
+  go_to_level(tab, :cub)
   for button in ["Give up", "Show me", "Next tent"] { tab.click(button) }
   tab.reload()
   expect summary(tab) == "Tent 8|Cub: 9 stars|27 cubes|0 par 2"
@@ -81,7 +69,7 @@ test "whatever is done to one level's part of an old save, the other levels open
   lines = old_save.lines()
   game = Text(lines[1 + 2 * damaged..3 + 2 * damaged].join("\n").replace("}}}", "}"))
   expect old_save.contains(game)
-  tab = open_old_save(old_save)
+  tab = open_game(old_save: old_save)
   var rng = random.new(damaged)
   for scrap in scraps {
     at = rng.below(game.size - 3)
@@ -97,7 +85,7 @@ test "whatever is done to one level's part of an old save, the other levels open
 test "a Cub move that found no room doesn't stop Cub's saves once another tab has saved Scout" {
   set_time_limit(120s)
   (first, second) = (open_game(), open_game())
-  choose(second, :scout)
+  go_to_level(second, :scout)
   hang(first, 1)
   first.set_storage_full(true)
   hang(first, 2)
@@ -120,7 +108,7 @@ test "tabs on different levels each keep all that they had room to save, in what
   set_time_limit(240s)
   var rng = random.new(each(0..3))
   tabs = Level.all.map(_ => open_game())
-  for i, level in Level.all { choose(tabs[i], level) }
+  for i, level in Level.all { go_to_level(tabs[i], level) }
   var carved = [0; 3], saved = [0; 3]
   for _ in 0..40 {
     (i, is_full) = (rng.below(3), rng.below(3) == 0)
@@ -132,14 +120,14 @@ test "tabs on different levels each keep all that they had room to save, in what
         carved[i] = saved[i]
       }
       // Looking at another level doesn't touch its save, but it's a chance to save this one.
-      1 => choose(tab, Level.all[(i + 1 + rng.below(2)) % 3])
+      1 => go_to_level(tab, Level.all[(i + 1 + rng.below(2)) % 3])
       else => {
         carve_one(tab, level, carved[i])
         carved[i] += 1
       }
     }
 
-    choose(tab, level)
+    go_to_level(tab, level)
     if not is_full { saved[i] = carved[i] }
     expect text_of(tab, "#cubes") == cubes_left(level, carved[i])
     tab.set_storage_full(false)
@@ -147,22 +135,22 @@ test "tabs on different levels each keep all that they had room to save, in what
 
   later = open_game()
   for i, level in Level.all {
-    choose(later, level)
+    go_to_level(later, level)
     expect text_of(later, "#cubes") == cubes_left(level, saved[i])
   }
 }
 
 // What a move at this level writes, in a tab that can't see what any other is writing.
 fn writes_of_a_move(level: Level) -> List<(Text, Text?)> {
-  tab = open_old_save(old_save, browser: level.name)
-  choose(tab, level)
+  tab = open_game(old_save: old_save, browser: level.name)
+  go_to_level(tab, level)
   hang(tab, 8)
   tab.stored_keys(:local).map(key => (copy key, tab.stored(:local, key)))
 }
 
 test "when all three levels save at the same moment, none loses its move" {
   set_time_limit(120s)
-  tab = open_old_save(old_save)
+  tab = open_game(old_save: old_save)
   for (key, text) in Level.all.flat_map(writes_of_a_move) { tab.store(:local, key, text) }
   tab.reload()
   expect all_games(tab) == [
@@ -174,7 +162,7 @@ test "when all three levels save at the same moment, none loses its move" {
 
 test "an old save never replaces later progress, though a tab of the old version saves again" {
   set_time_limit(120s)
-  tab = open_old_save(old_save)
+  tab = open_game(old_save: old_save)
   hang(tab, 2)
   tab.store(
     :local,
@@ -205,9 +193,9 @@ test "a tab that slept through the old version's progress takes it up" {
 
 test "a damaged key starts only its own level again, and the old save doesn't come back" {
   set_time_limit(240s)
-  tab = open_old_save(old_save)
+  tab = open_game(old_save: old_save)
   for level in Level.all {
-    choose(tab, level)
+    go_to_level(tab, level)
     hang(tab, 8)
   }
 
@@ -216,7 +204,7 @@ test "a damaged key starts only its own level again, and the old save doesn't co
     key = "shadows-on-the-tent-{name}"
     good = tab.stored(:local, key) else panic("it's been saved")
     for spoiled in [good[1..], "null", `"giant"`] {
-      choose(tab, :ranger)
+      go_to_level(tab, :ranger)
       tab.store(:local, key, spoiled, is_heard: false)
       tab.reload()
       expect text_of(tab, "#stars").starts_with(if name == "level" { "Cub" } else { "Ranger" })
@@ -228,7 +216,7 @@ test "a damaged key starts only its own level again, and the old save doesn't co
 }
 
 test "a level that was damaged saves again" {
-  tab = open_old_save(old_save)
+  tab = open_game(old_save: old_save)
   tab.store(:local, "shadows-on-the-tent-cub", "\{")
   tab.reload()
   hang(tab, 2)
@@ -237,7 +225,7 @@ test "a level that was damaged saves again" {
 }
 
 test "a level's own save opens from the text that this version writes" {
-  tab = open_old_save(old_save)
+  tab = open_game(old_save: old_save)
   tab.store(:local, "shadows-on-the-tent-level", `"scout"`)
   tab.store(
     :local,
@@ -255,13 +243,13 @@ test "a level's own save opens from the text that this version writes" {
 test "a move writes only under its own level's key, and that of the level last played" {
   set_time_limit(120s)
   level = Level.all[each(0..3)]
-  tab = open_old_save(old_save)
+  tab = open_game(old_save: old_save)
 
   // A slot that can't be read makes a spare copy when it's next saved.
   for other in Level.all { tab.store(:local, "shadows-on-the-tent-{other.name}", "\{") }
   tab.reload()
   before = Map.of(tab.stored_keys(:local), key => (copy key, tab.stored(:local, key)))
-  choose(tab, level)
+  go_to_level(tab, level)
   hang(tab, 8)
   own = "shadows-on-the-tent-{level.name}"
   written =

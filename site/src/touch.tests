@@ -1,7 +1,7 @@
 // Fingers on the tent. Places are in the units of its picture, which is 640 by 650.
 import math { tau }
 import test_tabs { BrowserTab, css }
-import ./helpers { hang, open_touch_screen, tent_color, text_of }
+import ./helpers { hang, open_game, tent_color, text_of }
 import ./rules/plane { Point }
 
 with test_tabs
@@ -17,7 +17,7 @@ fn slide(tab: BrowserTab, from: Point, to: Point) -> Bool {
 }
 
 test "a finger rubs up or down a tall stripe, and the page stays still" {
-  tab = open_touch_screen(390, 800)
+  tab = open_game(touch_screen: (390, 800))
   hang(tab, 2)
   (foot, top) = (Point { x: 198.0, y: 320.0 }, Point { x: 198.0, y: 114.0 })
   (from, to) = each((foot, top), (top, foot))
@@ -28,7 +28,7 @@ test "a finger rubs up or down a tall stripe, and the page stays still" {
 }
 
 test "a finger on the floor scrolls the page, and carves and costs nothing" {
-  tab = open_touch_screen(360, 640)
+  tab = open_game(touch_screen: (360, 640))
   hang(tab, 2)
   expect slide(tab, Point { x: 320.0, y: 600.0 }, Point { x: 198.0, y: 200.0 })
   expect text_of(tab, "#cubes, #shadows") == "27 cubes|1 par 2"
@@ -52,7 +52,7 @@ fn ends_of_wall(tab: BrowserTab, y: F64) -> List<Point> {
 test "a finger anywhere on the wall never scrolls, whichever way it goes" {
   set_time_limit(120s)
   (width, height) = each((320, 568), (1024, 540))
-  tab = open_touch_screen(width, height)
+  tab = open_game(touch_screen: (width, height))
   hang(tab, 2)
   tab.resize(width, height - 40)
   scroll_a_little(tab)
@@ -70,7 +70,7 @@ test "a finger anywhere on the wall never scrolls, whichever way it goes" {
 
 test "a finger on the floor or a curtain always scrolls, and never carves" {
   set_time_limit(120s)
-  tab = open_touch_screen(320, 568)
+  tab = open_game(touch_screen: (320, 568))
   for number in [2, 7] {
     hang(tab, number)
     floor = List.filled_by(7, i => Point { x: 50.0 + F64(i) * 90.0, y: 476.0 })
@@ -85,7 +85,7 @@ test "a finger on the floor or a curtain always scrolls, and never carves" {
 }
 
 test "the wall scrolls when there's nothing to rub" {
-  tab = open_touch_screen(360, 640)
+  tab = open_game(touch_screen: (360, 640))
   if each(false, true) {
     hang(tab, 2)
     for button in ["Give up", "Show me"] { tab.click(button) }

@@ -3,12 +3,13 @@ import json
 import random { Rng }
 import test_tabs { BrowserTab, TestColor, css }
 import ./helpers {
-  carve_first_stack, hang, hook_button, open_game, open_saved, plan_square, point_in,
+  carve_first_stack, go_to_level, hang, hook_button, open_game, plan_square, point_in,
   rub_wall_clean, squares, tent_color, text_of,
 }
 import ./rules/game { Game }
 import ./rules/hooks { Hook }
 import ./rules/known_tents { known_stack }
+import ./rules/levels { Level }
 import ./rules/shape { Cell }
 import ./saves { pack }
 
@@ -46,7 +47,7 @@ fn wall_colors(tab: BrowserTab) -> List<TestColor> {
 // The first Scout tent, with hooks 1 and 3 counted and the lantern on 3.
 fn open_scout() -> BrowserTab {
   tab = open_game()
-  tab.click("Scout 4×4×4")
+  go_to_level(tab, :scout)
   for number in [1, 3] { hang(tab, number) }
   tab.reload()
   expect whereabouts(tab) == "hook 3, 64 cubes" and has_no_steps(tab)
@@ -230,7 +231,7 @@ test "the lantern's steps don't reach into another level or the next tent" {
   set_time_limit(120s)
   tab = open_game()
   for key in ["1", "2", "ctrl+z"] { tab.press(key) }
-  for button in ["Scout 4×4×4", "Cub 3×3×3"] { tab.click(button) }
+  for level in [Level.scout, :cub] { go_to_level(tab, level) }
   expect whereabouts(tab) == "hook 1, 27 cubes" and has_no_steps(tab)
   hang(tab, 2)
   for button in ["Give up", "Show me", "Hook 4, high", "Next tent"] { tab.click(button) }
@@ -273,7 +274,7 @@ test "in drawn orders of moves, Undo and Redo walk a plain list of places" {
   model.set(Cell { x: 2, y: 2, z: 0 }, false)
   model.set(Cell { x: 0, y: 2, z: 0 }, true)
   game.rework(model)
-  tab = open_saved(game)
+  tab = open_game(saved: game)
   var moves = deck + deck + [:reload]
   rng.shuffle(edit moves)
 

@@ -3,8 +3,8 @@ import math { tau }
 import random
 import test_tabs { BrowserTab, TestColor, css }
 import ./helpers {
-  cells_at, rub_wall_clean, hang, is_blue, is_dark, is_lit, is_red, open_game, open_saved, point_in,
-  press_and_release, square, tent_color, text_of,
+  cells_at, go_to_level, hang, is_blue, is_dark, is_lit, is_red, open_game, point_in,
+  press_and_release, rub_wall_clean, square, tent_color, text_of,
 }
 import ./rules/game { Game }
 import ./rules/hooks { Hook }
@@ -75,7 +75,7 @@ test "the wall is lit, dark, red and blue where the rays say" {
   (model, stack) = (known_stack(level, 2), known_stack(level, 1))
   var game = Game(level, 1)
   game.rework(model)
-  tab = open_saved(game)
+  tab = open_game(saved: game)
   var rng = random.new(1)
   for hook in Hook.all {
     hang(tab, hook.number())
@@ -99,7 +99,7 @@ test "a tap on the red carves the cubes in that light's way, and only spare cube
   set_time_limit(120s)
   level = Level.all[each(0..3)]
   (block, stack) = (Shape.solid(level.side), known_stack(level, 1))
-  tab = open_saved(Game(level, 1))
+  tab = open_game(saved: Game(level, 1))
   for hook in Hook.all {
     hang(tab, hook.number())
     reds = grid(24).filter(spot => paint_for(cells_at(spot, hook, level), block, stack) == :red)
@@ -128,7 +128,7 @@ fn cells_lit_at(spots: [Point], hook: Hook, level: Level) -> List<Cell> {
 test "a rub carves all along its path and nowhere else, in however few moves it's reported" {
   set_time_limit(120s)
   level = Level.all[each(0..3)]
-  tab = open_saved(Game(level, 1))
+  tab = open_game(saved: Game(level, 1))
   var rng = random.new(Int(level))
   for hook in Hook.all {
     hang(tab, hook.number())
@@ -163,7 +163,7 @@ test "each level can be won at par from the solid block, by rubbing the wall" {
     (:ranger, [:two, :five, :seven, :eight], ["222", "223"]),
   )
   tab = open_game()
-  tab.click(css("[aria-label=Level] button", showing: level.title))
+  go_to_level(tab, level)
   expect carved_cells(tab, level).is_empty()
   var carved = Set<Cell>()
   for hook in hooks {
