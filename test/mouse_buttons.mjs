@@ -77,7 +77,8 @@ async function openInMidGame(tab, mouse, tool) {
   await openOnHookTwo(tab);
   await mouse.moveTo(...model);
   await mouse.click("left");
-  for (const control of ["#cell-100", "[aria-label=Undo]"]) await tab.click(control);
+  await tab.click("[aria-label^='Layer 1, row 1, column 2']");
+  await tab.click("[aria-label=Undo]");
   await tab.click(`[aria-label=Tool] > :nth-child(${tool})`);
   await tab.send("Page.resetNavigationHistory");
 }

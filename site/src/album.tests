@@ -21,7 +21,7 @@ test "the cards come in the order seen, and keep up with the model" {
   expect text_of(tab, ".album .matched") == "4|2" and not is_corner_red(tab)
 
   // This extra cube shows from hook 4, and not from hook 2.
-  tab.click(square("010"))
+  tab.click(square("2-1-1"))
   expect text_of(tab, ".album .matched") == "2"
   tab.click("Shadow from hook 4, not matched")
   expect text_of(tab, ".hook[aria-pressed=true]") == "4" and text_of(tab, "#shadows") == "2 par 2"

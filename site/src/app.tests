@@ -1,5 +1,5 @@
 import test_tabs { BrowserTab, css }
-import ./helpers { carved_by, go_to_level, hang, hook_button, level_button, open_game, plan_square }
+import ./helpers { carved_by, go_to_level, hang, hook_button, level_button, open_game, square }
 import ./rules/game { Game }
 import ./rules/hooks { Hook }
 import ./rules/levels { Level }
@@ -104,7 +104,7 @@ test "the advice at a dead end leaves all the rest in sight, with eight cards sh
   set_time_limit(120s)
 
   // A click on the plans may scroll the page, so it's made in another tab.
-  open_game(saved: carved_by(:ranger, 392, Hook.all)).click(plan_square("2-3-2"))
+  open_game(saved: carved_by(:ranger, 392, Hook.all)).click(square("2-3-2"))
   tab = open_game(touch_screen: each(some((390, 800)), none))
   expect tab.has_text(css(".advice"), "in doubt. None can go yet.")
   for (width, height) in small_windows {

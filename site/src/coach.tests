@@ -1,5 +1,5 @@
 import test_tabs { BrowserTab, css }
-import ./helpers { carved_by, hang, open_game, plan_square, text_of }
+import ./helpers { carved_by, hang, open_game, square, text_of }
 import ./rules/hooks { Hook }
 
 with test_tabs
@@ -40,7 +40,7 @@ test "giving up takes a yes, and then the model can't be carved" {
 fn advice_shown(tab: BrowserTab) -> Text { text_of(tab, ".advice") }
 
 fn switch_squares(tab: BrowserTab, cubes: [Str]) {
-  for cube in cubes { tab.click(plan_square(cube)) }
+  for cube in cubes { tab.click(square(cube)) }
 }
 
 test "in Ranger's tent 392, the advice says when no cube can go, and leads on to a win" {

@@ -40,8 +40,8 @@ test "a wrong guess shows the shadow that refutes it, and the game goes on" {
   carve_first_stack(tab)
 
   // From hook 2, neither of these changes shows.
-  tab.click(square("010"))
-  tab.click(square("121"))
+  tab.click(square("2-1-1"))
+  tab.click(square("3-2-2"))
   expect text_of(tab, ".advice").ends_with("Check your model!")
   tab.click("Check my model")
   expect text_of(tab, ".advice").starts_with("Not quite!") and text_of(tab, "#shadows") == "2 par 2"
@@ -97,8 +97,8 @@ test "a different stack that throws the same shadows wins too" {
   set_time_limit(120s)
   tab = open_nearly_solved()
   for number in 1..=7 { hang(tab, number) }
-  tab.click(square("222"))
-  tab.click(square("113"))
+  tab.click(square("3-3-3"))
+  tab.click(square("2-4-2"))
   tab.click("Check my model")
   expect text_of(tab, "h2") == "Solved in 7 shadows!" and stars(tab) == "1 of 3 stars"
   expect tab.has_text(css(".ending"), "no shadow could tell")

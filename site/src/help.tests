@@ -10,7 +10,7 @@ test "the keys hang the lantern, turn the model, undo and redo" {
   expect text_of(tab, ".hook[aria-pressed=true]") == "7" and tab.is_disabled("Lantern's view")
   tab.press("a")
   expect tab.is_enabled("Lantern's view")
-  tab.click(square("000"))
+  tab.click(square("1-1-1"))
   tab.press("ctrl+z")
   expect text_of(tab, "#cubes") == "27 cubes"
   tab.press("ctrl+shift+z")

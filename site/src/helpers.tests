@@ -3,12 +3,12 @@ import json
 import test_tabs { BrowserTab, TestColor, css, open_blank_tab }
 import ./rules/game { Game }
 import ./rules/hooks { Hook }
-import ./rules/known_tents { known_stack }
+import ./rules/known_tents { known_stack, name_of }
 import ./rules/levels { Level }
 import ./rules/plane { Point }
 import ./rules/rays { cells_on_ray, middle_of_block_shadow }
 import ./rules/shadows { patches_from }
-import ./rules/shape { Cell }
+import ./rules/shape { Cell, all_cells }
 import ./saves { pack }
 
 // Opens the page without its animations, which are slow to run in a test. The browser may already
@@ -88,17 +88,11 @@ pub fn undo_the_only_hook(tab: BrowserTab) {
   expect tab.count(css(".hook[aria-pressed=true]")) == 0 and tab.is_disabled("Undo")
 }
 
-// The stack in the first Cub tent, as x, y and z.
-pub const first_stack: List<Text> =
-  "000 001 101 201 002 202 111 112 220 121 221 122".words().list().map(word => Text(word))
-
-// The square in the layers' plans for a cube, which is given as x, y and z.
-pub fn square(cube: Str) -> Text { css("#cell-{cube}") }
-
-// The same for a cube that's given as layer-row-column.
-pub fn plan_square(cube: Str) -> Text {
+// The square in the layers' plans for a cube, which is given as layer-row-column, or a `part` of
+// it.
+pub fn square(cube: Str, part: Str = "") -> Text {
   [layer, row, column] = cube.split('-').list() else panic("not a cube")
-  css("[aria-label^='Layer {layer}, row {row}, column {column}']")
+  css("[aria-label^='Layer {layer}, row {row}, column {column}'] {part}")
 }
 
 // The squares that match a selector, each as layer-row-column from what a screen reader calls it.
@@ -115,10 +109,11 @@ pub fn squares(tab: BrowserTab, selector: Str) -> Text {
   found.join(" ")
 }
 
+// Carves the solid block down to the stack in the first Cub tent.
 pub fn carve_first_stack(tab: BrowserTab) {
-  for i in 0..27 {
-    cube = "{i / 9}{i / 3 % 3}{i % 3}"
-    if not first_stack.has(cube) { tab.click(square(cube)) }
+  stack = known_stack(:cub, 1)
+  for cell in all_cells(3) {
+    if not stack.has(cell) { tab.click(square(name_of(cell))) }
   }
 }
 

@@ -1,8 +1,8 @@
 // Reads the clues back from the page. A cube is layer-row-column, as in its square's name.
 import test_tabs { BrowserTab, css, role }
 import ./helpers {
-  carve_first_stack, go_to_level, hang, hook_button, open_game, plan_square, rub_wall_clean,
-  squares, text_of, undo_the_only_hook,
+  carve_first_stack, go_to_level, hang, hook_button, open_game, rub_wall_clean, square, squares,
+  text_of, undo_the_only_hook,
 }
 import ./rules/game { Game }
 import ./rules/hooks { Hook }
@@ -55,8 +55,8 @@ test "the first shadow marks every square, and carves nothing" {
   hang(tab, 3)
   expect_clues_of_hook_three(tab)
   expect text_of(tab, "#cubes") == "27 cubes"
-  expect tab.name_of(plan_square("1-2-2")) == "Layer 1, row 2, column 2, in doubt"
-  shapes = ["000", "100", "101"].map(cube => tab.attribute(css("#cell-{cube} path"), "d"))
+  expect tab.name_of(square("1-2-2")) == "Layer 1, row 2, column 2, in doubt"
+  shapes = ["1-1-1", "1-1-2", "1-2-2"].map(cube => tab.attribute(square(cube, part: "path"), "d"))
   expect Set.of(shapes).size == 3
 }
 
@@ -69,14 +69,14 @@ test "marks forbid no move, and no change to the model changes them" {
   set_time_limit(120s)
   tab = open_game()
   hang(tab, 3)
-  expect tab.name_of(plan_square("1-1-1")).ends_with(", sure")
-  tab.click(plan_square("1-1-1"))
+  expect tab.name_of(square("1-1-1")).ends_with(", sure")
+  tab.click(square("1-1-1"))
   expect_model(tab, 26)
   var carved = Set<Cell>()
   rub_wall_clean(tab, :three, :cub, edit carved)
   expect_model(tab, 15)
-  expect tab.name_of(plan_square("1-1-2")).ends_with(", ruled out")
-  tab.click(plan_square("1-1-2"))
+  expect tab.name_of(square("1-1-2")).ends_with(", ruled out")
+  tab.click(square("1-1-2"))
   expect_model(tab, 16)
   tab.click("Undo")
   expect_model(tab, 15)
@@ -135,7 +135,7 @@ test "pointing at a hook picks out its cubes, even a carved one, and costs nothi
   set_time_limit(120s)
   tab = open_game()
   tab.click("Hint")
-  if each(false, true) { tab.click(plan_square("1-3-2")) }
+  if each(false, true) { tab.click(square("1-3-2")) }
   tab.hover(hook_button(1))
   expect picked_out(tab) == "1-3-2" and text_of(tab, "#shadows") == "1 par 2"
   for target in [hook_button(3), hook_button(5), css("h1")] {
@@ -178,7 +178,7 @@ test "the advice counts the doubts in the model, and the tally those in the bloc
   }
 
   expect tab.has_text(css(".advice"), "have 2 cubes too many. 8 of your cubes are in doubt.")
-  tab.click(plan_square("2-1-2"))
+  tab.click(square("2-1-2"))
   expect tab.has_text(css(".advice"), "have 1 cube too many. 7 of your cubes are in doubt.")
   expect tally(tab) == "20 sure|8 in doubt"
   expect squares(tab, "[aria-pressed=false]:has([data-mark=in_doubt])") == "2-1-2"
@@ -199,10 +199,10 @@ test "Ranger's last doubts outlast all eight shadows, and are the player's to re
   doubts = "2-4-2 2-4-3 3-3-2 3-3-3 3-4-2 3-4-3 4-3-2"
   expect text_of(tab, "#cubes") == "44 cubes" and tally(tab) == "37 sure|7 in doubt"
   expect marked_as(tab, "in_doubt") == doubts and forecasts(tab) == "- - - - - - - -"
-  for cube in ["3-4-2", "3-4-3"] { tab.click(plan_square(cube)) }
+  for cube in ["3-4-2", "3-4-3"] { tab.click(square(cube)) }
   expect text_of(tab, ".tag:not(.matched)") == "4|8" and text_of(tab, ".advice").starts_with("Blue")
   expect tally(tab) == "37 sure|7 in doubt" and marked_as(tab, "in_doubt") == doubts
-  for cube in ["3-4-2", "3-4-3", "2-4-2", "3-3-2"] { tab.click(plan_square(cube)) }
+  for cube in ["3-4-2", "3-4-3", "2-4-2", "3-3-2"] { tab.click(square(cube)) }
   tab.click("Check my model")
   expect text_of(tab, "h2") == "Solved in 8 shadows!"
 }
@@ -211,7 +211,7 @@ test "the switch hides the clues on every level, outlasts a reload, and leaves U
   set_time_limit(120s)
   tab = open_game()
   hang(tab, 3)
-  tab.click(plan_square("1-1-1"))
+  tab.click(square("1-1-1"))
   switch_clues(tab)
   tab.hover(hook_button(1))
   tab.focus(hook_button(2))
@@ -243,7 +243,7 @@ test "switching isn't a move, so it saves no game and leaves the last answer and
 
   // The hint will choose this hook, so it won't be a step.
   hang(tab, 5)
-  for cube in ["1-1-1", "1-1-2"] { tab.click(plan_square(cube)) }
+  for cube in ["1-1-1", "1-1-2"] { tab.click(square(cube)) }
   for button in ["Undo", "Hint"] { tab.click(button) }
   (saved, answer) = (saved_games(tab), text_of(tab, ".news"))
   for _ in 0..2 {
@@ -284,7 +284,7 @@ test "two tabs share the switch and the clues, and switching in one leaves the o
   (first, second) = (open_game(), open_game())
   hang(second, 3)
   expect_clues_of_hook_three(first)
-  first.click(plan_square("1-1-1"))
+  first.click(square("1-1-1"))
   switch_clues(second)
   expect_no_clues(first)
   expect not first.is_checked("Clues") and first.is_enabled("Undo")

@@ -11,7 +11,7 @@ fn summary(tab: BrowserTab) -> Text { text_of(tab, "#number, #stars, .tally div:
 test "a game outlasts a reload" {
   tab = open_game()
   for number in [7, 2] { hang(tab, number) }
-  tab.click(square("000"))
+  tab.click(square("1-1-1"))
   tab.reload()
   expect summary(tab) == "Tent 1|Cub: 0 stars|12 cubes|26 cubes|2 par 2"
   expect text_of(tab, ".hook[aria-pressed=true]") == "2"
@@ -20,7 +20,7 @@ test "a game outlasts a reload" {
 test "each level keeps its own game, and Undo doesn't reach across them" {
   set_time_limit(120s)
   tab = open_game()
-  tab.click(square("000"))
+  tab.click(square("1-1-1"))
   go_to_level(tab, :ranger)
   expect summary(tab) == "Tent 1|Ranger: 0 stars|42 cubes|125 cubes|0 par 4"
     and tab.is_disabled("Undo")
@@ -53,10 +53,10 @@ test "a check that shows a new hook isn't a hint, and the header says whose the 
   set_time_limit(120s)
   tab = open_game()
   carve_first_stack(tab)
-  for cube in ["010", "000"] { tab.click(square(cube)) }
+  for cube in ["2-1-1", "1-1-1"] { tab.click(square(cube)) }
   tab.click("Check my model")
   expect summary(tab) == "Tent 1|Cub: 0 stars|12 cubes|12 cubes|1 par 2"
-  for cube in ["010", "000"] { tab.click(square(cube)) }
+  for cube in ["2-1-1", "1-1-1"] { tab.click(square(cube)) }
   tab.click("Check my model")
   expect text_of(tab, "#stars, h2") == "Cub: 3 stars|Solved in 1 shadow!"
   go_to_level(tab, :scout)
@@ -66,8 +66,8 @@ test "a check that shows a new hook isn't a hint, and the header says whose the 
 test "two tabs play the same game, and neither undoes the other's work" {
   set_time_limit(120s)
   (first, second) = (open_game(), open_game())
-  first.click(square("000"))
-  second.click(square("100"))
+  first.click(square("1-1-1"))
+  second.click(square("1-1-2"))
   hang(second, 3)
   expect summary(first) == "Tent 1|Cub: 0 stars|12 cubes|25 cubes|1 par 2"
     and first.is_disabled("Undo")
@@ -107,7 +107,7 @@ test "the game goes on when the browser has no room to save it" {
   tab = open_game()
   tab.set_storage_full(true)
   hang(tab, 1)
-  tab.click(square("000"))
+  tab.click(square("1-1-1"))
   expect summary(tab) == "Tent 1|Cub: 0 stars|12 cubes|26 cubes|1 par 2"
 }
 
@@ -130,7 +130,7 @@ test "a save from an earlier version opens on the same tents, with the same stac
   tab.reload()
   expect summary(tab) == "Tent 2|Scout: 1 star|26 cubes|1 cube|2 par 3"
   expect text_of(tab, ".album .tag") == "7|2" and text_of(tab, ".hook[aria-pressed=true]") == "7"
-  expect tab.attribute(square("312"), "aria-pressed") == "true"
+  expect tab.attribute(square("2-3-4"), "aria-pressed") == "true"
   go_to_level(tab, :cub)
   expect summary(tab) == "Tent 100|Cub: 252 stars|12 cubes|12 cubes|3 par 2"
   expect tab.has_text(css(".ending"), "the very same stack")
@@ -166,7 +166,7 @@ test "a tab that slept through a game at another level keeps its own move, and t
   tab = open_game()
   go_to_level(tab, :scout)
   tab.store(:local, "shadows-on-the-tent-cub", cub_save(7, 9), is_heard: false)
-  tab.click(square("000"))
+  tab.click(square("1-1-1"))
   expect summary(tab) == "Tent 1|Scout: 0 stars|26 cubes|63 cubes|0 par 3"
     and tab.is_enabled("Undo")
   tab.reload()
@@ -193,7 +193,7 @@ test "moves that found no room are kept, and saved once there is some" {
   tab.set_storage_full(true)
   for number in [2, 3] { hang(tab, number) }
   tab.set_storage_full(false)
-  tab.click(square("000"))
+  tab.click(square("1-1-1"))
   tab.reload()
   expect summary(tab) == "Tent 1|Cub: 0 stars|12 cubes|26 cubes|3 par 2"
 }

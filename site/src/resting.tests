@@ -1,7 +1,7 @@
 // A finger that rests on a hook to see its forecast. A cube is layer-row-column.
 import random
 import test_tabs { BrowserTab, css, wait }
-import ./helpers { hook_button, level_button, open_game, plan_square, squares, text_of }
+import ./helpers { hook_button, level_button, open_game, square, squares, text_of }
 
 with test_tabs
 
@@ -27,7 +27,7 @@ fn score(tab: BrowserTab) -> Text {
 test "lifting a finger that has rested on a forecast isn't a move, and a tap still pays" {
   set_time_limit(120s)
   tab = open_game(touch_screen: (390, 800))
-  for target in [hook_button(1), plan_square("1-1-1"), "Undo"] { tab.tap(target) }
+  for target in [hook_button(1), square("1-1-1"), "Undo"] { tab.tap(target) }
   expect touch(tab, 3, 3s) == "1-1-3 2-1-3"
   _ = touch(tab, 5, 600ms)
   expect tab.count(css(".marked")) == 0 and score(tab) == "1|1 par 2"
@@ -112,7 +112,7 @@ test "in drawn orders, each way of choosing a hook hangs the lantern, and no way
   for use in order {
     tab.hover(css("h1"))
     if rng.below(5) == 0 { tab.tap("Clues") }
-    for target in [plan_square("1-1-1"), "Undo", "Check my model"] { tab.tap(target) }
+    for target in [square("1-1-1"), "Undo", "Check my model"] { tab.tap(target) }
     number = 1 + rng.below(8)
     has_forecast = tab.count(css("[aria-label^='Hook {number},'] .forecast")) == 1
     is_looking = match use {

@@ -1,7 +1,7 @@
 // Several fingers on the tent at once. Places are in the units of its picture, which is 640 wide.
 import random { Rng }
 import test_tabs { BrowserTab, css }
-import ./helpers { go_to_level, hang, open_game, plan_square, text_of }
+import ./helpers { go_to_level, hang, open_game, square, text_of }
 import ./rules/plane { Point }
 
 with test_tabs
@@ -166,7 +166,7 @@ test "whatever three fingers do, each stroke that carves is one step, with all t
           finger.has_carved = false
         }
 
-        tab.press_in(plan_square("1-1-1"), "enter")
+        tab.press_in(square("1-1-1"), "enter")
       }
     }
 

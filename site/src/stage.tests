@@ -1,8 +1,9 @@
 import test_tabs { BrowserTab, TestColor, css, open_tab, wait }
 import ./helpers {
-  carve_first_stack, first_stack, go_to_level, hang, hook_button, is_blue, is_dark, is_lit, is_red,
-  open_game, point_in, press_and_release, square, tent_color, text_of, undo_the_only_hook,
+  carve_first_stack, go_to_level, hang, hook_button, is_blue, is_dark, is_lit, is_red, open_game,
+  point_in, press_and_release, square, tent_color, text_of, undo_the_only_hook,
 }
+import ./rules/known_tents { cell_named, known_stack, name_of }
 import ./rules/plane { Point }
 
 with test_tabs
@@ -18,8 +19,8 @@ fn thrown_by_hook_two(x: F64, y: F64, z: F64) -> Point {
 }
 
 fn behind(cube: Str) -> Point {
-  [x, y, z] = cube.bytes.map(digit => F64(Int(digit) - Int('1')) * 20.0) else panic("not a cell")
-  thrown_by_hook_two(x, y, z)
+  cell = cell_named(cube)
+  thrown_by_hook_two(F64(cell.x - 1) * 20.0, F64(cell.y - 1) * 20.0, F64(cell.z - 1) * 20.0)
 }
 
 fn color_behind(tab: BrowserTab, cube: Str) -> TestColor {
@@ -42,8 +43,8 @@ test "the wall is dark behind every hidden cube, and not behind the gaps" {
   set_time_limit(120s)
   tab = open_game()
   hang(tab, 2)
-  for cube in first_stack { expect is_dark(color_behind(tab, cube)) }
-  expect not is_dark(color_behind(tab, "022")) and not is_dark(color_behind(tab, "012"))
+  for cell in known_stack(:cub, 1).cubes() { expect is_dark(color_behind(tab, name_of(cell))) }
+  expect not is_dark(color_behind(tab, "3-3-1")) and not is_dark(color_behind(tab, "2-3-1"))
 }
 
 test "no shadow shows while the lantern is on its way" {
@@ -66,26 +67,26 @@ test "a lantern that changes its mind on the way ends up at the last hook" {
   wait(200ms)
   tab.press_in(hook_button(2), "enter")
   wait(1500ms)
-  expect is_dark(color_behind(tab, "002")) and not is_dark(color_behind(tab, "022"))
+  expect is_dark(color_behind(tab, "1-3-1")) and not is_dark(color_behind(tab, "3-3-1"))
 }
 
 test "a tap on the red carves the cubes that throw it, and the wall there lights up" {
   tab = open_game()
   hang(tab, 2)
-  expect is_red(color_behind(tab, "022"))
-  point_behind(tab, "022")
+  expect is_red(color_behind(tab, "3-3-1"))
+  point_behind(tab, "3-3-1")
   press_and_release(tab)
 
   // That ray passes through the top left cube at the front, and the one behind it.
-  expect text_of(tab, "#cubes") == "25 cubes" and is_lit(color_behind(tab, "022"))
+  expect text_of(tab, "#cubes") == "25 cubes" and is_lit(color_behind(tab, "3-3-1"))
 }
 
 test "a tap carves nothing in the dark, or before the lantern is hung" {
   tab = open_game()
-  point_behind(tab, "022")
+  point_behind(tab, "3-3-1")
   press_and_release(tab)
   hang(tab, 2)
-  point_behind(tab, "111")
+  point_behind(tab, "2-2-2")
   press_and_release(tab)
   expect text_of(tab, "#cubes") == "27 cubes"
   undo_the_only_hook(tab)
@@ -94,11 +95,11 @@ test "a tap carves nothing in the dark, or before the lantern is hung" {
 test "one rub is one step to undo" {
   tab = open_game()
   hang(tab, 2)
-  point_behind(tab, "002")
+  point_behind(tab, "1-3-1")
   tab.pointer_down()
-  for cube in ["012", "022"] { point_behind(tab, cube) }
+  for cube in ["2-3-1", "3-3-1"] { point_behind(tab, cube) }
   tab.pointer_up()
-  expect not is_red(color_behind(tab, "012")) and not is_red(color_behind(tab, "022"))
+  expect not is_red(color_behind(tab, "2-3-1")) and not is_red(color_behind(tab, "3-3-1"))
   tab.click("Undo")
   expect text_of(tab, "#cubes") == "27 cubes"
   undo_the_only_hook(tab)
@@ -107,7 +108,7 @@ test "one rub is one step to undo" {
 test "two rubs are two steps to undo" {
   tab = open_game()
   hang(tab, 2)
-  for cube in ["022", "012"] {
+  for cube in ["3-3-1", "2-3-1"] {
     point_behind(tab, cube)
     press_and_release(tab)
   }
@@ -119,11 +120,11 @@ test "two rubs are two steps to undo" {
 test "what a rub carves after an Undo in the middle of it can be undone too" {
   tab = open_game()
   hang(tab, 2)
-  point_behind(tab, "002")
+  point_behind(tab, "1-3-1")
   tab.pointer_down()
-  point_behind(tab, "012")
+  point_behind(tab, "2-3-1")
   tab.press("ctrl+z")
-  point_behind(tab, "022")
+  point_behind(tab, "3-3-1")
   tab.pointer_up()
   expect text_of(tab, "#cubes") != "27 cubes"
   tab.press("ctrl+z")
@@ -136,10 +137,10 @@ fn interrupt(tab: BrowserTab, interruption: Interruption) {
   match interruption {
     :undo => tab.press("ctrl+z")
     :redo => for key in ["ctrl+z", "ctrl+shift+z"] { tab.press(key) }
-    :square => tab.press_in(square("200"), "enter")
+    :square => tab.press_in(square("1-1-3"), "enter")
     :refill => tab.press_in("Refill the block", "enter")
     :hook => for key in ["1", "2"] { tab.press(key) }
-    :carving_elsewhere => open_game().click(square("200"))
+    :carving_elsewhere => open_game().click(square("1-1-3"))
     :hook_elsewhere => {
       other = open_game()
       for key in ["1", "2"] { other.press(key) }
@@ -151,13 +152,13 @@ test "whatever move comes in the middle of a rub, Undo takes back just the rest 
   set_time_limit(120s)
   tab = open_game()
   hang(tab, 2)
-  point_behind(tab, "002")
+  point_behind(tab, "1-3-1")
   tab.pointer_down()
-  point_behind(tab, "012")
+  point_behind(tab, "2-3-1")
   expect text_of(tab, "#cubes") != "27 cubes"
   interrupt(tab, Interruption.all[each(0..Interruption.all.size)])
   before = text_of(tab, "#cubes")
-  point_behind(tab, "022")
+  point_behind(tab, "3-3-1")
   tab.pointer_up()
   expect text_of(tab, "#cubes") != before and tab.is_disabled("Redo")
   tab.press("ctrl+z")
@@ -167,11 +168,11 @@ test "whatever move comes in the middle of a rub, Undo takes back just the rest 
 test "a quick rub carves the red that it passes over between two events" {
   tab = open_game()
   hang(tab, 2)
-  point_in(tab, "#tent", 640.0, 120.0, behind("022").y)
+  point_in(tab, "#tent", 640.0, 120.0, behind("3-3-1").y)
   tab.pointer_down()
-  point_in(tab, "#tent", 640.0, 520.0, behind("022").y)
+  point_in(tab, "#tent", 640.0, 520.0, behind("3-3-1").y)
   tab.pointer_up()
-  expect is_lit(color_behind(tab, "022"))
+  expect is_lit(color_behind(tab, "3-3-1"))
 }
 
 test "a finger's quick rub carves as much while another finger rests on the tent" {
@@ -221,7 +222,7 @@ test "a last sliver gets a ring, and a tap in the ring carves the cube that thro
   expect is_dark(tent_color(tab, 412.0, 246.0))
 
   // This extra cube pokes out of the shadow at (429, 246), and a ring's radius is 17.
-  tab.click(square("120"))
+  tab.click(square("3-1-2"))
   point_in(tab, "#tent", 640.0, 20.0, 20.0)
   expect is_red(tent_color(tab, 412.0, 246.0))
   point_in(tab, "#tent", 640.0, 429.0, 246.0)

@@ -92,7 +92,7 @@ test "a Cub move that found no room doesn't stop Cub's saves once another tab ha
   first.set_storage_full(false)
   hang(second, 3)
   hang(first, 4)
-  first.click(square("000"))
+  first.click(square("1-1-1"))
   first.reload()
   expect all_games(first)[..2]
     == ["Tent 1|Cub: 0 stars|26 cubes|3 par 2", "Tent 1|Scout: 0 stars|64 cubes|1 par 3"]

@@ -3,8 +3,8 @@ import json
 import random { Rng }
 import test_tabs { BrowserTab, TestColor, css }
 import ./helpers {
-  carve_first_stack, go_to_level, hang, hook_button, open_game, plan_square, point_in,
-  rub_wall_clean, squares, tent_color, text_of,
+  carve_first_stack, go_to_level, hang, hook_button, open_game, point_in, rub_wall_clean, square,
+  squares, tent_color, text_of,
 }
 import ./rules/game { Game }
 import ./rules/hooks { Hook }
@@ -102,7 +102,7 @@ test "a key and a card each make a step, and choosing the lantern's own hook doe
 test "choosing the lantern's own hook leaves Redo alone, and choosing another ends it" {
   set_time_limit(120s)
   tab = open_scout()
-  tab.click(plan_square("1-1-1"))
+  tab.click(square("1-1-1"))
   tab.click("Undo")
   hang(tab, 3)
   expect after_clicks(tab, "Redo", 1) == ["hook 3, 63 cubes"]
@@ -115,7 +115,7 @@ test "a reload gives the game as Undo left it, with no steps" {
   set_time_limit(120s)
   tab = open_scout()
   hang(tab, 1)
-  tab.click(plan_square("1-1-1"))
+  tab.click(square("1-1-1"))
   hang(tab, 3)
   tab.click("Undo")
   tab.reload()
@@ -126,7 +126,7 @@ test "once the game is over, the keys for Undo and Redo do nothing" {
   set_time_limit(120s)
   tab = open_scout()
   hang(tab, 1)
-  tab.click(plan_square("1-1-1"))
+  tab.click(square("1-1-1"))
 
   // This leaves something to redo.
   if each(false, true) {
@@ -146,7 +146,7 @@ test "a check is a step just when it moves the lantern, and Undo clears its answ
   for number in [3, 5] { hang(tab, number) }
   tab.reload()
   carve_first_stack(tab)
-  for cube in ["1-1-1", "1-1-2"] { tab.click(plan_square(cube)) }
+  for cube in ["1-1-1", "1-1-2"] { tab.click(square(cube)) }
   model = squares(tab, "[aria-pressed=true]")
   expect after_clicks(tab, "Check my model", 1) == ["hook 3, 12 cubes"]
   expect text_of(tab, ".news") == "Not yet. The shadow from hook 3 doesn't match."
@@ -208,7 +208,7 @@ test "a rub stays one step through a move that isn't a step" {
 test "another tab follows an Undo, and forgets its own steps" {
   set_time_limit(120s)
   (first, second) = (open_game(), open_game())
-  first.click(plan_square("1-1-1"))
+  first.click(square("1-1-1"))
   hang(second, 3)
   expect whereabouts(first) == "hook 3, 26 cubes" and has_no_steps(first)
   second.click("Undo")
@@ -248,7 +248,7 @@ const deck: List<Move> = [
 fn make_move(tab: BrowserTab, move: Move, edit rng: Rng) {
   match move {
     :hang => tab.press("{1 + rng.below(3)}")
-    :switch_square => tab.click(plan_square("{1 + rng.below(2)}-1-1"))
+    :switch_square => tab.click(square("{1 + rng.below(2)}-1-1"))
     :hint => tab.click("Hint")
     :check => tab.click("Check my model")
     :undo => tab.press("ctrl+z")

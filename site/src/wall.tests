@@ -160,7 +160,7 @@ test "each level can be won at par from the solid block, by rubbing the wall" {
   (level, hooks, to_reason_out) = each<(Level, List<Hook>, List<Str>)>(
     (:cub, [:six, :eight], []),
     (:scout, [:one, :three, :four], []),
-    (:ranger, [:two, :five, :seven, :eight], ["222", "223"]),
+    (:ranger, [:two, :five, :seven, :eight], ["3-3-3", "3-4-3"]),
   )
   tab = open_game()
   go_to_level(tab, level)

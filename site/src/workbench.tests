@@ -66,7 +66,7 @@ test "the model turns to the lantern's view, and comes back to it after a drag" 
 
   // Hook 4 is high in the northeast, so that corner of the top layer is in the middle.
   tab.click(css("#model"))
-  expect tab.attribute(square("220"), "aria-pressed") == "false"
+  expect tab.attribute(square("3-1-3"), "aria-pressed") == "false"
 }
 
 // The nine faces of Cub's solid block that look toward hook 3, as seen from there.
@@ -135,7 +135,7 @@ test "pointing at a hook dims all of the model but its cubes, unless clues are o
   hang(tab, 3)
 
   // These two are on the near face, and only the first is in hook 1's forecast.
-  faces = ["202", "200"].flat_map(
+  faces = ["1-3-3", "1-1-3"].flat_map(
     name => faces_toward_hook_three().filter(it => name_of(it.cell) == name)
   )
   for is_on in [true, false] {
@@ -151,8 +151,8 @@ test "pointing at a hook dims all of the model but its cubes, unless clues are o
 test "a forecast's cube is outlined on the model once it has been carved" {
   tab = open_game()
   hang(tab, 3)
-  tab.click(square("202"))
-  face = faces_toward_hook_three().filter(it => name_of(it.cell) == "202")[0]
+  tab.click(square("1-3-3"))
+  face = faces_toward_hook_three().filter(it => name_of(it.cell) == "1-3-3")[0]
   tab.hover(css("h1"))
   expect lightness(color_on(tab, face, 0.0, 10.0)) < 230
   tab.hover(hook_button(1))

@@ -1,6 +1,6 @@
 import random
 import ./game { Game }
-import ./known_tents { known_stack, plan_names }
+import ./known_tents { known_stack, names_of }
 import ./levels { Level }
 import ./rays { cells_on_ray }
 import ./shadows { patches_from }
@@ -20,7 +20,7 @@ fn tally(game: Game) -> List<Int> {
   Mark.all.map(mark => block.count(cell => clues.mark_of(cell) == mark))
 }
 
-fn doubts(game: Game) -> Text { plan_names(clues_of(game).in_doubt.cubes()) }
+fn doubts(game: Game) -> Text { names_of(clues_of(game).in_doubt.cubes()) }
 
 // The number for each hook in turn, with a dash for one that has no forecast.
 fn forecasts(game: Game) -> Text {
@@ -29,7 +29,7 @@ fn forecasts(game: Game) -> Text {
 }
 
 fn forecast_of(game: Game, hook: Hook) -> Text? {
-  clues_of(game).forecast(hook).map(cubes => plan_names(cubes.cubes()))
+  clues_of(game).forecast(hook).map(cubes => names_of(cubes.cubes()))
 }
 
 test "hook 3 leaves seven cubes of the first Cub tent in doubt, whatever the model is" {

@@ -4,7 +4,7 @@ import ./levels { Level }
 import ./puzzle { Puzzle }
 import ./shape { Cell, Shape }
 
-// Each cube is its x, y and z.
+// The list stays as it was first written, with three digits for each cube: its x, y and z.
 pub const known_tents: List<(Level, Int, Str)> = [
   (:cub, 1, "000 001 101 201 002 202 111 112 220 121 221 122"),
   (:cub, 2, "100 101 201 102 010 110 011 111 211 120 021 022"),
@@ -49,20 +49,24 @@ pub const known_tents: List<(Level, Int, Str)> = [
 
 pub fn known_stack(level: Level, number: Int) -> Shape {
   tent = known_tents.first_where(it => it.0 == level and it.1 == number) else panic("not listed")
-  Shape.of(tent.2.words().list().map(cell_named))
+  Shape.of(tent.2.words().list().map(cell_of_digits))
 }
 
 // The stack that the code makes today, for any tent.
 pub fn stack_in(level: Level, number: Int) -> Shape { Puzzle(level, number).secret.shape }
 
-fn cell_named(name: Str) -> Cell {
-  [x, y, z] = name.bytes.map(digit => Int(digit) - Int('0')) else panic("not a cell")
+fn cell_of_digits(digits: Str) -> Cell {
+  [x, y, z] = digits.bytes.map(digit => Int(digit) - Int('0')) else panic("not a cell")
   Cell { x, y, z }
 }
 
-pub fn name_of(cell: Cell) -> Text { "{cell.x}{cell.y}{cell.z}" }
+// The tests name a cube as layer-row-column, as the plans do.
+pub fn name_of(cell: Cell) -> Text { "{cell.y + 1}-{cell.z + 1}-{cell.x + 1}" }
 
-// Each cube as layer-row-column, which is how the plans name their squares.
-pub fn plan_names(cells: [Cell]) -> Text {
-  cells.map(cell => "{cell.y + 1}-{cell.z + 1}-{cell.x + 1}").join(" ")
+pub fn names_of(cells: [Cell]) -> Text { cells.map(name_of).join(" ") }
+
+pub fn cell_named(name: Str) -> Cell {
+  [layer, row, column] =
+    name.split('-').list().filter_map(it => it.to_int()) else panic("not a cube")
+  Cell { x: column - 1, y: layer - 1, z: row - 1 }
 }
