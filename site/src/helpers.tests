@@ -60,9 +60,34 @@ pub fn press_and_release(tab: BrowserTab) {
   tab.pointer_up()
 }
 
+// How many pixels there are to a unit of the tent's picture, which is 640 by 650.
+fn tent_scale(tab: BrowserTab) -> F64 { tab.bounding_box(css("#tent")).width / 640.0 }
+
+// Puts a finger down at a place in the tent's picture, on whatever is there.
+pub fn put_finger(tab: BrowserTab, place: Point, finger: Int = 1) {
+  // A step scrolls its target into view, so the whole section is the target only where it has to
+  // be, for the hooks that hang below the picture.
+  target = css(if place.y < 650.0 { ".stage" } else { ".tent" })
+  (box, tent) = (tab.bounding_box(target), tab.bounding_box(css("#tent")))
+  spot = Point { x: tent.x - box.x, y: tent.y - box.y } + place * tent_scale(tab)
+  tab.finger_down(target, spot.x, spot.y, finger: finger)
+}
+
+pub fn slide_finger(tab: BrowserTab, place: Point, finger: Int = 1) {
+  spot = place * tent_scale(tab)
+  tab.finger_move(css(".stage"), spot.x, spot.y, finger: finger)
+}
+
+// The place in the tent's picture that's `offset` pixels from the middle of a hook's button.
+pub fn place_of_hook(tab: BrowserTab, number: Int, offset: Point = Point {}) -> Point {
+  (box, tent) = (tab.bounding_box(hook_button(number)), tab.bounding_box(css("#tent")))
+  middle = Point { x: box.x - tent.x + box.width / 2.0, y: box.y - tent.y + box.height / 2.0 }
+  (middle + offset) / tent_scale(tab)
+}
+
 // The color at a place in the tent's picture.
 pub fn tent_color(tab: BrowserTab, x: F64, y: F64) -> TestColor {
-  scale = tab.bounding_box(css("#tent")).width / 640.0
+  scale = tent_scale(tab)
   tab.color_at(css("#tent"), x * scale, y * scale)
 }
 

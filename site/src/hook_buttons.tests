@@ -1,7 +1,7 @@
 // Where the hooks' buttons are, and which hook a touch pays for.
 import math { tau }
 import test_tabs { BoundingBox, BrowserTab, css, wait }
-import ./helpers { hang, hook_button, open_game, text_of }
+import ./helpers { hang, hook_button, open_game, place_of_hook, put_finger, slide_finger, text_of }
 import ./pictures/cloth
 import ./rules/game { Game }
 import ./rules/hooks { Hook }
@@ -9,19 +9,11 @@ import ./rules/plane { Point }
 
 with test_tabs
 
-// Places are measured in the tent's section, since a step may scroll the page.
-fn place_of(tab: BrowserTab, number: Int) -> BoundingBox {
-  (box, tent) = (tab.bounding_box(hook_button(number)), tab.bounding_box(css(".tent")))
-  BoundingBox { ..box, x: box.x - tent.x, y: box.y - tent.y }
-}
-
-fn finger_down_at(tab: BrowserTab, x: F64, y: F64) { tab.finger_down(css(".tent"), x, y) }
-
 test "a tap just inside the top of hook 3's button pays for hook 3" {
   tab = open_game(touch_screen: (360, 740))
   hang(tab, 2)
-  box = place_of(tab, 3)
-  finger_down_at(tab, box.x + box.width / 2.0, box.y + 3.0)
+  radius = tab.bounding_box(hook_button(3)).height / 2.0
+  put_finger(tab, place_of_hook(tab, 3, offset: Point { y: 3.0 - radius }))
   tab.finger_up()
   expect text_of(tab, ".hook.seen") == "2|3"
 }
@@ -88,13 +80,15 @@ test "a tap pays for the button that it lands on, and for none if it lands besid
   set_time_limit(120s)
   number = each(1..=8)
   tab = open_game(touch_screen: (320, 568))
-  hang(tab, 2)
-  box = place_of(tab, number)
-  middle = Point { x: box.x + box.width / 2.0, y: box.y + box.height / 2.0 }
+
+  // A click would leave the mouse on the ring, to pick out the cubes of any hook that turns up
+  // there.
+  tab.press("2")
+  radius = tab.bounding_box(hook_button(number)).width / 2.0
   for (beyond_rim, lantern) in [(2.0, 2), (-2.0, number)] {
     for angle in List.filled_by(6, i => F64(i) * tau / 6.0) {
-      spot = middle + Point { x: angle.cos(), y: angle.sin() } * (box.width / 2.0 + beyond_rim)
-      finger_down_at(tab, spot.x, spot.y)
+      offset = Point { x: angle.cos(), y: angle.sin() } * (radius + beyond_rim)
+      put_finger(tab, place_of_hook(tab, number, offset: offset))
       tab.finger_up()
       expect text_of(tab, ".hook[aria-pressed=true]") == "{lantern}"
       expect tab.count(css(".marked")) == 0
@@ -108,12 +102,12 @@ test "a finger doesn't pay for a hook that slides under it as the ring turns" {
   set_time_limit(120s)
   tab = open_game(touch_screen: (390, 800))
   tab.press("2")
-  box = place_of(tab, each(1, 3, 5, 7))
+  place = place_of_hook(tab, each(1, 3, 5, 7))
 
   // The finger comes down on a button, or on the floor, and then another button takes that place.
   tab.press(each("4", "5"))
   before = text_of(tab, ".hook.seen")
-  finger_down_at(tab, box.x + box.width / 2.0, box.y + box.height / 2.0)
+  put_finger(tab, place)
   tab.press("2")
   tab.finger_up()
   expect text_of(tab, ".hook.seen") == before
@@ -132,10 +126,9 @@ test "Ranger's long forecasts have room on the smallest phone, wherever the lant
 test "a finger that rests on a hook picks out its cubes, and pays nothing if it slides off" {
   tab = open_game(touch_screen: (390, 800))
   tab.press("3")
-  box = place_of(tab, 1)
-  finger_down_at(tab, box.x + box.width / 2.0, box.y + box.height / 2.0)
+  put_finger(tab, place_of_hook(tab, 1))
   expect tab.count(css(".marked")) == 6
-  tab.finger_move(css(".tent"), box.x + 90.0, box.y)
+  slide_finger(tab, place_of_hook(tab, 1, offset: Point { x: 75.0, y: -15.0 }))
   tab.finger_up()
   expect tab.count(css(".marked")) == 0 and text_of(tab, ".hook.seen") == "3"
 }

@@ -1,18 +1,15 @@
 // A finger that rests on a hook to see its forecast. A cube is layer-row-column.
 import random
 import test_tabs { BrowserTab, css, wait }
-import ./helpers { hook_button, level_button, open_game, square, squares, text_of }
+import ./helpers {
+  hook_button, level_button, open_game, place_of_hook, put_finger, square, squares, text_of,
+}
 
 with test_tabs
 
-fn finger_down_on(tab: BrowserTab, number: Int) {
-  box = tab.bounding_box(hook_button(number))
-  tab.finger_down(hook_button(number), box.width / 2.0, box.height / 2.0)
-}
-
 // Keeps a finger on the middle of a hook, lifts it, and returns the cubes that it picked out.
 fn touch(tab: BrowserTab, number: Int, time: Duration) -> Text {
-  finger_down_on(tab, number)
+  put_finger(tab, place_of_hook(tab, number))
   wait(time)
   picked_out = squares(tab, ".marked")
   tab.finger_up()
@@ -79,12 +76,12 @@ fn use_hook(tab: BrowserTab, number: Int, use: Use) {
     :hover => tab.hover(hook_button(number))
     :focus => tab.focus(hook_button(number))
     :touch(time) => {
-      finger_down_on(tab, number)
+      put_finger(tab, place_of_hook(tab, number))
       wait(time)
       tab.finger_up()
     }
     :canceled_touch => {
-      finger_down_on(tab, number)
+      put_finger(tab, place_of_hook(tab, number))
       tab.cancel_touch()
     }
     :slow_click => {
@@ -139,7 +136,7 @@ test "a rest is free if the forecast comes or goes while the finger is down" {
   tab = open_game(touch_screen: (390, 800))
   tab.press("1")
   if each(false, true) { tab.tap("Clues") }
-  finger_down_on(tab, 3)
+  put_finger(tab, place_of_hook(tab, 3))
   tab.press_in("Clues", "space")
   wait(1s)
   tab.finger_up()

@@ -1,7 +1,7 @@
 // Several fingers on the tent at once. Places are in the units of its picture, which is 640 wide.
 import random { Rng }
 import test_tabs { BrowserTab, css }
-import ./helpers { go_to_level, hang, open_game, square, text_of }
+import ./helpers { go_to_level, hang, open_game, put_finger, slide_finger, square, text_of }
 import ./rules/plane { Point }
 
 with test_tabs
@@ -11,20 +11,6 @@ fn open_ranger() -> BrowserTab {
   go_to_level(tab, :ranger)
   hang(tab, 1)
   tab
-}
-
-fn on_screen(tab: BrowserTab, place: Point) -> Point {
-  place * (tab.bounding_box(css(".stage")).width / 640.0)
-}
-
-fn put_down(tab: BrowserTab, finger: Int, place: Point) {
-  spot = on_screen(tab, place)
-  tab.finger_down(css(".stage"), spot.x, spot.y, finger: finger)
-}
-
-fn slide(tab: BrowserTab, finger: Int, place: Point) {
-  spot = on_screen(tab, place)
-  tab.finger_move(css(".stage"), spot.x, spot.y, finger: finger)
 }
 
 fn cubes(tab: BrowserTab) -> Int {
@@ -47,10 +33,10 @@ const on_curtain = Point { x: 60.0, y: 160.0 }
 test "a stroke is one step, though another finger comes to rest halfway" {
   set_time_limit(120s)
   tab = open_ranger()
-  put_down(tab, 1, left)
-  slide(tab, 1, middle)
-  put_down(tab, 2, each(on_floor, on_wall, on_curtain))
-  slide(tab, 1, right)
+  put_finger(tab, left)
+  slide_finger(tab, middle)
+  put_finger(tab, each(on_floor, on_wall, on_curtain), finger: 2)
+  slide_finger(tab, right)
   for finger in [1, 2] { tab.finger_up(finger: finger) }
   expect cubes(tab) == 99 and cubes_after(tab, "Undo") == 125
   expect text_of(tab, ".hook[aria-pressed=true]") == "1" and cubes_after(tab, "Redo") == 99
@@ -59,10 +45,10 @@ test "a stroke is one step, though another finger comes to rest halfway" {
 test "strokes that follow one another are separate steps, while another finger rests" {
   set_time_limit(120s)
   tab = open_ranger()
-  put_down(tab, 2, each(on_floor, on_wall, on_curtain))
+  put_finger(tab, each(on_floor, on_wall, on_curtain), finger: 2)
   for (from, to) in [(left, middle), (middle, right)] {
-    put_down(tab, 1, from)
-    slide(tab, 1, to)
+    put_finger(tab, from)
+    slide_finger(tab, to)
     tab.finger_up()
   }
 
@@ -82,16 +68,16 @@ fn undo_all(tab: BrowserTab) -> List<Int> {
 test "a finger that slid without carving only rests, unless it goes on to carve" {
   set_time_limit(120s)
   tab = open_ranger()
-  put_down(tab, 2, Point { x: 300.0, y: 300.0 })
-  slide(tab, 2, Point { x: 300.0, y: 340.0 })
+  put_finger(tab, Point { x: 300.0, y: 300.0 }, finger: 2)
+  slide_finger(tab, Point { x: 300.0, y: 340.0 }, finger: 2)
   for (from, to) in [(left, middle), (middle, right)] {
-    put_down(tab, 1, from)
-    slide(tab, 1, to)
+    put_finger(tab, from)
+    slide_finger(tab, to)
     tab.finger_up()
   }
 
   goes_on = each(false, true)
-  if goes_on { slide(tab, 2, Point { x: 220.0, y: 430.0 }) }
+  if goes_on { slide_finger(tab, Point { x: 220.0, y: 430.0 }, finger: 2) }
   tab.finger_up(finger: 2)
   expect (cubes(tab) < 99) == goes_on
   expect undo_all(tab) == if goes_on { [125].list() } else { [104, 125] }
@@ -144,7 +130,7 @@ test "whatever three fingers do, each stroke that carves is one step, with all t
         can_rub = rng.below(4) > 0
         place = if can_rub { draw_place(edit rng) } else { [on_floor, on_curtain][rng.below(2)] }
         fingers[number] = Finger { place, can_rub }
-        put_down(tab, number, place)
+        put_finger(tab, place, finger: number)
       }
       :slide | :tremble => {
         edit finger = fingers[number]
@@ -153,7 +139,7 @@ test "whatever three fingers do, each stroke that carves is one step, with all t
           finger.since = finger.since else changes.size
         }
 
-        slide(tab, number, finger.place + Point { y: 6.0 * rng.float() })
+        slide_finger(tab, finger.place + Point { y: 6.0 * rng.float() }, finger: number)
 
         // Even a finger on the red carves nothing for as long as it only rests.
         expect finger.since is not none or cubes(tab) == before

@@ -1,19 +1,17 @@
 // Fingers on the tent. Places are in the units of its picture, which is 640 by 650.
 import math { tau }
 import test_tabs { BrowserTab, css }
-import ./helpers { hang, open_game, tent_color, text_of }
+import ./helpers { hang, open_game, put_finger, slide_finger, tent_color, text_of }
 import ./rules/plane { Point }
 
 with test_tabs
 
-// Slides a finger, and returns whether the page scrolled.
-fn slide(tab: BrowserTab, from: Point, to: Point) -> Bool {
-  before = tab.bounding_box(css(".stage"))
-  scale = before.width / 640.0
-  tab.finger_down(css(".stage"), from.x * scale, from.y * scale)
-  tab.finger_move(css(".stage"), to.x * scale, to.y * scale)
+fn is_scrolled_by_finger(tab: BrowserTab, from: Point, to: Point) -> Bool {
+  before = tab.bounding_box(css(".stage")).y
+  put_finger(tab, from)
+  slide_finger(tab, to)
   tab.finger_up()
-  tab.bounding_box(css(".stage")).y != before.y
+  tab.bounding_box(css(".stage")).y != before
 }
 
 test "a finger rubs up or down a tall stripe, and the page stays still" {
@@ -21,7 +19,7 @@ test "a finger rubs up or down a tall stripe, and the page stays still" {
   hang(tab, 2)
   (foot, top) = (Point { x: 198.0, y: 320.0 }, Point { x: 198.0, y: 114.0 })
   (from, to) = each((foot, top), (top, foot))
-  expect not slide(tab, from, to)
+  expect not is_scrolled_by_finger(tab, from, to)
   expect text_of(tab, "#cubes") == "25 cubes"
   tab.click("Undo")
   expect text_of(tab, "#cubes") == "27 cubes"
@@ -30,7 +28,7 @@ test "a finger rubs up or down a tall stripe, and the page stays still" {
 test "a finger on the floor scrolls the page, and carves and costs nothing" {
   tab = open_game(touch_screen: (360, 640))
   hang(tab, 2)
-  expect slide(tab, Point { x: 320.0, y: 600.0 }, Point { x: 198.0, y: 200.0 })
+  expect is_scrolled_by_finger(tab, Point { x: 320.0, y: 600.0 }, Point { x: 198.0, y: 200.0 })
   expect text_of(tab, "#cubes, #shadows") == "27 cubes|1 par 2"
 }
 
@@ -63,7 +61,7 @@ test "a finger anywhere on the wall never scrolls, whichever way it goes" {
       // A finger can't leave the screen.
       far = start + Point { x: angle.cos(), y: angle.sin() } * 90.0
       goal = Point { ..far, x: far.x.clamp(0.0, 640.0) }
-      expect (start, goal, slide(tab, start, goal)) == (start, goal, false)
+      expect (start, goal, is_scrolled_by_finger(tab, start, goal)) == (start, goal, false)
     }
   }
 }
@@ -77,7 +75,7 @@ test "a finger on the floor or a curtain always scrolls, and never carves" {
     curtains = [Point { x: 60.0, y: 160.0 }, Point { x: 580.0, y: 160.0 }]
     for start in floor + curtains {
       scroll_a_little(tab)
-      expect (start, slide(tab, start, start - Point { y: 120.0 })) == (start, true)
+      expect (start, is_scrolled_by_finger(tab, start, start - Point { y: 120.0 })) == (start, true)
     }
   }
 
@@ -92,5 +90,5 @@ test "the wall scrolls when there's nothing to rub" {
   }
 
   scroll_a_little(tab)
-  expect slide(tab, Point { x: 198.0, y: 440.0 }, Point { x: 198.0, y: 200.0 })
+  expect is_scrolled_by_finger(tab, Point { x: 198.0, y: 440.0 }, Point { x: 198.0, y: 200.0 })
 }
