@@ -49,6 +49,11 @@ pub fn carved_by(level: Level, number: Int, hooks: [Hook], earlier_stars: Int = 
 
 pub fn text_of(tab: BrowserTab, selector: Str) -> Text { tab.texts(css(selector)).join("|") }
 
+// The tent, the stars, the hidden stack's cubes, the model's cubes and the shadows.
+pub fn summary(tab: BrowserTab) -> Text {
+  text_of(tab, "#number, #stars, .tally div:not(.proved) dd")
+}
+
 // Moves the pointer to a place in a canvas's picture, which is `width` units wide.
 pub fn point_in(tab: BrowserTab, canvas: Str, width: F64, x: F64, y: F64) {
   scale = tab.bounding_box(css(canvas)).width / width

@@ -1,10 +1,14 @@
-// Damages the browser's storage, fills it and shares it between tabs, and sees what's kept.
+// Saves on the page. Reloads it, damages the browser's storage, fills that and shares it between
+// tabs, and sees what's kept.
+import json
 import random
-import test_tabs { BrowserTab, css, open_blank_tab }
-import ./helpers { go_to_level, hang, open_game, square, text_of }
+import test_tabs { BrowserTab, css }
+import ./helpers { go_to_level, hang, open_game, square, summary, text_of }
+import ./rules/game { Game }
 import ./rules/known_tents { name_of }
 import ./rules/levels { Level }
 import ./rules/shape { all_cells }
+import ./saves { SavedGame, pack }
 
 with test_tabs
 
@@ -20,24 +24,158 @@ const old_save = `
   `
 
 const old_games: List<Text> = [
-  "Tent 7|Cub: 9 stars|1 cube|1 par 2",
-  "Tent 5|Scout: 8 stars|2 cubes|2 par 3",
-  "Tent 3|Ranger: 4 stars|0 cubes|0 par 4",
+  "Tent 7|Cub: 9 stars|12 cubes|1 cube|1 par 2",
+  "Tent 5|Scout: 8 stars|26 cubes|2 cubes|2 par 3",
+  "Tent 3|Ranger: 4 stars|42 cubes|0 cubes|0 par 4",
 ]
 
 const new_games: List<Text> = [
-  "Tent 1|Cub: 0 stars|27 cubes|0 par 2",
-  "Tent 1|Scout: 0 stars|64 cubes|0 par 3",
-  "Tent 1|Ranger: 0 stars|125 cubes|0 par 4",
+  "Tent 1|Cub: 0 stars|12 cubes|27 cubes|0 par 2",
+  "Tent 1|Scout: 0 stars|26 cubes|64 cubes|0 par 3",
+  "Tent 1|Ranger: 0 stars|42 cubes|125 cubes|0 par 4",
 ]
-
-fn summary(tab: BrowserTab) -> Text { text_of(tab, "#number, #stars, #cubes, #shadows") }
 
 fn all_games(tab: BrowserTab) -> List<Text> {
   Level.all.map(level => {
     go_to_level(tab, level)
     summary(tab)
   })
+}
+
+test "a game outlasts a reload" {
+  tab = open_game()
+  for number in [7, 2] { hang(tab, number) }
+  tab.click(square("1-1-1"))
+  tab.reload()
+  expect summary(tab) == "Tent 1|Cub: 0 stars|12 cubes|26 cubes|2 par 2"
+  expect text_of(tab, ".hook[aria-pressed=true]") == "2"
+}
+
+test "each level keeps its own game, and Undo doesn't reach across them" {
+  set_time_limit(120s)
+  tab = open_game()
+  tab.click(square("1-1-1"))
+  go_to_level(tab, :ranger)
+  expect summary(tab) == "Tent 1|Ranger: 0 stars|42 cubes|125 cubes|0 par 4"
+    and tab.is_disabled("Undo")
+  go_to_level(tab, :scout)
+  hang(tab, 1)
+  tab.reload()
+  expect summary(tab) == "Tent 1|Scout: 0 stars|26 cubes|64 cubes|1 par 3"
+  go_to_level(tab, :cub)
+  expect summary(tab) == "Tent 1|Cub: 0 stars|12 cubes|26 cubes|0 par 2"
+}
+
+test "two tabs play the same game, and neither undoes the other's work" {
+  set_time_limit(120s)
+  (first, second) = (open_game(), open_game())
+  first.click(square("1-1-1"))
+  second.click(square("1-1-2"))
+  hang(second, 3)
+  expect summary(first) == "Tent 1|Cub: 0 stars|12 cubes|25 cubes|1 par 2"
+    and first.is_disabled("Undo")
+}
+
+test "the game goes on when the browser has no room to save it" {
+  tab = open_game()
+  tab.set_storage_full(true)
+  hang(tab, 1)
+  tab.click(square("1-1-1"))
+  expect summary(tab) == "Tent 1|Cub: 0 stars|12 cubes|26 cubes|1 par 2"
+}
+
+test "moves that found no room are kept, and saved once there is some" {
+  set_time_limit(120s)
+  tab = open_game()
+  hang(tab, 1)
+  tab.set_storage_full(true)
+  for number in [2, 3] { hang(tab, number) }
+  tab.set_storage_full(false)
+  tab.click(square("1-1-1"))
+  tab.reload()
+  expect summary(tab) == "Tent 1|Cub: 0 stars|12 cubes|26 cubes|3 par 2"
+}
+
+// A save whose Cub game has just begun.
+fn cub_save(number: Int, stars: Int) -> Text {
+  json.encode(SavedGame { ..pack(Game(:cub, 1)), number, earlier_stars: stars })
+}
+
+test "a save with a negative tent and score starts a new game, and doesn't replace an open one" {
+  tab = open_game()
+  hang(tab, 1)
+  tab.store(:local, "shadows-on-the-tent-cub", cub_save(-5, -9))
+  expect summary(tab) == "Tent 1|Cub: 0 stars|12 cubes|27 cubes|1 par 2"
+  tab.reload()
+  expect summary(tab) == "Tent 1|Cub: 0 stars|12 cubes|27 cubes|0 par 2"
+}
+
+test "a tab that slept through another's progress takes it up, and doesn't save over it" {
+  set_time_limit(120s)
+  tab = open_game()
+  if each(false, true) { hang(tab, 1) }
+  tab.store(:local, "shadows-on-the-tent-cub", cub_save(7, 9), is_heard: false)
+  hang(tab, 2)
+  expect summary(tab) == "Tent 7|Cub: 9 stars|12 cubes|27 cubes|0 par 2"
+  tab.reload()
+  expect summary(tab) == "Tent 7|Cub: 9 stars|12 cubes|27 cubes|0 par 2"
+}
+
+test "a tab that slept through a game at another level keeps its own move, and that game" {
+  set_time_limit(120s)
+  tab = open_game()
+  go_to_level(tab, :scout)
+  tab.store(:local, "shadows-on-the-tent-cub", cub_save(7, 9), is_heard: false)
+  tab.click(square("1-1-1"))
+  expect summary(tab) == "Tent 1|Scout: 0 stars|26 cubes|63 cubes|0 par 3"
+    and tab.is_enabled("Undo")
+  tab.reload()
+  expect summary(tab) == "Tent 1|Scout: 0 stars|26 cubes|63 cubes|0 par 3"
+  go_to_level(tab, :cub)
+  expect summary(tab) == "Tent 7|Cub: 9 stars|12 cubes|27 cubes|0 par 2"
+}
+
+test "a tab that slept doesn't save over a level by switching to it" {
+  set_time_limit(120s)
+  tab = open_game()
+  go_to_level(tab, :scout)
+  tab.store(:local, "shadows-on-the-tent-cub", cub_save(7, 9), is_heard: false)
+  go_to_level(tab, :cub)
+  expect summary(tab) == "Tent 7|Cub: 9 stars|12 cubes|27 cubes|0 par 2"
+  tab.reload()
+  expect summary(tab) == "Tent 7|Cub: 9 stars|12 cubes|27 cubes|0 par 2"
+}
+
+test "a save that can't be read starts a new game" {
+  tab = open_game()
+  tab.store(:local, "shadows-on-the-tent", "\{\"level\": \"giant\"")
+  tab.reload()
+  expect summary(tab) == "Tent 1|Cub: 0 stars|12 cubes|27 cubes|0 par 2"
+}
+
+// This is written out, since it stands for what's already in players' browsers.
+const old_save_with_a_win = `
+  {"level":"scout","games":{
+  "cub":{"number":100,"earlier_stars":250,"seen":["eight","one","five"],"lantern":"one",
+    "has_had_hint":true,"phase":"solved","cubes":[
+    {"x":0,"y":0,"z":0},{"x":1,"y":0,"z":0},{"x":2,"y":0,"z":0},{"x":1,"y":0,"z":1},
+    {"x":2,"y":0,"z":1},{"x":1,"y":0,"z":2},{"x":0,"y":1,"z":0},{"x":1,"y":1,"z":0},
+    {"x":2,"y":1,"z":0},{"x":0,"y":1,"z":1},{"x":1,"y":2,"z":0},{"x":1,"y":2,"z":1}]},
+  "scout":{"number":2,"earlier_stars":1,"seen":["seven","two"],"lantern":"seven",
+    "has_had_hint":false,"phase":"playing","cubes":[{"x":3,"y":1,"z":2}]}}}
+  `
+
+test "a save from an earlier version opens on the same tents, with the same stacks" {
+  set_time_limit(120s)
+  tab = open_game()
+  tab.store(:local, "shadows-on-the-tent", old_save_with_a_win)
+  tab.reload()
+  expect summary(tab) == "Tent 2|Scout: 1 star|26 cubes|1 cube|2 par 3"
+  expect text_of(tab, ".album .tag") == "7|2" and text_of(tab, ".hook[aria-pressed=true]") == "7"
+  expect tab.attribute(square("2-3-4"), "aria-pressed") == "true"
+  go_to_level(tab, :cub)
+  expect summary(tab) == "Tent 100|Cub: 252 stars|12 cubes|12 cubes|3 par 2"
+  expect tab.has_text(css(".ending"), "the very same stack")
 }
 
 test "a value that can't be read in Cub's old save starts only Cub again" {
@@ -54,7 +192,7 @@ test "an old save that names an unknown level opens on Cub, and keeps all three 
   go_to_level(tab, :cub)
   for button in ["Give up", "Show me", "Next tent"] { tab.click(button) }
   tab.reload()
-  expect summary(tab) == "Tent 8|Cub: 9 stars|27 cubes|0 par 2"
+  expect summary(tab) == "Tent 8|Cub: 9 stars|12 cubes|27 cubes|0 par 2"
   expect all_games(tab)[1..] == old_games[1..]
 }
 
@@ -94,8 +232,10 @@ test "a Cub move that found no room doesn't stop Cub's saves once another tab ha
   hang(first, 4)
   first.click(square("1-1-1"))
   first.reload()
-  expect all_games(first)[..2]
-    == ["Tent 1|Cub: 0 stars|26 cubes|3 par 2", "Tent 1|Scout: 0 stars|64 cubes|1 par 3"]
+  expect all_games(first)[..2] == [
+    "Tent 1|Cub: 0 stars|12 cubes|26 cubes|3 par 2",
+    "Tent 1|Scout: 0 stars|26 cubes|64 cubes|1 par 3",
+  ]
 }
 
 fn carve_one(tab: BrowserTab, level: Level, carved_before: Int) {
@@ -154,9 +294,9 @@ test "when all three levels save at the same moment, none loses its move" {
   for (key, text) in Level.all.flat_map(writes_of_a_move) { tab.store(:local, key, text) }
   tab.reload()
   expect all_games(tab) == [
-    "Tent 7|Cub: 9 stars|1 cube|2 par 2",
-    "Tent 5|Scout: 8 stars|2 cubes|3 par 3",
-    "Tent 3|Ranger: 4 stars|0 cubes|1 par 4",
+    "Tent 7|Cub: 9 stars|12 cubes|1 cube|2 par 2",
+    "Tent 5|Scout: 8 stars|26 cubes|2 cubes|3 par 3",
+    "Tent 3|Ranger: 4 stars|42 cubes|0 cubes|1 par 4",
   ]
 }
 
@@ -173,8 +313,8 @@ test "an old save never replaces later progress, though a tab of the old version
 
   // Scout hasn't been played here, so it goes on from where the old version has got to.
   games = [
-    "Tent 7|Cub: 9 stars|1 cube|2 par 2",
-    "Tent 6|Scout: 8 stars|2 cubes|2 par 3",
+    "Tent 7|Cub: 9 stars|12 cubes|1 cube|2 par 2",
+    "Tent 6|Scout: 8 stars|26 cubes|2 cubes|2 par 3",
     old_games[2],
   ]
   expect all_games(tab) == games
@@ -221,7 +361,7 @@ test "a level that was damaged saves again" {
   tab.reload()
   hang(tab, 2)
   tab.reload()
-  expect summary(tab) == "Tent 1|Cub: 0 stars|27 cubes|1 par 2"
+  expect summary(tab) == "Tent 1|Cub: 0 stars|12 cubes|27 cubes|1 par 2"
 }
 
 test "a level's own save opens from the text that this version writes" {
@@ -236,7 +376,7 @@ test "a level's own save opens from the text that this version writes" {
       `,
   )
   tab.reload()
-  expect summary(tab) == "Tent 6|Scout: 11 stars|1 cube|1 par 3"
+  expect summary(tab) == "Tent 6|Scout: 11 stars|26 cubes|1 cube|1 par 3"
 }
 
 // The proofs in apart.stet take this for granted.
