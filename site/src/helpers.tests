@@ -3,7 +3,7 @@ import json
 import test_tabs { BrowserTab, TestColor, css, open_blank_tab }
 import ./rules/game { Game }
 import ./rules/hooks { Hook }
-import ./rules/known_tents { known_stack, name_of }
+import ./rules/known_tents { cell_named, known_stack, name_of }
 import ./rules/levels { Level }
 import ./rules/plane { Point }
 import ./rules/rays { cells_on_ray, middle_of_block_shadow }
@@ -83,6 +83,14 @@ pub fn slide_finger(tab: BrowserTab, place: Point, finger: Int = 1) {
   tab.finger_move(css(".stage"), spot.x, spot.y, finger: finger)
 }
 
+pub fn is_scrolled_by_finger(tab: BrowserTab, from: Point, to: Point) -> Bool {
+  before = tab.bounding_box(css(".stage")).y
+  put_finger(tab, from)
+  slide_finger(tab, to)
+  tab.finger_up()
+  tab.bounding_box(css(".stage")).y != before
+}
+
 // The place in the tent's picture that's `offset` pixels from the middle of a hook's button.
 pub fn place_of_hook(tab: BrowserTab, number: Int, offset: Point = Point {}) -> Point {
   (box, tent) = (tab.bounding_box(hook_button(number)), tab.bounding_box(css("#tent")))
@@ -110,6 +118,14 @@ pub fn go_to_level(tab: BrowserTab, level: Level) { tab.click(level_button(level
 pub fn hook_button(number: Int) -> Text { css(".hook[aria-label^='Hook {number},']") }
 
 pub fn hang(tab: BrowserTab, number: Int) { tab.click(hook_button(number)) }
+
+// Such as "hook 3, 64 cubes" or "down, 27 cubes".
+pub fn whereabouts(tab: BrowserTab) -> Text {
+  hook = text_of(tab, ".hook[aria-pressed=true]")
+  expect text_of(tab, ".album [aria-pressed=true] .tag") == hook
+  expect tab.is_visible(css(".invitation")) == hook.is_empty()
+  "{if hook.is_empty() { "down" } else { "hook {hook}" }}, {text_of(tab, "#cubes")}"
+}
 
 // Sees that hanging the lantern is the one step that's left to undo.
 pub fn undo_the_only_hook(tab: BrowserTab) {
@@ -177,4 +193,27 @@ pub fn rub_wall_clean(tab: BrowserTab, hook: Hook, level: Level, edit carved: Se
   }
 
   tab.pointer_up()
+}
+
+// Where hook 2 throws a point of the tent, worked out by similar triangles. The lantern is at
+// (40, 0, 96), the wall is 240 from it, and the block's shadow is centered on x = -96.8.
+pub fn thrown_by_hook_two(x: F64, y: F64, z: F64) -> Point {
+  enlargement = 240.0 / (96.0 - z)
+  Point {
+    x: 320.0 + 1.5 * (40.0 + (x - 40.0) * enlargement + 96.8),
+    y: 276.0 - 1.5 * y * enlargement,
+  }
+}
+
+pub fn behind(cube: Str) -> Point {
+  cell = cell_named(cube)
+  thrown_by_hook_two(F64(cell.x - 1) * 20.0, F64(cell.y - 1) * 20.0, F64(cell.z - 1) * 20.0)
+}
+
+pub fn color_behind(tab: BrowserTab, cube: Str) -> TestColor {
+  tent_color(tab, behind(cube).x, behind(cube).y)
+}
+
+pub fn point_behind(tab: BrowserTab, cube: Str) {
+  point_in(tab, "#tent", 640.0, behind(cube).x, behind(cube).y)
 }

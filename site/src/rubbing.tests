@@ -1,10 +1,170 @@
-// Several fingers on the tent at once. Places are in the units of its picture, which is 640 wide.
+// Taps and rubs on the wall, by the mouse, one finger or several, and the steps that they make.
+// Places are in the units of the tent's picture. wall.tests holds them against the ray caster.
 import random { Rng }
 import test_tabs { BrowserTab, css }
-import ./helpers { go_to_level, hang, open_game, put_finger, slide_finger, square, text_of }
+import ./helpers {
+  behind, color_behind, go_to_level, hang, hook_button, is_lit, is_red, is_scrolled_by_finger,
+  open_game, point_behind, point_in, press_and_release, put_finger, slide_finger, square, text_of,
+  undo_the_only_hook, whereabouts,
+}
+import ./rules/game { Game }
+import ./rules/hooks { Hook }
 import ./rules/plane { Point }
 
 with test_tabs
+
+test "a tap on the red carves the cubes that throw it, and the wall there lights up" {
+  tab = open_game()
+  hang(tab, 2)
+  expect is_red(color_behind(tab, "3-3-1"))
+  point_behind(tab, "3-3-1")
+  press_and_release(tab)
+
+  // That ray passes through the top left cube at the front, and the one behind it.
+  expect text_of(tab, "#cubes") == "25 cubes" and is_lit(color_behind(tab, "3-3-1"))
+}
+
+test "a tap carves nothing in the dark, or before the lantern is hung" {
+  tab = open_game()
+  point_behind(tab, "3-3-1")
+  press_and_release(tab)
+  hang(tab, 2)
+  point_behind(tab, "2-2-2")
+  press_and_release(tab)
+  expect text_of(tab, "#cubes") == "27 cubes"
+  undo_the_only_hook(tab)
+}
+
+test "a quick rub carves the red that it passes over between two events" {
+  tab = open_game()
+  hang(tab, 2)
+  point_in(tab, "#tent", 640.0, 120.0, behind("3-3-1").y)
+  tab.pointer_down()
+  point_in(tab, "#tent", 640.0, 520.0, behind("3-3-1").y)
+  tab.pointer_up()
+  expect is_lit(color_behind(tab, "3-3-1"))
+}
+
+test "one rub is one step to undo" {
+  tab = open_game()
+  hang(tab, 2)
+  point_behind(tab, "1-3-1")
+  tab.pointer_down()
+  for cube in ["2-3-1", "3-3-1"] { point_behind(tab, cube) }
+  tab.pointer_up()
+  expect not is_red(color_behind(tab, "2-3-1")) and not is_red(color_behind(tab, "3-3-1"))
+  tab.click("Undo")
+  expect text_of(tab, "#cubes") == "27 cubes"
+  undo_the_only_hook(tab)
+}
+
+test "two rubs are two steps to undo" {
+  tab = open_game()
+  hang(tab, 2)
+  for cube in ["3-3-1", "2-3-1"] {
+    point_behind(tab, cube)
+    press_and_release(tab)
+  }
+
+  tab.click("Undo")
+  expect text_of(tab, "#cubes") == "25 cubes"
+}
+
+test "what a rub carves after an Undo in the middle of it can be undone too" {
+  tab = open_game()
+  hang(tab, 2)
+  point_behind(tab, "1-3-1")
+  tab.pointer_down()
+  point_behind(tab, "2-3-1")
+  tab.press("ctrl+z")
+  point_behind(tab, "3-3-1")
+  tab.pointer_up()
+  expect text_of(tab, "#cubes") != "27 cubes"
+  tab.press("ctrl+z")
+  expect text_of(tab, "#cubes") == "27 cubes"
+}
+
+type Interruption = undo | redo | square | refill | hook | carving_elsewhere | hook_elsewhere
+
+fn interrupt(tab: BrowserTab, interruption: Interruption) {
+  match interruption {
+    :undo => tab.press("ctrl+z")
+    :redo => for key in ["ctrl+z", "ctrl+shift+z"] { tab.press(key) }
+    :square => tab.press_in(square("1-1-3"), "enter")
+    :refill => tab.press_in("Refill the block", "enter")
+    :hook => for key in ["1", "2"] { tab.press(key) }
+    :carving_elsewhere => open_game().click(square("1-1-3"))
+    :hook_elsewhere => {
+      other = open_game()
+      for key in ["1", "2"] { other.press(key) }
+    }
+  }
+}
+
+test "whatever move comes in the middle of a rub, Undo takes back just the rest of the rub" {
+  set_time_limit(120s)
+  tab = open_game()
+  hang(tab, 2)
+  point_behind(tab, "1-3-1")
+  tab.pointer_down()
+  point_behind(tab, "2-3-1")
+  expect text_of(tab, "#cubes") != "27 cubes"
+  interrupt(tab, Interruption.all[each(0..Interruption.all.size)])
+  before = text_of(tab, "#cubes")
+  point_behind(tab, "3-3-1")
+  tab.pointer_up()
+  expect text_of(tab, "#cubes") != before and tab.is_disabled("Redo")
+  tab.press("ctrl+z")
+  expect text_of(tab, "#cubes") == before
+}
+
+test "a rub stays one step through a move that isn't a step" {
+  set_time_limit(120s)
+  var game = Game(:scout, 1)
+  for hook in [Hook.one, :three] { game.hang_lantern(hook) }
+  tab = open_game(saved: game)
+  point_in(tab, "#tent", 640.0, 100.0, 200.0)
+  tab.pointer_down()
+  point_in(tab, "#tent", 640.0, 540.0, 200.0)
+  halfway = text_of(tab, "#cubes")
+  tab.press_in(each(hook_button(3), "Check my model"), "enter")
+  point_in(tab, "#tent", 640.0, 100.0, 380.0)
+  tab.pointer_up()
+  expect halfway != "64 cubes" and text_of(tab, "#cubes") != halfway
+  tab.click("Undo")
+  expect whereabouts(tab) == "hook 3, 64 cubes" and tab.is_disabled("Undo")
+}
+
+test "a finger rubs up or down a tall stripe, and the page stays still" {
+  tab = open_game(touch_screen: (390, 800))
+  hang(tab, 2)
+  (foot, top) = (Point { x: 198.0, y: 320.0 }, Point { x: 198.0, y: 114.0 })
+  (from, to) = each((foot, top), (top, foot))
+  expect not is_scrolled_by_finger(tab, from, to)
+  expect text_of(tab, "#cubes") == "25 cubes"
+  tab.click("Undo")
+  expect text_of(tab, "#cubes") == "27 cubes"
+}
+
+test "a finger's quick rub carves as much while another finger rests on the tent" {
+  set_time_limit(120s)
+  tab = open_game()
+  tab.resize(7600, 800)
+  go_to_level(tab, :ranger)
+  hang(tab, 1)
+
+  // A slide is eight moves, so the first of these crosses the whole shadow.
+  tab.finger_down(css("#tent"), 120.0, 140.0)
+  tab.finger_move(css("#tent"), 3320.0, 140.0)
+  tab.finger_up()
+  alone = text_of(tab, "#cubes")
+  tab.click("Undo")
+  tab.finger_down(css(".stage"), 40.0, 300.0, finger: 2)
+  tab.finger_down(css("#tent"), 120.0, 140.0)
+  tab.finger_move(css("#tent"), 3320.0, 140.0)
+  for finger in [1, 2] { tab.finger_up(finger: finger) }
+  expect text_of(tab, "#cubes") == alone and alone != "125 cubes"
+}
 
 fn open_ranger() -> BrowserTab {
   tab = open_game(touch_screen: (390, 800))

@@ -3,8 +3,8 @@ import json
 import random { Rng }
 import test_tabs { BrowserTab, TestColor, css }
 import ./helpers {
-  carve_first_stack, go_to_level, hang, hook_button, open_game, point_in, rub_wall_clean, square,
-  squares, tent_color, text_of,
+  carve_first_stack, go_to_level, hang, open_game, rub_wall_clean, square, squares, tent_color,
+  text_of, whereabouts,
 }
 import ./rules/game { Game }
 import ./rules/hooks { Hook }
@@ -14,14 +14,6 @@ import ./rules/shape { Cell }
 import ./saves { pack }
 
 with test_tabs
-
-// Such as "hook 3, 64 cubes" or "down, 27 cubes".
-fn whereabouts(tab: BrowserTab) -> Text {
-  hook = text_of(tab, ".hook[aria-pressed=true]")
-  expect text_of(tab, ".album [aria-pressed=true] .tag") == hook
-  expect tab.is_visible(css(".invitation")) == hook.is_empty()
-  "{if hook.is_empty() { "down" } else { "hook {hook}" }}, {text_of(tab, "#cubes")}"
-}
 
 fn has_no_steps(tab: BrowserTab) -> Bool { tab.is_disabled("Undo") and tab.is_disabled("Redo") }
 
@@ -189,20 +181,6 @@ test "looking from every hook and undoing each look still costs eight shadows" {
   }
 
   expect whereabouts(tab) == "down, 27 cubes" and text_of(tab, "#shadows") == "8 par 2"
-}
-
-test "a rub stays one step through a move that isn't a step" {
-  set_time_limit(120s)
-  tab = open_scout()
-  point_in(tab, "#tent", 640.0, 100.0, 200.0)
-  tab.pointer_down()
-  point_in(tab, "#tent", 640.0, 540.0, 200.0)
-  halfway = text_of(tab, "#cubes")
-  tab.press_in(each(hook_button(3), "Check my model"), "enter")
-  point_in(tab, "#tent", 640.0, 100.0, 380.0)
-  tab.pointer_up()
-  expect halfway != "64 cubes" and text_of(tab, "#cubes") != halfway
-  expect after_clicks(tab, "Undo", 1) == ["hook 3, 64 cubes"] and tab.is_disabled("Undo")
 }
 
 test "another tab follows an Undo, and forgets its own steps" {

@@ -1,29 +1,10 @@
-// Fingers on the tent. Places are in the units of its picture, which is 640 by 650.
+// Where a finger on the tent scrolls the page. Places are in the units of the tent's picture.
 import math { tau }
 import test_tabs { BrowserTab, css }
-import ./helpers { hang, open_game, put_finger, slide_finger, tent_color, text_of }
+import ./helpers { hang, is_scrolled_by_finger, open_game, tent_color, text_of }
 import ./rules/plane { Point }
 
 with test_tabs
-
-fn is_scrolled_by_finger(tab: BrowserTab, from: Point, to: Point) -> Bool {
-  before = tab.bounding_box(css(".stage")).y
-  put_finger(tab, from)
-  slide_finger(tab, to)
-  tab.finger_up()
-  tab.bounding_box(css(".stage")).y != before
-}
-
-test "a finger rubs up or down a tall stripe, and the page stays still" {
-  tab = open_game(touch_screen: (390, 800))
-  hang(tab, 2)
-  (foot, top) = (Point { x: 198.0, y: 320.0 }, Point { x: 198.0, y: 114.0 })
-  (from, to) = each((foot, top), (top, foot))
-  expect not is_scrolled_by_finger(tab, from, to)
-  expect text_of(tab, "#cubes") == "25 cubes"
-  tab.click("Undo")
-  expect text_of(tab, "#cubes") == "27 cubes"
-}
 
 test "a finger on the floor scrolls the page, and carves and costs nothing" {
   tab = open_game(touch_screen: (360, 640))
