@@ -1,11 +1,70 @@
-// A finger that rests on a hook to see its forecast. A cube is layer-row-column.
+// Which touches pay for a hook, and which miss it or only rest on it to see its forecast.
+import math { tau }
 import random
 import test_tabs { BrowserTab, css, wait }
 import ./helpers {
-  hook_button, level_button, open_game, place_of_hook, put_finger, square, squares, text_of,
+  hang, hook_button, level_button, open_game, place_of_hook, put_finger, slide_finger, square,
+  squares, text_of,
 }
+import ./rules/plane { Point }
 
 with test_tabs
+
+test "a tap just inside the top of hook 3's button pays for hook 3" {
+  tab = open_game(touch_screen: (360, 740))
+  hang(tab, 2)
+  radius = tab.bounding_box(hook_button(3)).height / 2.0
+  put_finger(tab, place_of_hook(tab, 3, offset: Point { y: 3.0 - radius }))
+  tab.finger_up()
+  expect text_of(tab, ".hook.seen") == "2|3"
+}
+
+test "a tap pays for the button that it lands on, and for none if it lands beside one" {
+  set_time_limit(120s)
+  number = each(1..=8)
+  tab = open_game(touch_screen: (320, 568))
+
+  // A click would leave the mouse on the ring, to pick out the cubes of any hook that turns up
+  // there.
+  tab.press("2")
+  radius = tab.bounding_box(hook_button(number)).width / 2.0
+  for (beyond_rim, lantern) in [(2.0, 2), (-2.0, number)] {
+    for angle in List.filled_by(6, i => F64(i) * tau / 6.0) {
+      offset = Point { x: angle.cos(), y: angle.sin() } * (radius + beyond_rim)
+      put_finger(tab, place_of_hook(tab, number, offset: offset))
+      tab.finger_up()
+      expect text_of(tab, ".hook[aria-pressed=true]") == "{lantern}"
+      expect tab.count(css(".marked")) == 0
+      tab.press("2")
+      wait(1s)
+    }
+  }
+}
+
+test "a finger doesn't pay for a hook that slides under it as the ring turns" {
+  set_time_limit(120s)
+  tab = open_game(touch_screen: (390, 800))
+  tab.press("2")
+  place = place_of_hook(tab, each(1, 3, 5, 7))
+
+  // The finger comes down on a button, or on the floor, and then another button takes that place.
+  tab.press(each("4", "5"))
+  before = text_of(tab, ".hook.seen")
+  put_finger(tab, place)
+  tab.press("2")
+  tab.finger_up()
+  expect text_of(tab, ".hook.seen") == before
+}
+
+test "a finger that rests on a hook picks out its cubes, and pays nothing if it slides off" {
+  tab = open_game(touch_screen: (390, 800))
+  tab.press("3")
+  put_finger(tab, place_of_hook(tab, 1))
+  expect tab.count(css(".marked")) == 6
+  slide_finger(tab, place_of_hook(tab, 1, offset: Point { x: 75.0, y: -15.0 }))
+  tab.finger_up()
+  expect tab.count(css(".marked")) == 0 and text_of(tab, ".hook.seen") == "3"
+}
 
 // Keeps a finger on the middle of a hook, lifts it, and returns the cubes that it picked out.
 fn touch(tab: BrowserTab, number: Int, time: Duration) -> Text {
