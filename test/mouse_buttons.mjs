@@ -1,5 +1,6 @@
 #!/usr/bin/env node
-// The mouse's middle, Back and Forward buttons, which a page test can't press.
+// The mouse's middle, Back and Forward buttons, which a page test can't press, and its right
+// button, which a page test can't aim.
 import assert from "node:assert/strict";
 import { withTab } from "./chromium.mjs";
 
@@ -69,6 +70,40 @@ async function onlyTheLeftButtonCarves(tab, mouse) {
     await tab.visit("/");
     assert.equal(await tab.text("#cubes"), cubes, `after the ${button} button`);
   }
+}
+
+async function theWallCarvesWithEitherToolByTheLeftButton(tab, mouse) {
+  await openOnHookTwo(tab);
+  await tab.click("[aria-label=Tool] > :last-child");
+  await mouse.moveTo("#tent", 198 / 640, 140 / 650);
+  for (const [button, cubes] of [["right", "27 cubes"], ["left", "26 cubes"]]) {
+    await mouse.click(button);
+    await tab.settle();
+    assert.equal(await tab.text("#cubes"), cubes, `after the ${button} button on the wall`);
+  }
+}
+
+async function aMiddleDragTurnsTheModel(tab, mouse) {
+  const look = () => tab.run(() => ({
+    picture: document.querySelector("#model").toDataURL(),
+    isAtLantern: document.querySelector(`[aria-label="Lantern's view"]`).disabled,
+  }));
+  await mouse.moveTo("h1");
+  await openOnHookTwo(tab);
+  const before = await look();
+  const width = await tab.run(() => document.querySelector("#model").getBoundingClientRect().width);
+  await mouse.moveTo(...model);
+  await mouse.press("middle");
+  await mouse.moveTo("#model", 0.5 + 60 / width);
+  await mouse.release("middle");
+
+  // A cube that's picked out would change the picture too.
+  await mouse.moveTo("h1");
+  await tab.settle();
+  const after = await look();
+  assert.ok(after.picture !== before.picture, "the model has turned");
+  assert.deepEqual([before.isAtLantern, after.isAtLantern], [true, false]);
+  assert.equal(await tab.text("#cubes"), "27 cubes");
 }
 
 // A cube is missing from the middle, so either tool has work there, and so have Undo and Redo.
@@ -142,4 +177,6 @@ await withTab(async tab => {
   for (const button of ["left", "right"]) await theyAddNothingToAClick(tab, mouse, model, button);
   for (const tool of [1, 2]) await theyChangeNothingAnywhere(tab, mouse, tool);
   await onlyTheLeftButtonCarves(tab, mouse);
+  await aMiddleDragTurnsTheModel(tab, mouse);
+  await theWallCarvesWithEitherToolByTheLeftButton(tab, mouse);
 });

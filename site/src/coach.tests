@@ -1,5 +1,5 @@
 import test_tabs { BrowserTab, css }
-import ./helpers { carved_by, hang, open_game, square, text_of }
+import ./helpers { carve_first_stack, carved_by, hang, open_game, square, text_of }
 import ./rules/hooks { Hook }
 
 with test_tabs
@@ -41,6 +41,20 @@ fn advice_shown(tab: BrowserTab) -> Text { text_of(tab, ".advice") }
 
 fn switch_squares(tab: BrowserTab, cubes: [Str]) {
   for cube in cubes { tab.click(square(cube)) }
+}
+
+test "with a cube too few, the advice says to put one back, and a hint shows where" {
+  set_time_limit(120s)
+  tab = open_game()
+  hang(tab, 2)
+  carve_first_stack(tab)
+  switch_squares(tab, ["3-2-2"])
+  expect advice_shown(tab)
+    == "Your shadows match, but you have 1 cube too few. "
+      + "Put some back where they'd stay inside the shadows."
+  tab.click("Hint")
+  expect advice_shown(tab) == "Hook 7 is where your model and the hidden stack differ most."
+  expect text_of(tab, "#shadows") == "2 par 2"
 }
 
 test "in Ranger's tent 392, the advice says when no cube can go, and leads on to a win" {

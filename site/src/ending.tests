@@ -33,6 +33,20 @@ test "solving within par wins three stars, and shows two stacks that turn togeth
   expect colors_across(tab, 0) != before and colors_across(tab, 0) == colors_across(tab, 1)
 }
 
+test "the ending says what three stars take after a lesser win, but not after giving up" {
+  set_time_limit(120s)
+  tab = open_game()
+  for number in 1..=3 { hang(tab, number) }
+  carve_first_stack(tab)
+  tab.click("Check my model")
+  expect stars(tab) == "2 of 3 stars"
+  expect tab.is_visible("Three stars take 2 shadows or fewer, and no hint.")
+  for button in ["Next tent", "Give up", "Show me"] { tab.click(button) }
+  expect tab.is_visible("The outlined cubes are the ones that differ.")
+  expect not tab.has_text(css(".ending"), "Three stars")
+    and text_of(tab, "#stars") == "Cub: 2 stars"
+}
+
 test "a wrong guess shows the shadow that refutes it, and the game goes on" {
   set_time_limit(120s)
   tab = open_game()

@@ -41,6 +41,15 @@ test "each way that a drag turns the model has a key that does the same, in play
   }
 }
 
+test "the question mark opens the instructions, and Escape closes them" {
+  tab = open_game()
+  tab.press("?")
+  expect text_of(tab, "dialog h2") == "How to play"
+  tab.press("escape")
+  expect not tab.is_visible(css("dialog"))
+    and text_of(tab, "#cubes, #shadows") == "27 cubes|0 par 2"
+}
+
 test "a key that's pressed over the instructions costs no shadow" {
   tab = open_game()
   tab.click("How to play")

@@ -190,6 +190,18 @@ const on_floor = Point { x: 60.0, y: 500.0 }
 const on_wall = Point { x: 150.0, y: 430.0 }
 const on_curtain = Point { x: 60.0, y: 160.0 }
 
+test "a tap carves while another finger rests on the floor, but not on the wall" {
+  (resting_place, cubes_left) = each((on_floor, 26), (Point { x: 320.0, y: 276.0 }, 27))
+  tab = open_game(touch_screen: (390, 800))
+  hang(tab, 2)
+  put_finger(tab, resting_place, finger: 2)
+  put_finger(tab, Point { x: 198.0, y: 140.0 })
+  for finger in [1, 2] {
+    tab.finger_up(finger: finger)
+    expect cubes(tab) == cubes_left
+  }
+}
+
 test "a stroke is one step, though another finger comes to rest halfway" {
   set_time_limit(120s)
   tab = open_ranger()

@@ -28,6 +28,22 @@ test "a right click uses the other tool" {
   expect text_of(tab, "#cubes") == "27 cubes"
 }
 
+fn cubes_after_click(tab: BrowserTab, with_shift: Bool) -> Text {
+  if with_shift { tab.key_down("shift") }
+  tab.click(css("#model"))
+  if with_shift { tab.key_up("shift") }
+  text_of(tab, "#cubes")
+}
+
+test "Shift uses the other tool, whichever is in hand" {
+  tab = open_game()
+  hang(tab, 2)
+  expect [true, false, true].map(with_shift => cubes_after_click(tab, with_shift))
+    == ["27 cubes", "26 cubes", "27 cubes"]
+  tab.click("Put back")
+  expect cubes_after_click(tab, true) == "26 cubes"
+}
+
 test "a drag, a tap beside the model and a canceled touch carve nothing" {
   tab = open_game()
   point_at_model(tab)
