@@ -5,17 +5,19 @@ import { withTab } from "./chromium.mjs";
 
 // Returns how many of the clicks were made before the button was disabled.
 async function clickUpTo(tab, times, selector) {
-  for (let clicks = 0; clicks < times; clicks++) {
-    const wasDisabled = await tab.run(async selector => {
+  let made = 0;
+
+  // They go a hundred at a time, since it's slow to show a frame for each.
+  for (let left = times; left > 0; left -= 100) {
+    made += await tab.run(async (selector, most) => {
       const button = document.querySelector(selector);
-      const { disabled } = button;
-      button.click();
-      await new Promise(done => setTimeout(done));
-      return disabled;
-    }, selector);
-    if (wasDisabled) return clicks;
+      let clicks = 0;
+      for (; clicks < most && !button.disabled; clicks++) await button.click();
+      return clicks;
+    }, selector, Math.min(left, 100));
+    await tab.settle();
   }
-  return times;
+  return made;
 }
 
 await withTab(async tab => {
