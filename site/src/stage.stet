@@ -131,7 +131,7 @@ pub view Stage() {
       class="scene"
       class.rubbable={play.game.lantern is not none and not play.game.is_over()}
       on.pointerdown={
-        if event.button == 0 and not is_scrolling_floor(event) { press(event) }
+        if mouse.button_of(event).rubs_wall and not is_scrolling_floor(event) { press(event) }
         @touch = none
       }
       on.pointermove={

@@ -46,7 +46,7 @@ task start_by_carving {
 
 // Shift and the right button swap the tools, to save a trip to the toolbar.
 fn is_carving(event: PointerEvent) -> Bool {
-  (@tool == :carve) != (event.shift or event.button == 2)
+  (@tool == :carve) != (event.shift or mouse.button_of(event).swaps_tool)
 }
 
 fn cell_under(event: PointerEvent) -> Cell? {
@@ -67,7 +67,7 @@ pub view Model() {
   var pointers = gestures.Pointers.new()
 
   fn lift(event: PointerEvent) {
-    if @pointers.lift(event) and not mouse.is_browsers_button(event) { tap(event) }
+    if @pointers.lift(event) and mouse.button_of(event).taps_model { tap(event) }
   }
 
   task paint {
