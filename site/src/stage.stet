@@ -1,13 +1,11 @@
 // The inside of the tent, where the player moves the lantern and studies the wall.
 import browser
 import extra/gestures
-import ./motion { glide }
+import ./hook_buttons { HookButton }
+import ./lantern
 import ./mouse
-import ./notebook
 import ./pictures/cloth
 import ./pictures/drawing { Pen, density }
-import ./pictures/ring { Pose }
-import ./pictures/symbols { Forecast }
 import ./pictures/tent { Tent }
 import ./pictures/wall
 import ./play
@@ -15,44 +13,23 @@ import ./pointing
 import ./rules/hooks { Hook }
 import ./rules/plane { Point, Segment }
 
-var pose = Pose {}
-var glow = 0.0
-
-// A finger that stays on a forecast for this long is only looking at it.
-const rest_ms = 500.0
-
-data Touch { hook: Hook, began: F64, had_forecast: Bool, is_long_press: Bool = false }
-
-// The latest touch, if it came down on a hook's button.
-var touch: Touch? = none
-
 live shadow =
   play.game.lantern.map(hook => { wall.shadow_from(hook, play.game, tent.frame_of(hook)) })
 
 live picture = Tent {
   side: play.level.side,
-  pose: @pose,
+  pose: lantern.pose,
   hook: play.game.lantern,
-  glow: @glow,
+  glow: lantern.glow,
   unveiled: play.game.unveiled(),
   pointed: pointing.cube,
-}
-
-task carry_lantern {
-  restart on play.game.lantern
-
-  @glow = 0.0
-  start = @pose
-  step = start.step_to(play.game.lantern.map(ring.pose_at) else Pose {})
-  await glide(650ms, share => @pose = start + step * share)
-  if play.game.lantern is not none { await glide(250ms, share => @glow = share) }
 }
 
 // The patches of wall within `reach` of the pointer, all the way along a step that it has just
 // `moved`. There are none until the shadow shows.
 fn patches_under(event: PointerEvent, reach: F64, moved: Point = Point {}) -> List<Int> {
   hook = play.game.lantern else return []
-  if @glow == 0.0 { return [] }
+  if lantern.glow == 0.0 { return [] }
   (frame, scale) = (tent.frame_of(hook), cloth.width / event.width)
   here = Point { x: event.x, y: event.y }
   stroke = Segment {
@@ -132,7 +109,7 @@ pub view Stage() {
       class.rubbable={play.game.lantern is not none and not play.game.is_over()}
       on.pointerdown={
         if mouse.button_of(event).rubs_wall and not is_scrolling_floor(event) { press(event) }
-        @touch = none
+        hook_buttons.note_press_elsewhere()
       }
       on.pointermove={
         if mouse.is_letting_go(event) {
@@ -171,76 +148,4 @@ view Invitation() {
     <p class="large">"Someone has hidden a stack of {play.level.cube_count} cubes in here."</p>
     <p>"Hang the lantern on a numbered hook to see its shadow."</p>
   </div>
-}
-
-fn describe(hook: Hook, forecast: Int?) -> Text {
-  height = if hook.up > 0 { "high" } else if hook.up < 0 { "low" } else { "level" }
-  name = "Hook {hook.number()}, {height}"
-  count = forecast else return name
-  "{name}, certain to settle {count.with_noun("cube", "cubes")} in doubt"
-}
-
-fn is_inside_circle(event: PointerEvent) -> Bool {
-  radius = event.width / 2.0
-  (event.x - radius).hypot(event.y - radius) <= radius
-}
-
-view HookButton(hook: Hook) {
-  live place = ring.footing_of(hook, @pose.yaw).at
-  live forecast = notebook.clues?.forecast(hook)?.count()
-
-  fn begin_touch(event: PointerEvent) {
-    @touch = if is_inside_circle(event) {
-      Touch { hook, began: event.time_stamp, had_forecast: @forecast is not none }
-    } else {
-      none
-    }
-  }
-
-  fn end_touch(event: PointerEvent) {
-    ended = @touch.take() else return
-    is_rest =
-      (ended.had_forecast or @forecast is not none) and event.time_stamp - ended.began >= rest_ms
-
-    // A browser also gives a button the taps that nearly hit it, or that it has slid under.
-    if ended.hook == hook and not is_rest { play.hang_lantern(hook) }
-  }
-
-  <button
-    class="hook plain"
-    class.seen={play.game.seen.has(hook)}
-    style.left="{@place.x / cloth.width * 100.0}%"
-    style.top="{@place.y / cloth.height * 100.0}%"
-    aria-label={describe(hook, @forecast)}
-    aria-pressed={play.game.lantern == hook}
-    on.pointerdown={if event.touch { begin_touch(event) }}
-    on.pointerenter={pointing.at_hook(hook)}
-    on.pointerleave={
-      pointing.stop()
-      if event.touch { pointing.blur_hook() }
-    }
-    on.focus={pointing.focus_hook(hook)}
-    on.blur={pointing.blur_hook()}
-    on.contextmenu={
-      // On a phone, a long press gives the button the focus and this event, and no click follows.
-      if event.touch and edit @touch is some(held) {
-        held.is_long_press = true
-        event.prevent_default()
-      }
-    }
-    on.pointerup={
-      if event.touch and @touch?.is_long_press == true and is_inside_circle(event) {
-        end_touch(event)
-      }
-    }
-    on.click={
-      if event.touch { end_touch(event) } else { play.hang_lantern(hook) }
-
-      // A touch gives it the focus too, which would leave its cubes picked out.
-      pointing.blur_hook()
-    }
-  >
-    "{hook.number()}"
-    if @forecast is some(count) { <Forecast count={count}/> }
-  </button>
 }
