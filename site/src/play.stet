@@ -1,11 +1,9 @@
 // The game in progress, and the moves that the player can make in it.
-import extra/undo
 import ./advice
-import ./rules/game { Position }
+import ./rules/game { Steps }
 import ./rules/hooks { Hook }
 import ./rules/levels { Level }
 import ./rules/shape { Cell, Shape }
-import ./rules/strokes { Strokes }
 import ./saves { pack }
 import ./slots
 import ./sound
@@ -16,8 +14,7 @@ live saved_games = slots.saved_games(on.outside_change: catch_up())
 var last_save = @saved_games.game_at(@saved_games.last_level())
 
 pub var game = saves.resume(@saved_games.last_level(), @last_save)
-var history = undo.History<Position>.new()
-var strokes = Strokes()
+var steps = Steps()
 
 // The answer to a hint or a check, which stands until the next move.
 pub var news: Text? = none
@@ -27,32 +24,32 @@ pub live level = @game.level()
 // This changes whenever a different puzzle comes up.
 pub live puzzle_id = (@level, @game.number())
 pub live stars = @game.total_stars()
-pub live can_undo = @history.can_undo() and not @game.is_over()
-pub live can_redo = @history.can_redo() and not @game.is_over()
+pub live can_undo = @steps.can_undo() and not @game.is_over()
+pub live can_redo = @steps.can_redo() and not @game.is_over()
 
 pub fn hang_lantern(hook: Hook) {
   if @game.lantern != hook { sound.clink() }
-  before = @game.position()
-  @game.hang_lantern(hook)
-  record_step(before)
-  finish_move()
+  make_move(() => {
+    @game.hang_lantern(hook)
+    none
+  })
 }
 
 pub fn take_hint() {
   if @game.is_over() { return }
-  before = @game.position()
-  hook = @game.take_hint()
-  record_step(before)
-  finish_move(news: advice.about_hint(hook, @game))
+  make_move(() => {
+    hook = @game.take_hint()
+    advice.about_hint(hook, @game)
+  })
 }
 
 pub fn check() {
   if @game.is_over() { return }
-  before = @game.position()
-  verdict = @game.check()
-  record_step(before)
-  if verdict == :accepted { sound.fanfare() }
-  finish_move(news: advice.about_verdict(verdict, @game))
+  make_move(() => {
+    verdict = @game.check()
+    if verdict == :accepted { sound.fanfare() }
+    advice.about_verdict(verdict, @game)
+  })
 }
 
 pub fn give_up() {
@@ -70,51 +67,41 @@ pub fn refill() { change_model(Shape.solid(@level.side)) }
 
 fn change_model(model: Shape) {
   if model == @game.model { return }
-  before = @game.position()
-  @game.rework(model)
-  record_step(before)
-  sound.knock(model.count())
-  finish_move()
+  make_move(() => {
+    @game.rework(model)
+    none
+  })
 }
-
-pub fn end_stroke(pointer: Int) { @strokes.end(pointer) }
 
 pub fn carve_along_beams(pointer: Int, patch_indexes: [Int]) {
-  @strokes.rub(pointer)
-  var before = @game.position()
-  for index in patch_indexes { @game.carve_along_beam(index) }
-  if @game.model == before.model { return }
-
-  // One step takes the place of those that this carving joins, and goes back to before them all.
-  for _ in 0..@strokes.carve(pointer) { @history.undo(edit before) }
-  @history.record(before)
-  sound.knock(@game.model.count())
-  finish_move()
+  make_move(rubbed_by: pointer, () => {
+    for index in patch_indexes { @game.carve_along_beam(index) }
+    none
+  })
 }
 
-// A move is a step only if it has changed the model or moved the lantern.
-fn record_step(take before: Position) {
-  if @game.position() == before { return }
-  @history.record(before)
-  @strokes.interrupt()
-}
+pub fn end_stroke(pointer: Int) { @steps.end_stroke(pointer) }
 
-fn forget_steps() {
-  @history.clear()
-  @strokes.interrupt()
+// Every move that may be a step is made here. `move` changes the game, and returns any news.
+fn make_move(rubbed_by: Int? = none, move: fn() -> Text?) {
+  before = @game.position()
+  answer = move()
+  if @game.model != before.model { sound.knock(@game.model.count()) }
+  is_step = @steps.record(before, @game.position(), rubbed_by)
+
+  // A rub that carves nothing isn't a move, so it leaves the news and the save alone.
+  if is_step or rubbed_by is none { finish_move(news: answer) }
 }
 
 pub fn undo() {
   if @game.is_over() { return }
-  @game.undo(edit @history)
-  @strokes.interrupt()
+  @steps.undo(edit @game)
   finish_move()
 }
 
 pub fn redo() {
   if @game.is_over() { return }
-  @game.redo(edit @history)
-  @strokes.interrupt()
+  @steps.redo(edit @game)
   finish_move()
 }
 
@@ -127,7 +114,7 @@ pub fn choose_level(level: Level) {
 pub fn next_tent() {
   if not @game.is_over() { return }
   @game.go_to_next_tent()
-  forget_steps()
+  @steps.forget()
   finish_move()
 }
 
@@ -149,6 +136,6 @@ fn catch_up() {
 fn resume(level: Level) {
   @last_save = @saved_games.game_at(level)
   @game = saves.resume(level, @last_save)
-  forget_steps()
+  @steps.forget()
   @news = none
 }

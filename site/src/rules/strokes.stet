@@ -19,7 +19,13 @@ pub fn Strokes.carve(edit self, pointer: Int) -> Size {
   @under_way[pointer].has_carved = true
   joined = @under_way.values().filter(it => it.has_carved).map(it => it.steps).max()
     else panic("this one has carved")
-  for _, edit stroke in @under_way { stroke.steps = max(stroke.steps - joined, 0) + 1 }
+
+  // The joined steps and this carving are now one step, and it came during every stroke. A stroke
+  // that's only resting may have seen earlier steps too, which stay apart until it carves.
+  for _, edit stroke in @under_way {
+    left_apart = max(stroke.steps - joined, 0)
+    stroke.steps = left_apart + 1
+  }
 
   joined
 }
