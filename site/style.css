@@ -300,9 +300,9 @@ main {
 }
 
 .plan button[aria-pressed="true"] { background: hsl(var(--hue) 58% 60%) }
-.plan button.marked { box-shadow: inset 0 0 0 2px #fff }
-.plan button.marked:has(.symbol) { box-shadow: 0 0 0 2px #fff, inset 0 0 0 1px var(--ink) }
-.dimmed button:not(.marked) { opacity: 0.35 }
+.plan button.picked-out { box-shadow: inset 0 0 0 2px #fff }
+.plan button.picked-out:has(.symbol) { box-shadow: 0 0 0 2px #fff, inset 0 0 0 1px var(--ink) }
+.dimmed button:not(.picked-out) { opacity: 0.35 }
 
 /* A mark stays upright as its plan turns. */
 .plan .symbol {
@@ -493,7 +493,7 @@ main {
   .hook .forecast { background: CanvasText; color: Canvas }
   .album [aria-pressed="true"] { padding: 4px }
   .camp .plan button .symbol { color: inherit }
-  .camp .plan button.marked { box-shadow: 0 0 0 2px CanvasText }
+  .camp .plan button.picked-out { box-shadow: 0 0 0 2px CanvasText }
   .camp :not(.hook):focus-visible { outline-color: CanvasText }
 
   /* These keep their colors, as pictures do. The model's white outlines need the dark. */

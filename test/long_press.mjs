@@ -15,7 +15,7 @@ async function finger(tab, type, { x, y }) {
 const summary = tab => tab.run(() => ({
   lantern: document.querySelector(".hook[aria-pressed=true]")?.textContent,
   shadows: document.querySelectorAll(".hook.seen").length,
-  pickedOut: document.querySelectorAll(".marked").length,
+  pickedOut: document.querySelectorAll(".picked-out").length,
 }));
 
 // Returns what the page shows just before the finger is lifted, and then afterward.

@@ -34,7 +34,7 @@ test "a tap pays for the button that it lands on, and for none if it lands besid
       put_finger(tab, place_of_hook(tab, number, offset: offset))
       tab.finger_up()
       expect text_of(tab, ".hook[aria-pressed=true]") == "{lantern}"
-      expect tab.count(css(".marked")) == 0
+      expect tab.count(css(".picked-out")) == 0
       tab.press("2")
       wait(1s)
     }
@@ -60,17 +60,17 @@ test "a finger that rests on a hook picks out its cubes, and pays nothing if it 
   tab = open_game(touch_screen: (390, 800))
   tab.press("3")
   put_finger(tab, place_of_hook(tab, 1))
-  expect tab.count(css(".marked")) == 6
+  expect tab.count(css(".picked-out")) == 6
   slide_finger(tab, place_of_hook(tab, 1, offset: Point { x: 75.0, y: -15.0 }))
   tab.finger_up()
-  expect tab.count(css(".marked")) == 0 and text_of(tab, ".hook.seen") == "3"
+  expect tab.count(css(".picked-out")) == 0 and text_of(tab, ".hook.seen") == "3"
 }
 
 // Keeps a finger on the middle of a hook, lifts it, and returns the cubes that it picked out.
 fn touch(tab: BrowserTab, number: Int, time: Duration) -> Text {
   put_finger(tab, place_of_hook(tab, number))
   wait(time)
-  picked_out = squares(tab, ".marked")
+  picked_out = squares(tab, ".picked-out")
   tab.finger_up()
   picked_out
 }
@@ -86,7 +86,7 @@ test "lifting a finger that has rested on a forecast isn't a move, and a tap sti
   for target in [hook_button(1), square("1-1-1"), "Undo"] { tab.tap(target) }
   expect touch(tab, 3, 3s) == "1-1-3 2-1-3"
   _ = touch(tab, 5, 600ms)
-  expect tab.count(css(".marked")) == 0 and score(tab) == "1|1 par 2"
+  expect tab.count(css(".picked-out")) == 0 and score(tab) == "1|1 par 2"
   tab.tap("Redo")
   expect text_of(tab, "#cubes") == "26 cubes"
   _ = touch(tab, 3, 300ms)
@@ -185,7 +185,7 @@ test "in drawn orders, each way of choosing a hook hangs the lantern, and no way
       expect (use, text_of(tab, ".hook[aria-pressed=true], .news")) == (use, "{number}")
     }
 
-    if use is :touch(_) | :canceled_touch { expect tab.count(css(".marked, .dimmed")) == 0 }
+    if use is :touch(_) | :canceled_touch { expect tab.count(css(".picked-out, .dimmed")) == 0 }
     wait(1s)
   }
 }

@@ -72,7 +72,7 @@ view Square(cell: Cell) {
   <button
     id={id_of(cell)}
     class="plain"
-    class.marked={pointing.cells.has(cell)}
+    class.picked-out={pointing.cells.has(cell)}
     tabindex={if is_tab_stop(cell) { 0 } else { -1 }}
     aria-label={if @mark is some(mark) { "{@place}, {mark.label}" } else { @place }}
     aria-pressed={play.game.model.has(cell)}

@@ -28,24 +28,25 @@ test "the arrow keys go the way that the turned plan shows, and stop at its edge
   expect tab.is_focused(square("3-1-2"))
 }
 
-test "pointing at a cube shows its shadow, and pointing at the wall marks the cubes in the way" {
+test "pointing at a cube shows its shadow, and pointing at the wall picks out the cubes in the way" {
   tab = open_game()
   hang(tab, 2)
-  unmarked = tent_color(tab, 240.0, 370.0)
+  plain = tent_color(tab, 240.0, 370.0)
   tab.hover(square("1-3-1"))
-  expect tent_color(tab, 240.0, 370.0).g > unmarked.g + 30
+  expect tent_color(tab, 240.0, 370.0).g > plain.g + 30
   point_in(tab, "#tent", 640.0, 155.0, 125.0)
-  expect tab.attribute(css(".plan .marked"), "aria-label") == "Layer 3, row 3, column 1, ruled out"
+  expect tab.attribute(css(".plan .picked-out"), "aria-label")
+    == "Layer 3, row 3, column 1, ruled out"
   tab.hover(css("h1"))
-  expect tab.count(css(".plan .marked")) == 0
+  expect tab.count(css(".plan .picked-out")) == 0
 }
 
-test "pointing just beside a gap marks the empty cell that would fill it" {
+test "pointing just beside a gap picks out the empty cell that would fill it" {
   tab = open_game()
   hang(tab, 2)
   tab.click(square("1-3-1"))
 
   // The gap's left edge is at x = 143.
   point_in(tab, "#tent", 640.0, 139.0, 420.0)
-  expect tab.attribute(css(".plan .marked"), "aria-label") == "Layer 1, row 3, column 1, sure"
+  expect tab.attribute(css(".plan .picked-out"), "aria-label") == "Layer 1, row 3, column 1, sure"
 }

@@ -26,7 +26,7 @@ fn forecasts(tab: BrowserTab) -> Text {
   shown.join(" ")
 }
 
-fn picked_out(tab: BrowserTab) -> Text { squares(tab, ".marked") }
+fn picked_out(tab: BrowserTab) -> Text { squares(tab, ".picked-out") }
 
 fn switch_clues(tab: BrowserTab) { tab.click(role(:switch, "Clues")) }
 
@@ -140,7 +140,7 @@ test "pointing at a hook picks out its cubes, even a carved one, and costs nothi
   expect picked_out(tab) == "1-3-2" and text_of(tab, "#shadows") == "1 par 2"
   for target in [hook_button(3), hook_button(5), css("h1")] {
     tab.hover(target)
-    expect tab.count(css(".marked, .dimmed")) == 0
+    expect tab.count(css(".picked-out, .dimmed")) == 0
   }
 }
 
@@ -156,9 +156,9 @@ test "focusing a hook picks out its cubes, and paying for it settles them" {
   tab.press("3")
   expect picked_out(tab) == "1-2-3 1-2-4 2-1-2 2-2-4 3-4-3"
   tab.hover(hook_button(7))
-  expect tab.count(css(".marked")) == 2
+  expect tab.count(css(".picked-out")) == 2
   tab.hover(css("h1"))
-  expect tab.count(css(".marked")) == 5 and text_of(tab, "#shadows") == "2 par 3"
+  expect tab.count(css(".picked-out")) == 5 and text_of(tab, "#shadows") == "2 par 3"
   tab.press("enter")
   expect tally(tab) == "25 sure|2 in doubt" and marked_as(tab, "in_doubt") == "2-2-3 3-1-2"
   expect picked_out(tab) == ""
@@ -216,7 +216,7 @@ test "the switch hides the clues on every level, outlasts a reload, and leaves U
   tab.hover(hook_button(1))
   tab.focus(hook_button(2))
   expect_no_clues(tab)
-  expect tab.count(css(".marked, .dimmed")) == 0
+  expect tab.count(css(".picked-out, .dimmed")) == 0
   tab.click("Undo")
   expect text_of(tab, "#cubes") == "27 cubes"
   undo_the_only_hook(tab)

@@ -36,7 +36,7 @@ test "a check that shows a new hook isn't a hint, and the header says whose the 
   expect text_of(tab, "#stars") == "Scout: 0 stars"
 }
 
-test "a new tent starts with the carving tool in hand and nothing marked" {
+test "a new tent starts with the carving tool in hand and nothing picked out" {
   set_time_limit(120s)
   tab = open_game()
   hang(tab, 1)
@@ -44,9 +44,10 @@ test "a new tent starts with the carving tool in hand and nothing marked" {
   hang(tab, 1)
   tab.click("Put back")
   tab.tap(css("#tent"))
-  expect tab.count(css(".plan .marked")) > 0
+  expect tab.count(css(".plan .picked-out")) > 0
   tab.tap(level_button(:cub))
-  expect tab.count(css(".plan .marked")) == 0 and tab.attribute("Carve", "aria-pressed") == "true"
+  expect tab.count(css(".plan .picked-out")) == 0
+    and tab.attribute("Carve", "aria-pressed") == "true"
 }
 
 test "a late yes doesn't give up a tent that another tab has just begun" {

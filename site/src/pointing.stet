@@ -1,4 +1,4 @@
-// What the player is pointing at. Each picture marks it, which ties a cube to its shadow.
+// What the player is pointing at. Each picture picks it out, which ties a cube to its shadow.
 import ./notebook
 import ./play
 import ./rules/hooks { Hook }
@@ -28,7 +28,7 @@ fn forecast_by(hook: Hook?) -> List<Cell> {
   clues.forecast(chosen)?.cubes() else []
 }
 
-// A finger never leaves what it touched, so the marks also go when the scene changes.
+// A finger never leaves what it touched, so the picking out also ends when the scene changes.
 task forget {
   restart on play.game.lantern, play.game.phase, play.puzzle_id
 

@@ -9,19 +9,19 @@ import ./play
 import ./pointing
 import ./rules/plane { Point, Segment }
 
-// The patches of wall within `reach` of the pointer, all the way along a step that it has just
+// The patches of wall within `reach` of the pointer, all the way along the segment that it has just
 // `moved`. There are none until the shadow shows.
 fn patches_under(event: PointerEvent, reach: F64, moved: Point = Point {}) -> List<Int> {
   hook = play.game.lantern else return []
   if lantern.glow == 0.0 { return [] }
   (frame, scale) = (tent.frame_of(hook), cloth.width / event.width)
   here = Point { x: event.x, y: event.y }
-  stroke = Segment {
+  segment = Segment {
     from: frame.point_on_wall((here - moved) * scale),
     to: frame.point_on_wall(here * scale),
   }
 
-  play.game.patches_near(stroke, reach, hook)
+  play.game.patches_near(segment, reach, hook)
 }
 
 fn reach_of(event: PointerEvent) -> F64 {

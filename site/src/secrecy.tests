@@ -21,7 +21,7 @@ const twins = [
 
 // The page's words and controls, and the elements that each of its highlights is on.
 fn wording(tab: BrowserTab) -> List<Text> {
-  highlights = ["primary", "even", "matched", "seen", "marked", "news"]
+  highlights = ["primary", "even", "matched", "seen", "picked-out", "news"]
   [tab.screen().replace(text_of(tab, "#number"), "Tent"), "{tab.count(css("body *"))}"]
     + highlights.map(name => "{name}: {tab.count(css(".{name}"))} {text_of(tab, ".{name}")}")
 }
@@ -120,8 +120,8 @@ test "two tents that throw the same counted shadows show the same clues, and pic
     for number in 1..=8 {
       for tab in tabs { tab.focus(hook_button(number)) }
 
-      expect squares(tabs[0], ".marked") == squares(tabs[1], ".marked")
-      picked += squares(tabs[0], ".marked")
+      expect squares(tabs[0], ".picked-out") == squares(tabs[1], ".picked-out")
+      picked += squares(tabs[0], ".picked-out")
     }
 
     expect picked != ""

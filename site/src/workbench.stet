@@ -26,7 +26,7 @@ live picture = Bench {
   orbit: viewpoint.orbit,
   cubes: @cubes.filter(cube => cube.cell.is_inside(play.level.side)),
   clues: notebook.clues,
-  marked: pointing.cells,
+  picked_out: pointing.cells,
   is_dimmed: pointing.is_at_forecast,
   real: play.game.unveiled(),
 }

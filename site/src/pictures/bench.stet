@@ -4,7 +4,7 @@ import ../rules/clues { Clues }
 import ../rules/plane { Point }
 import ../rules/shape { Cell, Shape, Side, all_cells, max_side }
 import ./camera { Camera, Cube, Orbit, beside }
-import ./cubes { draw_board, draw_cubes, mark_cells }
+import ./cubes { draw_board, draw_cubes, outline_cells }
 import ./drawing { Pen, fill, wipe }
 
 pub const width = 520.0
@@ -16,7 +16,7 @@ pub data Bench {
   orbit: Orbit,
   cubes: List<Cube>,
   clues: Clues?,
-  marked: List<Cell>,
+  picked_out: List<Cell>,
   is_dimmed: Bool,
   real: Shape?,
 }
@@ -38,10 +38,10 @@ pub fn Bench.draw(self, pen: Pen) {
     if @is_dimmed {
       // The cubes are painted again on top, or they'd seem to have the marks of those in front.
       dim(pen)
-      draw_cubes(pen, camera, @cubes.filter(it => @marked.has(it.cell)), @side, clues: @clues)
+      draw_cubes(pen, camera, @cubes.filter(it => @picked_out.has(it.cell)), @side, clues: @clues)
     }
 
-    mark_cells(pen, camera, @marked, @side)
+    outline_cells(pen, camera, @picked_out, @side)
   }
 }
 
@@ -55,13 +55,13 @@ fn dim(pen: Pen) {
   pen.restore()
 }
 
-// `across` is a share of the picture's width. The cubes that the other stack lacks are marked.
+// `across` is a share of the picture's width. The cubes that the other stack lacks are outlined.
 fn Bench.draw_one_of_pair(self, pen: Pen, across: F64, stack: Shape, other: Shape) {
   center = Point { x: width * across, y: height / 2.0 }
   camera = Camera { orbit: @orbit, center, radius: 140.0 }
   draw_board(pen, camera, @side)
   draw_cubes(pen, camera, stack.cubes().map(cell => Cube { cell }), @side)
-  mark_cells(pen, camera, stack.cubes().filter(cell => not other.has(cell)), @side)
+  outline_cells(pen, camera, stack.cubes().filter(cell => not other.has(cell)), @side)
 }
 
 // The cubes at some share of the way from these sizes to the model's.

@@ -63,8 +63,8 @@ pub fn draw_board(pen: Pen, camera: Camera, side: Side) {
   stroke(pen, "rgb(255 214 150 / 0.35)", 1.0)
 }
 
-// The marks show through whatever is in front of them.
-pub fn mark_cells(pen: Pen, camera: Camera, cells: [Cell], side: Side) {
+// The outlines show through whatever is in front of them.
+pub fn outline_cells(pen: Pen, camera: Camera, cells: [Cell], side: Side) {
   for face in camera.faces(cells.map(cell => Cube { cell }), side) {
     trace(pen, [face.outline])
     fill(pen, "rgb(255 244 214 / 0.3)")

@@ -1,7 +1,7 @@
 // The shape that stands for each mark, wherever it's shown.
 import ../rules/clues { Mark }
 
-// A cross, a tick and a question mark, as strokes in a square that runs from -10 to 10.
+// A cross, a tick and a question mark, as lines in a square that runs from -10 to 10.
 pub table path_of(mark: Mark) -> Str {
   :ruled_out => "M-4 -4L4 4M4 -4L-4 4"
   :sure      => "M-5 0.5L-1.5 4L5 -4"

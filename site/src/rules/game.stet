@@ -65,8 +65,8 @@ pub fn Game.unveiled(self) -> Shape? {
 // The patches of wall are the same for every stack of a level, so they give nothing away.
 pub fn Game.patches(self, hook: Hook) -> [Patch] { @puzzle.patches(hook) }
 
-pub fn Game.patches_near(self, stroke: Segment, reach: F64, hook: Hook) -> List<Int> {
-  @puzzle.patches_near(stroke, reach, hook)
+pub fn Game.patches_near(self, segment: Segment, reach: F64, hook: Hook) -> List<Int> {
+  @puzzle.patches_near(segment, reach, hook)
 }
 
 fn Game.may_show(self, hook: Hook) -> Bool { @is_over() or @seen.has(hook) }

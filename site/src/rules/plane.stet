@@ -55,6 +55,6 @@ pub fn Outline.contains(self, point: Point) -> Bool {
   turns.all(turn => turn >= 0.0) or turns.all(turn => turn <= 0.0)
 }
 
-pub fn Outline.is_near(self, stroke: Segment, reach: F64) -> Bool {
-  @contains(stroke.to) or @edges().any(edge => edge.is_near(stroke, reach))
+pub fn Outline.is_near(self, segment: Segment, reach: F64) -> Bool {
+  @contains(segment.to) or @edges().any(edge => edge.is_near(segment, reach))
 }

@@ -7,7 +7,7 @@ fn distance_to_box(from: Point) -> F64 {
   max(from.x.abs() - 2.0, 0.0).hypot(max(from.y.abs() - 1.0, 0.0))
 }
 
-test "a stroke is as near an outline as its nearest point" (
+test "a segment is as near an outline as its nearest point" (
   start: (Step, Step),
   end: (Step, Step),
 ) {

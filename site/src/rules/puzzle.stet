@@ -39,11 +39,11 @@ pub fn Puzzle.patches(self, hook: Hook) -> [Patch] {
   @walls[Int(hook)]
 }
 
-// The positions in `patches(hook)` of those within `reach` of a stroke on the wall.
-pub fn Puzzle.patches_near(self, stroke: Segment, reach: F64, hook: Hook) -> List<Int> {
+// The positions in `patches(hook)` of those within `reach` of a segment on the wall.
+pub fn Puzzle.patches_near(self, segment: Segment, reach: F64, hook: Hook) -> List<Int> {
   var found = List<Int>()
   for index, patch in @patches(hook) {
-    if patch.outline.is_near(stroke, reach) { found.push(index) }
+    if patch.outline.is_near(segment, reach) { found.push(index) }
   }
 
   found

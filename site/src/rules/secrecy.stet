@@ -18,14 +18,14 @@ spec fn throw_same_shadow(a: Game, b: Game, hook: Hook) -> Bool {
   is_same_shadow(a.patches(hook), a.puzzle.secret.shape, b.puzzle.secret.shape)
 }
 
-pub proof fn questions_tell_nothing(a: Game, b: Game, hook: Hook, stroke: Segment, reach: F64) {
+pub proof fn questions_tell_nothing(a: Game, b: Game, hook: Hook, segment: Segment, reach: F64) {
   require look_alike(a, b)
 
   claim a.unveiled() is none and b.unveiled() is none
   claim a.level() == b.level() and a.is_over() == b.is_over()
   claim a.stars() == b.stars() and a.total_stars() == b.total_stars()
   claim identical(a.patches(hook), b.patches(hook))
-  claim a.patches_near(stroke, reach, hook) == b.patches_near(stroke, reach, hook)
+  claim a.patches_near(segment, reach, hook) == b.patches_near(segment, reach, hook)
   claim a.shades(hook) == b.shades(hook)
   claim a.matches(hook) == b.matches(hook)
   claim identical(a.clues(), b.clues())
