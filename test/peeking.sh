@@ -38,7 +38,7 @@ pub view Peek() {
 }
 
 fn by_moves() -> Bool {
-  var mine = saves.resume(:cub, none)
+  var mine = saves.unpack(:cub, none)
   mine.hang_lantern(:one)
   _ = mine.take_hint()
   _ = mine.check()
@@ -69,7 +69,7 @@ STET
 
 stet check > said 2>&1 || true
 allowed=
-for name in resume hang_lantern take_hint check give_up hanging_tells_one_shadow \
+for name in unpack hang_lantern take_hint check give_up hanging_tells_one_shadow \
   new_question new_function new_helper saved_games slot
 do
   grep -q "peek.stet.*error.*[.\`]$name\b" said || allowed="$allowed $name"

@@ -7,7 +7,7 @@ spec fn game_in(stored: Map<Text, Text>, level: Level) -> SavedGame? {
   own_key = keys.game_at(level)
   own = if stored.get(own_key) is some(text) { json.try_decode<SavedGame>(text) } else { none }
   old_save = if stored.get(keys.old_save) is some(text) { read_old_save(text) } else { none }
-  newest(own, earlier_game(old_save else OldSave {}, level, stored.has(own_key)))
+  current_game(own, game_from_old_save(old_save else OldSave {}, level, stored.has(own_key)))
 }
 
 // Anything at all may have been written under these keys, or removed. A slot also keeps spare

@@ -1,7 +1,7 @@
 // Every key that the page has in the browser's storage. apart.stet proves that they're kept apart.
 import ./rules/levels { Level }
 
-// Earlier versions kept all the levels here.
+// The old version kept all the levels here.
 pub const old_save = "shadows-on-the-tent"
 
 pub const last_level = "shadows-on-the-tent-level"

@@ -13,7 +13,7 @@ live saved_games = slots.saved_games(on.outside_change: catch_up())
 // The saved game that this tab's next move goes on from.
 var last_save = @saved_games.game_at(@saved_games.last_level())
 
-pub var game = saves.resume(@saved_games.last_level(), @last_save)
+pub var game = saves.unpack(@saved_games.last_level(), @last_save)
 var steps = Steps()
 
 // The answer to a hint or a check, which stands until the next move.
@@ -108,7 +108,7 @@ pub fn redo() {
 pub fn choose_level(level: Level) {
   if level == @level { return }
   @saved_games.turn_to(level)
-  resume(level)
+  open_level(level)
 }
 
 pub fn next_tent() {
@@ -120,22 +120,22 @@ pub fn next_tent() {
 
 fn finish_move(take news: Text? = none) {
   @news = news
-  (played, before, saved) = (@level, copy @last_save, pack(@game))
-  is_kept = @saved_games.keep(played, saved, before)
+  (played, based_on, saved) = (@level, copy @last_save, pack(@game))
+  is_accepted = @saved_games.try_save(played, saved, based_on)
 
   // A frozen tab doesn't hear of other tabs' saves, so its move may be in a game that has gone on.
-  if is_kept { @last_save = saved } else { resume(played) }
+  if is_accepted { @last_save = saved } else { open_level(played) }
 }
 
 // Another tab has saved. If it played this level, its game replaces the one here.
 fn catch_up() {
   saved = @saved_games.game_at(@level) else return
-  if saved != @last_save { resume(@level) }
+  if saved != @last_save { open_level(@level) }
 }
 
-fn resume(level: Level) {
+fn open_level(level: Level) {
   @last_save = @saved_games.game_at(level)
-  @game = saves.resume(level, @last_save)
+  @game = saves.unpack(level, @last_save)
   @steps.forget()
   @news = none
 }

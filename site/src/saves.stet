@@ -22,7 +22,7 @@ pub data SavedGame {
   phase: Phase,
 }
 
-// Earlier versions kept all the levels, and the one that was last played, under one key.
+// The old version kept all the levels, and the one that was last played, under one key.
 pub data OldSave { level: Level = :cub, games: Map<Text, SavedGame> = Map() }
 
 pub SavedGame is Json
@@ -76,38 +76,44 @@ pub fn pack(game: Game) -> SavedGame {
 }
 
 // Once a level has its own key, the old save is out of date, even if that key gets damaged.
-pub fn earlier_game(save: OldSave, level: Level, has_own_key: Bool) -> SavedGame? {
+pub fn game_from_old_save(save: OldSave, level: Level, has_own_key: Bool) -> SavedGame? {
   if has_own_key { none } else { save.games.get(level.name) }
 }
 
-// The game that a level goes on from: its `own`, or else the `earlier` one from the old save. A
+// The game that a level goes on from: its `own`, or else the `old_game` from the old save. A
 // game that no play could have led to counts as damaged.
-pub fn newest(own: SavedGame?, earlier: SavedGame?) -> SavedGame? {
+pub fn current_game(own: SavedGame?, old_game: SavedGame?) -> SavedGame? {
   claim if own is some(game) and game.is_possible() { result == game }
-  claim if own is none and earlier is some(game) and game.is_possible() { result == game }
-  claim if result is some(game) { game.is_possible() and (own == game or earlier == game) }
+  claim if own is none and old_game is some(game) and game.is_possible() { result == game }
+  claim if result is some(game) { game.is_possible() and (own == game or old_game == game) }
 
   // An old save never replaces later progress.
   claim own is none or result is none or result == own
 
-  saved = own else try earlier
+  saved = own else try old_game
   if saved.is_possible() { saved } else { none }
 }
 
 pub data Overtaken {}
 
-// Saves a game that went on from `after`, and fails if another has been saved since.
-pub fn keep(edit own: SavedGame?, earlier: SavedGame?, game: SavedGame, after: SavedGame?) {
-  claim succeeds == (newest(old own, earlier) is none or newest(old own, earlier) == after)
+// Makes `own` a game that's `based_on` a saved one, and fails if another has been saved since.
+pub fn replace_unless_overtaken(
+  edit own: SavedGame?,
+  old_game: SavedGame?,
+  game: SavedGame,
+  based_on: SavedGame?,
+) {
+  claim succeeds
+    == (current_game(old own, old_game) is none or current_game(old own, old_game) == based_on)
   claim if succeeds { own == game } else { identical(own, old own) }
-  claim if succeeds and game.is_possible() { newest(own, earlier) == game }
+  claim if succeeds and game.is_possible() { current_game(own, old_game) == game }
 
-  if newest(own, earlier) is some(saved) and saved != after { fail Overtaken {} }
+  if current_game(own, old_game) is some(saved) and saved != based_on { fail Overtaken {} }
   own = game
 }
 
 // A saved game is played again by the rules, so a damaged one can't pass for solved.
-pub fn resume(level: Level, save: SavedGame?) -> Game {
+pub fn unpack(level: Level, save: SavedGame?) -> Game {
   claim result.level() == level
   claim (result.number(), result.earlier_stars) == match save {
     some(saved) if saved.is_possible() => (saved.number, saved.earlier_stars)

@@ -21,7 +21,7 @@ fn game_after(moves: [Move], level: Level) -> Game {
 }
 
 fn read_back(game: Game) -> Game {
-  resume(game.level(), json.decode<SavedGame>(json.encode(pack(game))))
+  unpack(game.level(), json.decode<SavedGame>(json.encode(pack(game))))
 }
 
 test "a game comes back from its saved text as it was" (moves: List<Move>) {
@@ -47,7 +47,7 @@ test "a lantern that was taken down stays down, and its shadows stay counted" {
 
 test "a save that only says it's solved isn't" {
   saved = SavedGame { ..pack(Game(:cub, 1)), phase: :solved }
-  expect resume(:cub, saved).phase == :playing
+  expect unpack(:cub, saved).phase == :playing
 }
 
 test "a save with an impossible tent or score starts that level again, and no other" {
@@ -67,13 +67,14 @@ test "a save with an impossible tent or score starts that level again, and no ot
   save.games["cub"] = damaged
   save.games["scout"] = pack(Game(:scout, 2))
   opened = read_old_save(json.encode(save)) else panic("any text is read")
-  expect resume(:cub, newest(none, opened.games.get("cub"))) == Game(:cub, 1)
-  expect resume(:scout, newest(none, opened.games.get("scout"))) == Game(:scout, 2)
-  expect newest(damaged, pack(Game(:cub, 2))) is none
+  expect unpack(:cub, current_game(none, opened.games.get("cub"))) == Game(:cub, 1)
+  expect unpack(:scout, current_game(none, opened.games.get("scout"))) == Game(:scout, 2)
+  expect current_game(damaged, pack(Game(:cub, 2))) is none
 }
 
 test "a save at the edge of what's possible is kept" {
   (number, earlier_stars) = each((1, 0), (4, 0), (4, 9), (1_000_000_000, 2_999_999_997))
-  game = resume(:cub, newest(SavedGame { ..pack(Game(:cub, 3)), number, earlier_stars }, none))
+  game =
+    unpack(:cub, current_game(SavedGame { ..pack(Game(:cub, 3)), number, earlier_stars }, none))
   expect game.number() == number and game.total_stars() == earlier_stars
 }

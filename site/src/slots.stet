@@ -28,19 +28,19 @@ pub helper saved_games(on.outside_change) {
 
   pub fn game_at(level: Level) -> SavedGame? {
     match level {
-      :cub => @cub.newest
-      :scout => @scout.newest
-      :ranger => @ranger.newest
+      :cub => @cub.current_game
+      :scout => @scout.current_game
+      :ranger => @ranger.current_game
     }
   }
 
-  // Saves a game that went on from `after`, and returns false if another has been saved since.
-  pub fn keep(level: Level, game: SavedGame, after: SavedGame?) -> Bool {
+  // Saves a game that's `based_on` a saved one, and returns false if another has been saved since.
+  pub fn try_save(level: Level, game: SavedGame, based_on: SavedGame?) -> Bool {
     turn_to(level)
     match level {
-      :cub => @cub.keep(level, game, after)
-      :scout => @scout.keep(level, game, after)
-      :ranger => @ranger.keep(level, game, after)
+      :cub => @cub.write(level, game, based_on)
+      :scout => @scout.write(level, game, based_on)
+      :ranger => @ranger.write(level, game, based_on)
     }
   }
 
@@ -59,15 +59,18 @@ helper level_slot(level: Level, old_save: OldSave, on.outside_change) {
     storage.slot<SavedGame?>(keys.game_at(level), none, on.outside_change: on.outside_change())
 
   live has_own_key = @own.found is not none or @own.is_unreadable
-  live earlier = saves.earlier_game(old_save, level, @has_own_key)
-  pub live newest = saves.newest(@own.value, @earlier)
+  live old_game = saves.game_from_old_save(old_save, level, @has_own_key)
+  pub live current_game = saves.current_game(@own.value, @old_game)
 
-  pub fn keep(played: Level, game: SavedGame, after: SavedGame?) -> Bool {
+  pub fn write(played: Level, game: SavedGame, based_on: SavedGame?) -> Bool {
     // The prover can't see which of the three slots this is, so it's checked on every save.
     if played != level { panic("a game is saved only under its own level's key") }
 
-    fallback = copy @earlier
-    @own.change(it => saves.keep(edit it, fallback, game, after)) catch _ { return false }
+    fallback = copy @old_game
+    @own.change(it => saves.replace_unless_overtaken(edit it, fallback, game, based_on)) catch _ {
+      return false
+    }
+
     true
   }
 
