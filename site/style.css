@@ -42,11 +42,11 @@ canvas {
 .camp {
   display: grid;
   align-content: center;
-  gap: 12px;
-  max-width: 1348px;
+  gap: var(--camp-gap);
+  max-width: var(--camp-width);
   min-height: 100dvh;
   margin: auto;
-  padding: 14px 28px 16px;
+  padding: var(--camp-padding);
   background: none;
 }
 
@@ -54,13 +54,13 @@ canvas {
   display: flex;
   flex-wrap: wrap;
   align-items: center;
-  gap: 8px 14px;
+  gap: var(--header-gap);
 }
 
 h1 {
   margin: 0 auto 0 0;
   color: var(--lamplight);
-  font-size: 1.9rem;
+  font-size: var(--title-size);
   font-weight: 600;
   text-shadow: 0 0 24px rgb(255 170 70 / 0.45);
 }
@@ -75,6 +75,11 @@ h1 {
   align-self: stretch;
   margin-inline-end: 4px;
   cursor: pointer;
+}
+
+/* The switch's word goes under it, so that the header needs no extra row. */
+@media (width <= 1140px) {
+  .clues-switch { flex-direction: column-reverse; justify-content: center; gap: 2px; font-size: 0.75rem; line-height: 1 }
 }
 
 .symbol {
@@ -93,11 +98,10 @@ h1 {
 
 main {
   display: grid;
-  /* The hooks' buttons need a tent of 285px, or they crowd each other. */
-  grid-template-columns: minmax(300px, clamp(420px, 100dvh - 164px, 720px)) minmax(420px, 540px);
+  grid-template-columns: var(--main-columns);
   align-items: start;
   justify-content: center;
-  gap: 32px;
+  gap: var(--main-gap);
 }
 
 /* The tent */
@@ -197,7 +201,7 @@ main {
 
 .album > * {
   position: relative;
-  flex: 0 1 58px;
+  flex: 0 1 var(--card-width);
   min-width: 0;
   aspect-ratio: 1;
   padding: 0;
@@ -213,11 +217,11 @@ main {
   inset: auto -5px -5px auto;
   display: flex;
   align-items: center;
-  padding: 0 6px;
+  padding: var(--tag-padding);
   border-radius: 9px;
   background: #b8352a;
   color: #fff;
-  font-size: 0.8rem;
+  font-size: var(--tag-size);
   font-weight: 700;
 }
 
@@ -228,8 +232,8 @@ main {
 .bench {
   display: grid;
   grid-template-columns: minmax(0, 1fr);
-  gap: 10px;
-  padding: 16px 18px;
+  row-gap: var(--bench-gap);
+  padding: var(--bench-padding);
   border: 1px solid var(--panel-edge);
   border-radius: 20px;
   background: var(--panel);
@@ -244,8 +248,8 @@ main {
 }
 
 .tally div + div { border-inline-start: 1px solid var(--panel-edge) }
-.tally dt { color: var(--muted-foreground); font-size: 0.8rem }
-.tally dd { margin: 0; font: 600 1.35rem var(--font-heading) }
+.tally dt { color: var(--muted-foreground); font-size: var(--tally-label-size) }
+.tally dd { margin: 0; font: 600 var(--tally-figure-size) var(--font-heading) }
 .tally small { color: var(--muted-foreground); font: 0.85rem var(--font-sans) }
 .tally .even dd { color: var(--match) }
 
@@ -266,7 +270,7 @@ main {
 }
 
 .tools, .actions { display: flex; flex-wrap: wrap; align-items: center; gap: 2px }
-.actions { gap: 8px }
+.actions { gap: var(--actions-gap) }
 .tools button:disabled { opacity: 0.45 }
 .end { margin-inline-start: auto }
 
@@ -284,7 +288,7 @@ main {
   display: grid;
   grid-template: repeat(var(--side), 1fr) / repeat(var(--side), 1fr);
   gap: 2px;
-  width: 90px;
+  width: var(--plan-width);
   aspect-ratio: 1;
   rotate: calc(var(--turns) * 90deg);
   transition: rotate 650ms;
@@ -323,30 +327,30 @@ main {
 .plan [aria-pressed="true"]:has([data-mark="ruled_out"]) { background: hsl(var(--hue) 34% 43%) }
 .plan [aria-pressed="true"]:has([data-mark="in_doubt"]) { background: hsl(var(--hue) 80% 86%) }
 
-.coach { display: grid; gap: 10px }
-
-/* If the plans don't fit, they scroll out from behind the coach. A phone on its side has no room. */
-@media (max-width: 820px), (min-height: 560px) {
-  .coach {
-    position: sticky;
-    bottom: 0;
-    margin-block: -6px;
-    padding-block: 6px;
-    background: var(--panel);
-  }
-
-  /* The keyboard's focus is scrolled clear of the coach, unless it's in there. */
-  html:has(:focus-visible):not(:has(.coach :focus)) { scroll-padding-bottom: 10rem }
+/* If the plans don't fit, they scroll out from behind the coach. */
+.coach {
+  position: sticky;
+  bottom: 0;
+  display: grid;
+  gap: var(--coach-gap);
+  margin-block: -6px;
+  padding-block: 6px;
+  background: var(--panel);
 }
+
+/* The keyboard's focus is scrolled clear of the coach, unless it's in there. */
+html:has(:focus-visible):not(:has(.coach :focus)) { scroll-padding-bottom: var(--coach-clearance, 10rem) }
 
 .advice {
   display: grid;
   align-items: center;
-  min-height: calc(2lh + 20px);
+  min-height: var(--advice-height);
   margin: 0;
-  padding: 10px 14px;
+  padding: var(--advice-padding);
   border-radius: var(--radius);
   background: rgb(170 185 255 / 0.09);
+  font-size: var(--advice-size);
+  line-height: var(--advice-line-height, inherit);
 }
 
 .advice.news { background: rgb(255 184 77 / 0.18); color: #ffe9c4 }
@@ -406,67 +410,137 @@ main {
   70% { scale: 1.3 }
 }
 
-/* Small windows */
+/* The layouts
 
-/* The switch's word goes under it, so that the header needs no extra row. */
-@media (max-width: 1140px) {
-  h1 { font-size: 1.5rem }
-  .clues-switch { flex-direction: column-reverse; justify-content: center; gap: 2px; font-size: 0.75rem; line-height: 1 }
+   A window is roomy, low or a phone's. Each size that depends on that is a variable, which is given
+   here and used in one place. */
+
+/* A roomy window has the tent beside the workbench. */
+:root {
+  --camp-width: 1348px;
+  --camp-gap: 12px;
+  --camp-padding: 14px 28px 16px;
+  --header-gap: 8px 14px;
+  --title-size: 1.9rem;
+  /* The hooks' buttons need a tent of 285px, or they crowd each other. */
+  --main-columns: minmax(300px, clamp(420px, 100dvh - 164px, 720px)) minmax(420px, 540px);
+  --main-gap: 32px;
+  --card-width: 58px;
+  --tag-padding: 0 6px;
+  --tag-size: 0.8rem;
+  --bench-gap: 10px;
+  --bench-padding: 16px 18px;
+  --tally-label-size: 0.8rem;
+  --tally-figure-size: 1.35rem;
+  --plan-width: 90px;
+  --coach-gap: 10px;
+  --advice-height: calc(2lh + 20px);
+  --advice-padding: 10px 14px;
+  --advice-size: 1em;
+  --actions-gap: 8px;
 }
 
-/* A touch screen's controls would otherwise be 44px high. */
-@media (max-width: 820px), (max-height: 700px) {
-  .camp { padding-block: 10px }
-  .bench { gap: 8px; padding: 12px }
-  .advice { font-size: 0.9rem }
-  :is(header, .tools, .actions) button { min-height: 40px; padding-inline: 10px; font-size: 0.9rem }
-  :is(header, .tools) button.icon { width: 38px; min-width: 0; padding: 0 }
-  .segmented button { min-height: 34px }
+/* Its header stays on one row as it narrows. */
+@media (820px < width <= 1140px) {
+  :root { --title-size: 1.5rem }
 }
 
-/* While the game is on, the tally goes beside the model. At 246px wide, the model is 160px high. */
-@media (360px <= width <= 820px), (min-width: 360px) and (max-height: 700px) {
-  .bench:has(.coach) { grid-template-columns: min(7rem, 100% - 246px) minmax(0, 1fr); column-gap: 0 }
-  .bench > :not(.tally, #model) { grid-column: 1 / -1 }
-  .bench:has(.coach) .tally { grid-auto-flow: row; align-self: center; white-space: nowrap }
-  .bench:has(.coach) .tally div { padding-block: 2px; border-inline-start: none; line-height: 1.2 }
-  .bench:has(.coach) .tally div + div { border-top: 1px solid var(--panel-edge) }
-  .bench:has(.coach) #model { max-width: max(246px, var(--model-width, (100dvh - 390px) * 1.53)) }
+/* A low window is the same, but packed more tightly. */
+@media (width > 820px) and (height <= 700px) {
+  :root {
+    --camp-padding: 10px 28px;
+    --bench-gap: 8px;
+    --bench-padding: 12px;
+    --advice-size: 0.9rem;
+    --model-beside-tally: calc((100dvh - 390px) * 1.53);
+    --small-button-padding: 10px;
+    --small-tool-width: 38px;
+  }
+
+  /* A large phone on its side has no room to keep the coach in sight. */
+  @media (height < 560px) {
+    :root { --coach-clearance: auto }
+    .coach { position: static }
+  }
 }
 
-/* On a phone, the tent goes above the workbench. It takes what height the rest can spare. */
-@media (max-width: 820px) {
-  .camp { align-content: start; gap: 4px; max-width: 600px; padding: 2px 10px 16px }
-  .camp > header { gap: 0 10px }
-  h1 { flex: 1 1 calc(100% - 150px); font-size: min(1.6rem, 5.8vw); line-height: 1.05 }
+/* On a phone, the tent goes above the workbench. Every size is given afresh. */
+@media (width <= 820px) {
+  :root {
+    --camp-width: 600px;
+    --camp-gap: 4px;
+    --camp-padding: 2px 10px 16px;
+    --header-gap: 0 10px;
+    --title-size: min(1.6rem, 5.8vw);
+    --main-columns: minmax(0, 1fr);
+    --main-gap: 8px;
+    --card-width: 36px;
+    --tag-padding: 0 5px;
+    --tag-size: 0.7rem;
+    --bench-gap: 6px;
+    --bench-padding: 6px 8px 8px;
+    --tally-label-size: 0.75rem;
+    --tally-figure-size: 1.1rem;
+    --plan-width: 104px;
+    --coach-gap: 6px;
+    --advice-height: calc(3lh + 12px);
+    --advice-padding: 6px 10px;
+    --advice-size: 0.85rem;
+    --advice-line-height: 1.3;
+    --actions-gap: 8px;
+    --model-beside-tally: 31dvh;
+    --small-button-padding: 10px;
+    --small-tool-width: 38px;
+  }
+
+  .camp { align-content: start }
+
+  /* The header has two rows, with the title and the switches above the progress and the levels. */
+  h1 { flex: 1 1 calc(100% - 150px); line-height: 1.05 }
   .extras { order: 1 }
   .progress { order: 2; flex: 1 1 30%; flex-wrap: wrap; gap: 0 10px; font-size: 0.85rem }
   .progress span { line-height: 1.2; white-space: nowrap }
   header .segmented { order: 3 }
   header .segmented small { display: none }
-  main { grid-template-columns: minmax(0, 1fr); gap: 8px }
+
+  /* The tent takes what height the rest can spare. */
   .stage { justify-self: center; width: min(100%, max(300px, 78dvh - 308px)) }
-  .album > * { flex-basis: 36px }
-  .tag { padding: 0 5px; font-size: 0.7rem }
-  .bench { --model-width: 31dvh; row-gap: 6px; padding: 6px 8px 8px }
-  .tally dt { font-size: 0.75rem }
-  .tally dd { font-size: 1.1rem }
-  .plan { width: 104px }
-  .coach { gap: 6px }
-  .advice { min-height: calc(3lh + 12px); padding: 6px 10px; font-size: 0.85rem; line-height: 1.3 }
+
+  /* A narrow phone squeezes its rows of buttons. */
+  @media (width <= 380px) {
+    :root {
+      --tally-figure-size: 1rem;
+      --actions-gap: 4px;
+      --small-button-padding: 7px;
+      --small-tool-width: 34px;
+    }
+
+    .tools .segmented svg { display: none }
+  }
 }
 
-@media (max-width: 380px) {
-  .tools .segmented svg { display: none }
-  :is(header, .tools, .actions) button { padding-inline: 7px }
-  .tools button.icon { width: 34px }
-  .tally dd { font-size: 1rem }
-  .actions { gap: 4px }
-}
+/* A low window and a phone save room in the same two ways. */
+@media (width <= 820px), (height <= 700px) {
+  /* The buttons are small. On a touch screen they would otherwise be 44px high. */
+  :is(header, .tools, .actions) button { min-height: 40px; padding-inline: var(--small-button-padding); font-size: 0.9rem }
+  header button.icon { width: 38px; min-width: 0; padding: 0 }
+  .tools button.icon { width: var(--small-tool-width); min-width: 0; padding: 0 }
+  .segmented button { min-height: 34px }
 
-/* There's no room for a fourth column in the tally. */
-@media (width < 360px) {
-  .tally .proved { display: flex; grid-area: 2 / 1 / auto / span 3; gap: 14px; margin-top: 6px; border: none }
+  /* While the game is on, the tally goes beside the model. At 246px wide, the model is 160px high. */
+  @media (width >= 360px) {
+    .bench:has(.coach) { grid-template-columns: min(7rem, 100% - 246px) minmax(0, 1fr) }
+    .bench > :not(.tally, #model) { grid-column: 1 / -1 }
+    .bench:has(.coach) .tally { grid-auto-flow: row; align-self: center; white-space: nowrap }
+    .bench:has(.coach) .tally div { padding-block: 2px; border-inline-start: none; line-height: 1.2 }
+    .bench:has(.coach) .tally div + div { border-top: 1px solid var(--panel-edge) }
+    .bench:has(.coach) #model { max-width: max(246px, var(--model-beside-tally)) }
+  }
+
+  /* Where that doesn't fit, neither does the tally's fourth column. */
+  @media (width < 360px) {
+    .tally .proved { display: flex; grid-area: 2 / 1 / auto / span 3; gap: 14px; margin-top: 6px; border: none }
+  }
 }
 
 /* A contrast theme's colors only show on its own background, so the night goes, and the controls
