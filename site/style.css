@@ -2,6 +2,10 @@
 
 @palette { color: #ffb84d; gray: cool }
 
+/* The controls and symbols that forced colors repaint are styled in this layer. A rule outside a
+   layer always wins, so the ones for forced colors needn't outweigh each state of a control. */
+@layer night;
+
 :root {
   --radius: 12px;
   --font-heading: "Iowan Old Style", "Palatino Linotype", Palatino, Georgia, serif;
@@ -66,7 +70,10 @@ h1 {
 }
 
 .extras { display: flex; align-items: center; gap: 4px }
-.extras [aria-pressed]:not(:hover) { background: none }
+
+@layer night {
+  .extras [aria-pressed]:not(:hover) { background: none }
+}
 
 .clues-switch {
   display: flex;
@@ -82,13 +89,15 @@ h1 {
   .clues-switch { flex-direction: column-reverse; justify-content: center; gap: 2px; font-size: 0.75rem; line-height: 1 }
 }
 
-.symbol {
-  flex: none;
-  fill: none;
-  stroke: currentColor;
-  stroke-width: 2.8;
-  stroke-linecap: round;
-  stroke-linejoin: round;
+@layer night {
+  .symbol {
+    flex: none;
+    fill: none;
+    stroke: currentColor;
+    stroke-width: 2.8;
+    stroke-linecap: round;
+    stroke-linejoin: round;
+  }
 }
 
 .progress { display: flex; gap: 14px; margin: 0; font-weight: 600 }
@@ -156,29 +165,31 @@ main {
   font: 600 5.6cqw/1.15 var(--font-heading);
 }
 
-.hook {
-  position: absolute;
-  display: grid;
-  place-items: center;
-  width: max(5.2cqw, 30px);
-  min-height: 0;
-  aspect-ratio: 1;
-  padding: 0;
-  border: 2px solid #d9a566;
-  border-radius: 50%;
-  background: #2a1a24;
-  color: var(--lamplight);
-  font-size: max(2.4cqw, 0.8rem);
-  font-weight: 700;
-  line-height: 1;
-  translate: -50% -35%;
-  transition: filter 120ms;
-}
+@layer night {
+  .hook {
+    position: absolute;
+    display: grid;
+    place-items: center;
+    width: max(5.2cqw, 30px);
+    min-height: 0;
+    aspect-ratio: 1;
+    padding: 0;
+    border: 2px solid #d9a566;
+    border-radius: 50%;
+    background: #2a1a24;
+    color: var(--lamplight);
+    font-size: max(2.4cqw, 0.8rem);
+    font-weight: 700;
+    line-height: 1;
+    translate: -50% -35%;
+    transition: filter 120ms;
+  }
 
-/* It mustn't grow, or it would crowd its neighbor. */
-.hook:hover { filter: brightness(1.35) }
-.hook.seen { background: #d9a566; color: #2a1a24 }
-.hook[aria-pressed="true"] { border-color: #fff; background: #fff0c8 }
+  /* It mustn't grow, or it would crowd its neighbor. */
+  .hook:hover { filter: brightness(1.35) }
+  .hook.seen { background: #d9a566; color: #2a1a24 }
+  .hook[aria-pressed="true"] { border-color: #fff; background: #fff0c8 }
+}
 
 /* A forecast is no wider than its button, and hangs less far below it than the gap to the next. */
 .forecast {
@@ -294,38 +305,40 @@ main {
   transition: rotate 650ms;
 }
 
-.plan button {
-  position: relative;
-  min-width: 0;
-  min-height: 0;
-  padding: 0;
-  border-radius: 3px;
-  background: rgb(170 185 255 / 0.11);
+@layer night {
+  .plan button {
+    position: relative;
+    min-width: 0;
+    min-height: 0;
+    padding: 0;
+    border-radius: 3px;
+    background: rgb(170 185 255 / 0.11);
+  }
+
+  .plan button[aria-pressed="true"] { background: hsl(var(--hue) 58% 60%) }
+  .plan button.picked-out { box-shadow: inset 0 0 0 2px #fff }
+  .plan button.picked-out:has(.symbol) { box-shadow: 0 0 0 2px #fff, inset 0 0 0 1px var(--ink) }
+  .dimmed button:not(.picked-out) { opacity: 0.35 }
+
+  /* A mark stays upright as its plan turns. */
+  .plan .symbol {
+    position: absolute;
+    inset: 0;
+    width: 100%;
+    height: 100%;
+    border-radius: inherit;
+    rotate: calc(var(--turns) * -90deg);
+    pointer-events: none;
+  }
+
+  .plan [data-mark="ruled_out"] { color: #8890c0; stroke-width: 1.6 }
+  .plan [data-mark="sure"] { color: var(--match) }
+  .plan [data-mark="in_doubt"] { color: var(--doubt) }
+  .plan [aria-pressed="true"] .symbol { color: var(--ink) }
+  .plan [aria-pressed="true"] [data-mark="ruled_out"] { color: #fff }
+  .plan [aria-pressed="true"]:has([data-mark="ruled_out"]) { background: hsl(var(--hue) 34% 43%) }
+  .plan [aria-pressed="true"]:has([data-mark="in_doubt"]) { background: hsl(var(--hue) 80% 86%) }
 }
-
-.plan button[aria-pressed="true"] { background: hsl(var(--hue) 58% 60%) }
-.plan button.picked-out { box-shadow: inset 0 0 0 2px #fff }
-.plan button.picked-out:has(.symbol) { box-shadow: 0 0 0 2px #fff, inset 0 0 0 1px var(--ink) }
-.dimmed button:not(.picked-out) { opacity: 0.35 }
-
-/* A mark stays upright as its plan turns. */
-.plan .symbol {
-  position: absolute;
-  inset: 0;
-  width: 100%;
-  height: 100%;
-  border-radius: inherit;
-  rotate: calc(var(--turns) * -90deg);
-  pointer-events: none;
-}
-
-.plan [data-mark="ruled_out"] { color: #8890c0; stroke-width: 1.6 }
-.plan [data-mark="sure"] { color: var(--match) }
-.plan [data-mark="in_doubt"] { color: var(--doubt) }
-.plan [aria-pressed="true"] .symbol { color: var(--ink) }
-.plan [aria-pressed="true"] [data-mark="ruled_out"] { color: #fff }
-.plan [aria-pressed="true"]:has([data-mark="ruled_out"]) { background: hsl(var(--hue) 34% 43%) }
-.plan [aria-pressed="true"]:has([data-mark="in_doubt"]) { background: hsl(var(--hue) 80% 86%) }
 
 /* If the plans don't fit, they scroll out from behind the coach. */
 .coach {
@@ -549,7 +562,7 @@ html:has(:focus-visible):not(:has(.coach :focus)) { scroll-padding-bottom: var(-
   body { background: Canvas }
   .tools button:disabled { opacity: 1 }
 
-  .camp :is(.hook, .plan button) {
+  .hook, .plan button {
     forced-color-adjust: none;
     border-color: currentColor;
     background: ButtonFace;
@@ -557,8 +570,7 @@ html:has(:focus-visible):not(:has(.coach :focus)) { scroll-padding-bottom: var(-
   }
 
   /* Highlight may be see-through, so it's laid over the theme's background. */
-  .camp main [aria-pressed="true"]:is(.hook, .plan button, .album button),
-  .camp .extras button[aria-pressed="true"] {
+  :is(.hook, .plan button, .album button, .extras button)[aria-pressed="true"] {
     background: linear-gradient(Highlight, Highlight) Canvas;
     color: HighlightText;
   }
@@ -566,8 +578,10 @@ html:has(:focus-visible):not(:has(.coach :focus)) { scroll-padding-bottom: var(-
   .hook.seen { border: 5px double }
   .hook .forecast { background: CanvasText; color: Canvas }
   .album [aria-pressed="true"] { padding: 4px }
-  .camp .plan button .symbol { color: inherit }
-  .camp .plan button.picked-out { box-shadow: 0 0 0 2px CanvasText }
+  .plan .symbol { color: inherit }
+  .plan .picked-out { box-shadow: 0 0 0 2px CanvasText }
+
+  /* A hook stands on the tent's dark floor in any theme, so its outline keeps its color. */
   .camp :not(.hook):focus-visible { outline-color: CanvasText }
 
   /* These keep their colors, as pictures do. The model's white outlines need the dark. */
