@@ -1,28 +1,36 @@
 # Shadows on the Tent
 
-A stack of cubes is hidden in a tent. Hang a lantern on one of eight hooks, study the shadow on the wall, and carve a solid block until it throws the same shadows. The fewer you need, the more stars you get. At the end, your model spins beside the real stack.
+Shadows on the Tent is a puzzle for children, and for anyone who likes to think in three dimensions. A stack of cubes is hidden in a tent. You hang a lantern on one of eight hooks, study the shadow on the wall, and carve a solid block until it throws the same shadows. The fewer shadows you need, the more stars you get.
 
-It's a web page that draws on a 2D canvas, written in Stet. Stet's pages are experimental, and this one has been tried only in Chromium.
+## Running it
 
-    stet run --watch       # serves it at http://127.0.0.1:8080, and needs Node 22.15 or later
-    stet test              # runs the tests, most of the page's in Chromium
-    stet test --scripts    # also runs the scripts in test/
-    stet prove             # proves the claims
-    stet release           # writes the site to site/dist
+The game is a web page that draws on a 2D canvas, and is written in Stet. You need Stet, and Node 22.15 or later. Run this in the project's folder, and open http://127.0.0.1:8080.
 
-## Playing
+    stet run --watch
 
-1. **Hang the lantern.** Each new hook costs one shadow. Going back to one is free. A touch pays only for the button that it came down on, so a near miss costs nothing.
-2. **Carve.** Red stripes are where your model blocks light that should get through, and blue is shadow that it's missing. Rub the stripes off the wall, tap cubes on the model, or switch squares in the plans of its layers. Drag the model to turn it. Shift or the right button uses the other tool. The middle, Back and Forward buttons never change the game.
-3. **Check.** If your model is wrong only from hooks that you haven't tried, you're shown the worst of them, and that shadow counts. It isn't a hint, so three stars are still possible. Any other check is free.
+Stet's pages are experimental, and this one has been tried only in Chromium.
 
-The keys 1 to 8 hang the lantern, A, D, W and S turn and tilt the model, and `?` lists the rest. A rub carves all along its path, and is one step to undo unless another step, Undo or Redo interrupts it. While the lantern hangs and the game is on, a finger on the wall rubs in any direction and never scrolls. The floor and the curtains still scroll, and a finger that comes down on the floor never carves.
+## Your first tent
 
-When every counted shadow matches, the model has too many cubes, and carving any one would spoil a counted shadow, the advice ends "None can go yet. Put one back, and try others." That holds for any number of shadows, and with Clues on or off.
+On your first visit, the page opens on tent 1 of Cub, the easiest level. The hidden stack has 12 cubes, and your model is a solid block of 27.
 
-On a phone of 390×800 or a tablet of 1024×600, the wall, the hooks, their forecasts, the whole model, the tally, the Clues switch, the advice, Hint and Check are in sight together. The plans of the layers may need scrolling.
+1. **Click hook 2.** The lantern moves there, and the stack's dark shadow falls on the wall. The red stripes around it are where your model blocks light that should get through.
+2. **Drag over the red stripes until none are left.** That carves away the cubes that were in the light's way, and leaves 14. The advice begins "Your shadows match, but you have 2 cubes too many."
+3. **Click hook 4.** The first shadow left 4 cubes in doubt, and this hook's tag, "?4", promises to settle all four.
+4. **Rub off the new stripes.** That leaves 12 cubes, and the advice says "The count is right, and your shadows match. Check your model!"
+5. **Click Check my model.** The page says "Solved in 2 shadows!", you win three stars, and your model spins beside the real stack.
 
-With forced colors, as in Windows' contrast themes, the night sky goes and the controls take the theme's colors. A counted hook has a double rim, and the pictures keep their own colors.
+Click Next tent to play another.
+
+## The rules
+
+### Winning
+
+The hidden stack is one piece, with its cubes joined face to face, and it may have overhangs. Any model wins if it has as many cubes and throws the same shadows from all eight hooks, even if it isn't one piece.
+
+- **Each new hook costs one shadow,** and is then counted. Going back to a counted hook is free.
+- **Check** is free, unless your model is wrong only from hooks that you haven't tried. Then you're shown the worst of them, and that shadow counts. It isn't a hint.
+- **Hint** moves the lantern to the hook where the area shaded by just one of the two shapes is largest. It costs a shadow only if that hook is new.
 
 | Level | Block | Cubes | Par |
 |-|-|-|-|
@@ -30,27 +38,37 @@ With forced colors, as in Windows' contrast themes, the night sky goes and the c
 | Scout | 4×4×4 | 26 | 3 |
 | Ranger | 5×5×5 | 42 | 4 |
 
-Par is the fewest shadows that carve away as much as all eight would. Reasoning from the count, and from the stack being one piece, can beat it. On Ranger, up to two spare cubes may survive every shadow, and you have to reason those out. Solving within par and with no hint earns three stars, within two over par earns two, and any other solution earns one. Each level has its own stars, and the header says whose it's showing.
+A win within par and with no hint earns three stars, one within two over par earns two, and any other earns one. Giving up earns none. Each level has its own stars, and the header says whose it's showing.
 
-A level's tents come in the same order for everyone. A save holds only the tent's number, so a tent's stack must never change. Two tents may hide the same stack, as Cub's 168 and 212 do.
+Par is the fewest shadows that carve away as much as all eight would. You can beat it by reasoning from the count, and from the stack being one piece. On Ranger, up to two spare cubes may survive every shadow, and you have to reason those out.
 
-The browser keeps one game for each level, each under its own key, so nothing that happens to one touches another. A move that finds no room is saved with the next move or change of level that does. Tabs on the same level share its game. If a tab has missed another's progress, as a frozen one does, its next move is dropped and it takes up the newer game. If a tab couldn't save a level and another has saved that level since, it plays that level unsaved until it's reloaded, even once there's room. If a level's save can't be read, or has a tent below 1 or above a billion, or stars that the earlier tents couldn't have given, just that level starts again, without a word. If the level last played can't be read, the page opens on Cub.
+Until the game is over, and apart from a hint or a check, the page shows nothing of the stack but its count and the counted shadows. Anyone who runs the code can still work out a stack from its tent's number.
 
-Earlier versions kept all three levels under one key. That old save is still read, a level at a time, and never written. Once a level has had a move saved under its own key, its part of the old save is ignored, even if a tab of the old version goes on writing there.
+### Carving
 
-## Undo and Redo
+Red stripes mean that a cube has to go, and blue is shadow that your model is missing. You can change the model in three places.
 
-A step is a change to the model or a move of the lantern, whether by a hook's button, its key, a shadow's card, Hint or Check. Undo takes back the steps in reverse order, and puts the model and the lantern where they were. If the lantern wasn't hanging, it takes it down. Redo does a step again, until a new step is taken. Both clear the answer to a hint or a check, and a reload gives the game as they left it. Once the game is over, they do nothing.
+- **On the wall,** a tap or a rub carves all along its path, with either tool. Only the mouse's left button does that.
+- **On the model,** a tap carves a cube or puts one back, and Shift or the right button uses the other tool. A drag turns the model.
+- **In the plans** of the layers, each square switches its cube.
 
-A stroke on the wall lasts from when a finger starts to slide until it's lifted. If it carves, it's one step, along with anything that other fingers carve meanwhile. A finger that only trembles carves nothing, and one that carves nothing is only resting, so strokes that follow one another are separate steps.
+The keys 1 to 8 hang the lantern, A, D, W and S turn and tilt the model, and `?` lists the rest. The mouse's middle, Back and Forward buttons never change the game.
 
-Choosing the hook where the lantern already hangs isn't a step, and leaves Redo alone. The same goes for a hint or a check that doesn't move the lantern, turning the model and the switches.
+While the lantern hangs and the game is on, a finger on the wall rubs in any direction and never scrolls. It carves nothing if it only trembles, or if it taps while another finger is on the wall. The floor and the curtains still scroll, and a finger that comes down on the floor never carves.
 
-**Undo refunds nothing.** A shadow that has been seen stays counted, with its card and its clues, and a hint still costs its star. Otherwise a player could look from every hook for free. So the lantern can be down while shadows are counted, and the advice then says that going back to one is free, unless they all match. Redo costs nothing.
+### Undo and Redo
+
+A step is a change to the model or a move of the lantern, whether by a hook's button, its key, a shadow's card, Hint or Check. Anything else isn't a step and leaves Redo alone, such as choosing the hook where the lantern already hangs.
+
+A stroke on the wall lasts from when the mouse or a finger starts to slide until it's lifted. If it carves, it's one step, along with all that other fingers carve meanwhile, unless another step, Undo or Redo interrupts it. A finger that carves nothing is only resting, so strokes that follow one another stay separate steps.
+
+Undo takes back the steps in reverse order, and puts the model and the lantern where they were, even if that takes the lantern down. Redo does a step again for free, until a new step is taken. Both are saved, and both clear the answer to a hint or a check. Once the game is over, they do nothing.
+
+**Undo refunds nothing,** or you could look from every hook for free. A shadow stays counted, with its card and its clues, and a hint still costs its star. If the lantern is down while shadows are counted, the advice says that going back to one is free, unless they all match.
 
 The latest 1,000 steps are kept. They're forgotten on a reload, a change of level or a new tent, and when the tab takes up another tab's progress.
 
-## Clues
+### Clues and advice
 
 From the first shadow until the game is over, each cube of the block has a mark, whether or not it's in your model.
 
@@ -62,25 +80,36 @@ From the first shadow until the game is over, each cube of the block has a mark,
 
 Marks come from all the counted shadows together, including those from a hint or a check. They never depend on your model, never reason from the count or from the stack being one piece, and forbid no move. They show on the model and in every square of the plans, and the tally says how many cubes of the block are sure and in doubt.
 
-Each hook that isn't counted has a **forecast**, such as "?6", of how many cubes in doubt it's certain to settle. Those are the ones that some of its light would meet without meeting any other cube that isn't ruled out. It may settle more, so a hook that shows 0 can still be chosen. Pointing at the hook, focusing it or resting a finger on it picks out those cubes, even ones that you've carved. That's free.
+Each hook that isn't counted has a **forecast**, such as "?6", of how many cubes in doubt it's certain to settle. Those are the ones that some of its light would meet without meeting any other cube that isn't ruled out. It may settle more, so a hook that shows 0 can still be chosen. Pointing at the hook, focusing it or resting a finger on it picks out those cubes for free, even ones that you've carved.
 
-A finger is resting if it stays down for half a second or more, on a hook that shows a forecast when it comes down or when it's lifted. Lifting it ends the picking out, and isn't a move. A shorter touch is a tap, and pays if it lands inside the button's circle. A hook without a forecast takes a touch of any length. A mouse, a pen or a key may be held for any time, and still pays.
+When every counted shadow matches and your model has too many cubes, the advice says how many of your cubes are in doubt, though the answers to Hint and Check don't. If carving any one would spoil a counted shadow, the advice ends "None can go yet. Put one back, and try others." It ends that way after any number of shadows, and with Clues on or off.
 
-When every counted shadow matches and your model has too many cubes, the advice says how many of your model's cubes are in doubt. The answers to Hint and Check don't.
+The Clues switch hides the marks, the forecasts and the counts of them. It's one setting for all levels and tabs, has a storage key of its own, and is on unless that key can be read and says off. Switching isn't a move. Clues are free, aren't a hint, and aren't saved. A clue must never be wrong, never tell what the counted shadows don't, and never change your model, shadows, stars or saved games.
 
-The Clues switch in the header hides all of this. It's one setting for all levels and tabs, has a storage key of its own, and is on unless that key can be read and says off. Switching isn't a move. Clues are free, aren't a hint, and aren't saved, since they're worked out from a game's shadows.
+### Touching a hook
 
-A clue must never be wrong, never tell what the counted shadows don't, and never change your model, shadows, stars or saved games.
+A touch pays only for the button whose circle it came down in, so a near miss costs nothing. A finger is resting if it stays down for half a second or more, on a hook that shows a forecast when it comes down or when it's lifted. Lifting it ends the picking out, and isn't a move. A hook without a forecast takes a touch of any length. A mouse, a pen or a key may be held for any time, and still pays.
 
-## The rules that it keeps
+### Screens
 
-The brief left a few things open. "Connected" means face to face, and a stack may have overhangs. A model needn't be connected to be accepted. Two shapes "differ most" where the area shaded by just one of them is largest. A hint may choose a hook that you've already seen, and then costs no shadow.
+On a phone of 390×800 or a tablet of 1024×600, the wall, the hooks, their forecasts, the whole model, the tally, the Clues switch, the advice, Hint and Check are in sight together. The plans of the layers may need scrolling.
+
+With forced colors, as in Windows' contrast themes, the night sky goes and the controls take the theme's colors. A counted hook has a double rim, and the pictures keep their own colors.
+
+### Saves and their limits
+
+The browser keeps one game for each level, each under its own key, so nothing that happens to one touches another. A level's tents come in the same order for everyone, and two may hide the same stack, as Cub's 168 and 212 do. A save knows its stack only by the tent's number, so a tent's stack must never change.
+
+- **Tabs on the same level share its game.** If a tab has missed another's progress, as a frozen one does, its next move is dropped and it takes up the newer game. If two tabs save the same level within a few milliseconds, one move may be lost, since a browser has no lock on its storage.
+- **A move that finds no room is saved later,** with the next move or change of level that does. But if another tab has saved that level meanwhile, the first plays it unsaved until it's reloaded, even once there's room.
+- **A damaged save restarts just its own level, without a word.** A save is damaged if it can't be read, or has a tent below 1 or above a billion, or stars that the earlier tents couldn't have given. If the level last played can't be read, the page opens on Cub.
+- **The old version's save is still read,** a level at a time, and is never written. It kept all three levels under one key. Once a level has had a move saved under its own key, its part of the old save is ignored, even if a tab of the old version goes on writing there.
+
+## What's proved
 
 Shadows aren't compared by pixels. Each hook's light is cut, in whole numbers, into beams whose rays all pass through the same cells, so any shape either stops a whole beam or lets it through. A shadow is the set of beams that are stopped.
 
-Until the game is over, and apart from a hint or a check, the page tells nothing about the hidden stack but its count and the shadows that were counted. That's about what it shows. Anyone who runs the code can work out a stack from its tent's number.
-
-**Proved,** for calls that return:
+These are proved for calls that return.
 
 - The hidden stack is one piece, lies inside the block, and has exactly the stated number of cubes. It's the stack that the game gives out at the end.
 - The beams that a puzzle keeps for a hook are the ones that are cut for that hook and that level's block.
@@ -104,38 +133,43 @@ Until the game is over, and apart from a hint or a check, the page tells nothing
 
 These proofs cover the rules, the saves and that one piece of advice (rules/, saves.stet, keys.stet and advice.stet). None says what's drawn, which beams are under the pointer, or that the page hands the rules the right values (play.stet and slots.stet).
 
-**Checked by the compiler:** code outside rules/ can't read a game's stack or make a puzzle. A view may call only the game's questions that package.stet lists, so it can't peek by making a move in a copy of the game, or by a function that's added to game.stet, saves.stet or slots.stet later. test/peeking.sh plants such views, and sees that they're refused. play.stet, saves.stet, slots.stet and rules/ are trusted not to pass the stack on, and whoever adds to that list has to add to the proof of secrecy. The Clues switch can't reach the code that finishes and saves a move, and only slots.stet and the two switches may use storage.
+The compiler checks that code outside rules/ can't read a game's stack or make a puzzle. A view may call only the game's questions that package.stet lists, so it can't peek by making a move in a copy of the game, or by a function that's added to game.stet, saves.stet or slots.stet later. test/peeking.sh plants such views, and sees that they're refused. play.stet, saves.stet, slots.stet and rules/ are trusted not to pass the stack on, and whoever adds to that list has to add to the proof of secrecy. The Clues switch can't reach the code that finishes and saves a move, and only slots.stet and the two switches may use storage.
 
-**Only tested:**
+## What's only tested
 
-- That the beams are the true geometry, and that the measured difference is the area on the wall. Beams, areas and the hint's choice are compared with a separate ray caster, for every hook and level.
-- That the page shows the game's clues. They're read back from the plans, the model's pixels, the hooks, the tally and the advice, with the switch on, off and damaged. The clues themselves are also compared with the ray caster's, after each of eight shadows in nine tents.
-- That the search for a stack ends, that the stack suits its level's par, and that rubbing the whole wall carves all that it can.
-- That tents stay the same. Three stacks of each level are written out, the first 25 of each have a fingerprint, and a save is written out too.
-- That the page keeps the secret. Pairs of tents are played side by side, and their words, highlights and a sample of pixels are compared after each move. Cub's pairs share two shadows, and the cubes that each hook picks out are compared too. Scout's and Ranger's are compared only before the first.
-- Which moves are steps, what ends Redo, when the steps are forgotten, and that Undo and Redo are saved. Drawn orders of moves are compared with a plain list of the places that the player has been, and drawn orders of three fingers with a plain list of what they carved.
-- All other advice, that the rest of a game comes back from its save as it was, and that tabs share it.
-- That the levels' saves are kept apart in a real browser. Old saves are spoiled at drawn places, each key is damaged in turn, and three tabs play three levels in drawn orders, with full disks and reloads, and all at once.
-- That the hooks' buttons are at least 30 pixels across, 4 apart and off the wall, in nine windows and wherever the lantern rests, that their forecasts cover no other button, and which hook a touch pays for.
-- That looking at a forecast isn't a move. Hovers, the focus, touches on both sides of the limit, slow clicks and slow keys are tried in drawn orders, and test/long_press.mjs tries a phone's long press, as Chromium emulates it.
-- That the middle, Back and Forward buttons change no save, on any control or together with another button, and that Back and Forward still leave the page (test/mouse_buttons.mjs).
-- That with forced colors each control, its words and its symbol have a contrast of 3 to 1, and that on can be told from off, in Chromium's light and dark themes (test/forced_colors.mjs). That leaves out the squares that are dimmed while a forecast's cubes are picked out.
-- That all that's needed to play is in sight together, in five small windows, on every level, by mouse and by touch.
-- What the page draws, and its controls. A sample of the wall's pixels, a tap and a rub along a drawn path are compared with the ray caster for every hook and level, and each level is played from the solid block to a win. Other page tests read back the figures, and try interrupted gestures, double clicks, reloads, two tabs, fingers from all round the wall's edge, a phone's screen, and that keys turn the model as a drag does.
+- The beams are the true geometry, and the measured difference is the area on the wall. Beams, areas, the hint's choice, a sample of the wall's pixels, a tap and a rub are compared with a separate ray caster, for every hook and level. So are the clues, after each of eight shadows in nine tents.
+- The page shows the game's clues in the plans, the model, the hooks, the tally and the advice, with the switch on, off and damaged.
+- The search for a stack ends, the stack suits its level's par, and rubbing the whole wall carves all that it can.
+- Tents stay the same. Three stacks of each level are written out, the first 25 of each have a fingerprint, and saves are written out too.
+- The page keeps the secret. Pairs of tents are played side by side, and their words, highlights and a sample of pixels are compared after each move. Cub's pairs share two shadows, and the cubes that each hook picks out are compared too. Scout's and Ranger's are compared only before the first.
+- The right moves are steps, Redo ends and the steps are forgotten when they should be, and Undo and Redo are saved. Random orders of moves, and of three fingers, are compared with plain lists of what happened.
+- All other advice is right, the rest of a game comes back from its save as it was, and tabs share it.
+- The levels' saves are kept apart in a real browser. Old saves are spoiled at random places, each key is damaged in turn, and three tabs play three levels in random orders, with full disks and reloads, and all at once.
+- The hooks' buttons are at least 30 pixels across, 4 apart and off the wall, in nine windows and wherever the lantern rests, and their forecasts cover no other button.
+- A touch pays for the right hook, and looking at a forecast isn't a move. That includes a phone's long press, as Chromium emulates it.
+- The middle, Back and Forward buttons change no save, on any control or together with another button, and Back and Forward still leave the page.
+- With forced colors, each control, its words and its symbol have a contrast of 3 to 1, and on can be told from off, in Chromium's light and dark themes. That leaves out the squares that are dimmed while a forecast's cubes are picked out.
+- All that's needed to play is in sight together, in five small windows, on every level, by mouse and by touch.
+- The page draws what it should, and its controls work. The tests play the example above, win each level from the solid block, and try interrupted gestures, double clicks and the keys.
 
-No test listens to the sounds. A browser has no lock on its storage, so if two tabs save the same level within a few milliseconds, one move may be lost.
+No test listens to the sounds.
 
 ## The code
+
+    stet test              # runs the tests, most of the page's in Chromium
+    stet test --scripts    # also runs the scripts in test/
+    stet prove             # proves the claims
+    stet release           # writes the site to site/dist
 
 | In site/src | What it has |
 |-|-|
 | rules/ | Shapes, hooks, beams, puzzles, clues, the game, its steps and strokes, with most of the claims |
 | pictures/ | The camera, and what's painted on each canvas |
-| play, notebook, pointing, viewpoint | The page's state |
-| mouse | Which of the mouse's buttons play |
+| play, notebook, pointing, viewpoint, lantern | The page's state |
+| mouse, hook_touch, rubbing | What each of the mouse's buttons does, which touch pays for a hook, and what a pointer does on the wall |
 | advice, saves, apart, slots, keys | What the page says, what it keeps, and where |
 | The rest | The views, from app.stet down, with their motion and sound |
 
-The scripts in test/ that end in .mjs drive the built page through chromium.mjs, since a page test has no long press, no other mouse buttons and no forced colors.
+The page tests are filed by subject, share their steps in helpers.tests, and name a cube as layer-row-column. The scripts in test/ that end in .mjs drive the built page through chromium.mjs, since a page test has no long press, no other mouse buttons and no forced colors, and is too slow for a thousand steps.
 
 The page uses Stet's look, icons, dialog, tooltips, shortcuts, gestures and undo. It leaves out toasts, because the answer to a hint or a check has to stay in sight until the next move. A forecast isn't a tooltip, because all seven have to show at once, and on a touch screen too.

@@ -1,10 +1,35 @@
 import test_tabs { BrowserTab, css }
-import ./helpers { carved_by, go_to_level, hang, hook_button, level_button, open_game, square }
+import ./helpers {
+  carved_by, go_to_level, hang, hook_button, level_button, open_game, rub_wall_clean, square,
+  summary, text_of,
+}
 import ./rules/game { Game }
 import ./rules/hooks { Hook }
 import ./rules/levels { Level }
+import ./rules/shape { Cell }
 
 with test_tabs
+
+test "the first tent goes as README.md shows" {
+  set_time_limit(120s)
+  tab = open_game()
+  expect summary(tab) == "Tent 1|Cub: 0 stars|12 cubes|27 cubes|0 par 2"
+  hang(tab, 2)
+  expect text_of(tab, "#shadows, .proved dd") == "1 par 2|10 sure|4 in doubt"
+  var carved = Set<Cell>()
+  rub_wall_clean(tab, :two, :cub, edit carved)
+  expect text_of(tab, "#cubes") == "14 cubes"
+  expect text_of(tab, ".advice").starts_with("Your shadows match, but you have 2 cubes too many.")
+  expect text_of(tab, "[aria-label^='Hook 4,'] .forecast") == "4"
+  hang(tab, 4)
+  rub_wall_clean(tab, :four, :cub, edit carved)
+  expect text_of(tab, "#cubes") == "12 cubes"
+  expect text_of(tab, ".advice") == "The count is right, and your shadows match. Check your model!"
+  tab.click("Check my model")
+  expect text_of(tab, "#stars, h2") == "Cub: 3 stars|Solved in 2 shadows!"
+  tab.click("Next tent")
+  expect summary(tab) == "Tent 2|Cub: 3 stars|12 cubes|27 cubes|0 par 2"
+}
 
 test "a level's button gives the size of its block, except on a phone" {
   tab = open_game()
