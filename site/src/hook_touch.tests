@@ -2,7 +2,10 @@
 import math { tau }
 import random
 import test_tabs { BrowserTab, css, wait }
-import ./helpers { hang, hook_button, level_button, open_game, place_of_hook, put_finger, slide_finger, square, squares, text_of }
+import ./helpers {
+  hang, hook_button, level_button, open_game, place_of_hook, put_finger, slide_finger, square,
+  squares, text_of,
+}
 import ./rules/plane { Point }
 
 with test_tabs

@@ -1,6 +1,9 @@
 // Reads the clues back from the page. A cube is layer-row-column, as in its square's name.
 import test_tabs { BrowserTab, css, role }
-import ./helpers { carve_first_stack, go_to_level, hang, hook_button, open_game, rub_wall_clean, square, squares, text_of, undo_the_only_hook }
+import ./helpers {
+  carve_first_stack, go_to_level, hang, hook_button, open_game, rub_wall_clean, square, squares,
+  text_of, undo_the_only_hook,
+}
 import ./rules/game { Game }
 import ./rules/hooks { Hook }
 import ./rules/shape { Cell }

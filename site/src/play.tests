@@ -1,5 +1,7 @@
 import test_tabs { css }
-import ./helpers { carve_first_stack, go_to_level, hang, level_button, open_game, square, summary, text_of }
+import ./helpers {
+  carve_first_stack, go_to_level, hang, level_button, open_game, square, summary, text_of,
+}
 
 with test_tabs
 

@@ -2,7 +2,11 @@
 // Places are in the units of the tent's picture. wall.tests holds them against the ray caster.
 import random { Rng }
 import test_tabs { BrowserTab, css }
-import ./helpers { behind, color_behind, go_to_level, hang, hook_button, is_lit, is_red, is_scrolled_by_finger, open_game, point_behind, point_in, press_and_release, put_finger, slide_finger, square, text_of, undo_the_only_hook, whereabouts }
+import ./helpers {
+  behind, color_behind, go_to_level, hang, hook_button, is_lit, is_red, is_scrolled_by_finger,
+  open_game, point_behind, point_in, press_and_release, put_finger, slide_finger, square, text_of,
+  undo_the_only_hook, whereabouts,
+}
 import ./rules/game { Game }
 import ./rules/hooks { Hook }
 import ./rules/plane { Point }

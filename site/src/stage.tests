@@ -1,5 +1,8 @@
 import test_tabs { css, open_tab, wait }
-import ./helpers { carve_first_stack, color_behind, hang, hook_button, is_blue, is_dark, is_red, open_game, point_in, press_and_release, square, tent_color, text_of, thrown_by_hook_two }
+import ./helpers {
+  carve_first_stack, color_behind, hang, hook_button, is_blue, is_dark, is_red, open_game, point_in,
+  press_and_release, square, tent_color, text_of, thrown_by_hook_two,
+}
 import ./rules/known_tents { known_stack, name_of }
 
 with test_tabs

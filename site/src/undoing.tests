@@ -2,7 +2,10 @@
 import json
 import random { Rng }
 import test_tabs { BrowserTab, TestColor, css }
-import ./helpers { carve_first_stack, go_to_level, hang, open_game, rub_wall_clean, square, squares, tent_color, text_of, whereabouts }
+import ./helpers {
+  carve_first_stack, go_to_level, hang, open_game, rub_wall_clean, square, squares, tent_color,
+  text_of, whereabouts,
+}
 import ./rules/game { Game }
 import ./rules/hooks { Hook }
 import ./rules/known_tents { known_stack }

@@ -2,7 +2,10 @@
 import math { tau }
 import random
 import test_tabs { BrowserTab, TestColor, css }
-import ./helpers { cells_at, go_to_level, hang, is_blue, is_dark, is_lit, is_red, open_game, point_in, press_and_release, rub_wall_clean, square, tent_color, text_of }
+import ./helpers {
+  cells_at, go_to_level, hang, is_blue, is_dark, is_lit, is_red, open_game, point_in,
+  press_and_release, rub_wall_clean, square, tent_color, text_of,
+}
 import ./rules/game { Game }
 import ./rules/hooks { Hook }
 import ./rules/known_tents { known_stack, name_of }
