@@ -111,46 +111,38 @@ Shadows aren't compared by pixels. Each hook's light is cut, in whole numbers, i
 
 These are proved for calls that return.
 
-- The hidden stack is one piece, lies inside the block, and has exactly the stated number of cubes. It's the stack that the game gives out at the end.
-- The beams that a puzzle keeps for a hook are the ones that are cut for that hook and that level's block.
-- Each beam of a counted shadow is marked by whether the model stops it and whether the hidden stack does.
-- A model is accepted if, and only if, it has that count and stops the same beams as the hidden stack from all eight hooks. The real stack is always accepted, and a solved game always has an accepted model.
-- The hint picks a hook whose measured difference is the largest, and never one that already matches. It picks none only when all eight match. It costs one shadow if its hook is new, and otherwise none.
-- A check never changes the model, and says "wrong count" just when the count is wrong. It costs a shadow only if the count is right, every counted shadow matches and the model is still wrong. It then shows the hook with the largest measured difference.
-- Rubbing a beam that reaches the wall removes all the cubes in it, and no others. So it never removes a cube of the hidden stack, and never adds one.
-- While a game is on, the hook that the lantern hangs from has been counted, and no hook is counted twice. Once it's over, no move changes its model or its score.
-- Undo and Redo change nothing but the model and the lantern, so they never refund or charge for a shadow or a hint. Once the game is over, they change nothing. That the hook they return to has been counted is checked on every call.
-- Two Undos take back the last two steps in reverse order, and put the model and the lantern where they were before each. If there's a step to undo, Undo and then Redo leave the game just as it was. Which moves count as steps, more than two Undos in a row, and more than one Redo are only tested.
-- A game has clues just while it's on and has a counted shadow. Its marks and forecasts are the ones defined above, in terms of beams, and don't depend on the model.
-- A sure cube is in the hidden stack, and a ruled-out cube isn't. Once a hook is paid for, no cube that it forecast is in doubt.
-- A game in progress tells nothing about the stack but its count and the counted shadows. If two stacks of a level throw the same ones, the same play gets the same shadows, matches, clues and stars from both. That covers carving, rubbing, a free check, going back to an earlier model and lantern, and a new hook whose shadow is the same for both (rules/secrecy.stet). It doesn't cover a hint, a check that costs a shadow or wins, or any question that isn't listed in that file.
-- While a game is on, the advice ends "None can go yet. Put one back, and try others." just when every counted shadow matches, the model has too many cubes, and each of them is the only one in some counted beam.
-- A tent's stars are as described above, and going on to the next tent adds them to the earlier ones. It starts with no shadows and no hint.
-- Whatever a save holds, the tent's number is at least 1, and the earlier stars are from none to three for each earlier tent.
-- A saved game comes back with its tent, its earlier stars, its model and its lantern, even one that's down, up to tent one billion. That it keeps just the shadows that were counted, its hint, and whether it was solved or given up is only tested, though this tent's stars depend on those. So is its trip through the browser's storage.
-- Saving a game replaces only the one that it went on from, or a missing or damaged one. A game from the old save is never chosen over one that was read from the level's own key.
-- Saving a level never changes another level's game. Saving a setting, such as Clues, Sound or the level last played, changes none. This is proved of a stand-in for the browser's storage (apart.stet), and doesn't say that the settings leave each other alone. That a game goes to its own level's key is checked on every save. That nothing else is written, such as the old save, is only tested.
+- **The stack** is one piece, lies inside the block, has exactly the stated number of cubes, and is the one that's given out at the end.
+- **Each beam** of a counted shadow was cut for that hook and level, and is shaded by whether the model stops it and whether the stack does. While a game is on, the lantern's hook has been counted, and none is counted twice.
+- **A model wins** just when it has the stack's count and stops the same beams from all eight hooks, as the real stack does. Once a game is over, no move changes its model or its score.
+- **A hint** picks a hook whose measured difference is the largest, and none if all eight match. It costs a shadow just when that hook is new.
+- **A check** never changes the model, and says "wrong count" just when that's so. It costs a shadow only if the count is right, every counted shadow matches and the model is still wrong, and then it shows the worst hook.
+- **Rubbing** a beam that reaches the wall removes just the cubes in it, so it never removes one of the stack's.
+- **Undo and Redo** change only the model and the lantern. Two Undos take back the last two steps in reverse order, and a Redo reverses an Undo. Longer runs are only tested. That the hook they return to has been counted is checked on every call.
+- **The clues** are as defined above, in terms of beams. A sure cube is in the stack, and a ruled-out one isn't. Once a hook is paid for, no cube that it forecast is in doubt.
+- **The advice** ends "None can go yet. Put one back, and try others." just when the rule above says, while a game is on.
+- **The secret is kept.** If two stacks of a level throw the same counted shadows, the same play gets the same shadows, matches, clues and stars from both while the game is on. That leaves out a hint, a check that costs a shadow or wins, and any question that isn't listed in rules/secrecy.stet.
+- **The stars** are as described above, and carry on to the next tent, which starts with no shadows and no hint. Whatever a save holds, the tent's number is at least 1, with up to three stars for each earlier tent.
+- **A saved game comes back** with its tent, its earlier stars, its model and its lantern, up to tent one billion. That it keeps just its counted shadows, its hint and how it ended is only tested, though this tent's stars depend on those. So is its trip through the browser's storage.
+- **Saving a game** replaces only the one that it went on from, or a missing or damaged one. The old save is never chosen over a game that was read from the level's own key.
+- **Saving a level or a setting** changes no other level's game. That's proved of a stand-in for the browser's storage, and doesn't say that the settings leave each other alone. That a game goes to its own level's key is checked on every save, and that nothing else is written is only tested.
 
-These proofs cover the rules, the saves and that one piece of advice (rules/, saves.stet, keys.stet and advice.stet). None says what's drawn, which beams are under the pointer, or that the page hands the rules the right values (play.stet and slots.stet).
+No proof says what's drawn, which beams are under the pointer, or that the page hands the rules the right values.
 
-The compiler checks that code outside rules/ can't read a game's stack or make a puzzle. A view may call only the game's questions that package.stet lists, so it can't peek by making a move in a copy of the game, or by a function that's added to game.stet, saves.stet or slots.stet later. test/peeking.sh plants such views, and sees that they're refused. play.stet, saves.stet, slots.stet and rules/ are trusted not to pass the stack on, and whoever adds to that list has to add to the proof of secrecy. The Clues switch can't reach the code that finishes and saves a move, and only slots.stet and the two switches may use storage.
+The compiler checks that code outside rules/ can't read a game's stack or make a puzzle, and that a view asks the game only the questions that package.stet lists. Whoever adds to that list has to add to the proof of secrecy. play.stet, saves.stet, slots.stet and rules/ are trusted not to pass the stack on. The compiler also checks that the Clues switch can't save a move, and that only slots.stet and the two switches use storage.
 
 ## What's only tested
 
-- The beams are the true geometry, and the measured difference is the area on the wall. Beams, areas, the hint's choice, a sample of the wall's pixels, a tap and a rub are compared with a separate ray caster, for every hook and level. So are the clues, after each of eight shadows in nine tents.
-- The page shows the game's clues in the plans, the model, the hooks, the tally and the advice, with the switch on, off and damaged.
+- The beams, the areas, the hint's choice, the clues, the wall's pixels, taps and rubs agree with a separate ray caster, for every hook and level.
 - The search for a stack ends, the stack suits its level's par, and rubbing the whole wall carves all that it can.
-- Tents stay the same. Three stacks of each level are written out, the first 25 of each have a fingerprint, and saves are written out too.
-- The page keeps the secret. Pairs of tents are played side by side, and their words, highlights and a sample of pixels are compared after each move. Cub's pairs share two shadows, and the cubes that each hook picks out are compared too. Scout's and Ranger's are compared only before the first.
-- The right moves are steps, Redo ends and the steps are forgotten when they should be, and Undo and Redo are saved. Random orders of moves, and of three fingers, are compared with plain lists of what happened.
-- All other advice is right, the rest of a game comes back from its save as it was, and tabs share it.
-- The levels' saves are kept apart in a real browser. Old saves are spoiled at random places, each key is damaged in turn, and three tabs play three levels in random orders, with full disks and reloads, and all at once.
-- The hooks' buttons are at least 30 pixels across, 4 apart and off the wall, in nine windows and wherever the lantern rests, and their forecasts cover no other button.
-- A touch pays for the right hook, and looking at a forecast isn't a move. That includes a phone's long press, as Chromium emulates it.
-- The middle, Back and Forward buttons change no save, on any control or together with another button, and Back and Forward still leave the page.
-- With forced colors, each control, its words and its symbol have a contrast of 3 to 1, and on can be told from off, in Chromium's light and dark themes. That leaves out the squares that are dimmed while a forecast's cubes are picked out.
-- All that's needed to play is in sight together, in five small windows, on every level, by mouse and by touch.
-- The page draws what it should, and its controls work. The tests play the example above, win each level from the solid block, and try interrupted gestures, double clicks and the keys.
+- Tents stay the same. Three stacks of each level are written out, and the first 25 of each have a fingerprint.
+- The page keeps the secret, when pairs of tents are played side by side. Cub's pairs share two shadows, but Scout's and Ranger's are compared only before the first.
+- Steps, strokes, Undo and Redo follow the rules above, in random orders of moves and of three fingers.
+- Reloads, damaged saves and full storage go as described above, even with three tabs on three levels at once.
+- The hooks' buttons are at least 30 pixels across, 4 apart and off the wall in nine windows, and their forecasts cover no other button. All that's needed to play is in sight together in five small windows.
+- A touch pays for the right hook, and looking at a forecast isn't a move, even by a phone's long press as Chromium emulates it.
+- The middle, Back and Forward buttons change no save, and Back and Forward still leave the page.
+- With forced colors, each control has a contrast of 3 to 1, and on can be told from off. That leaves out the squares that are dimmed while a forecast's cubes are picked out.
+- The page shows the right pictures, clues and other advice, and its controls work. The tests play the example above, and win each level from the solid block.
 
 No test listens to the sounds.
 
